@@ -1,0 +1,3 @@
+# remap
+
+A large-block allocator that grows and joins huge arrays by rearranging a simulated page table.
