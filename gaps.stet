@@ -4,7 +4,7 @@
 // queries take those two ranges, `own` and `other`, and answer as if they were free.
 
 import sorted { SortedMap, SortedSet }
-import ./spans { Pages }
+import ./spans { Pages, no_pages }
 
 // No two gaps touch. `ends` is keyed by a gap's first page, and `sizes` holds (count, first).
 pub type Gaps { ends: SortedMap<Int, Int>, sizes: SortedSet<(Int, Int)> }
@@ -51,8 +51,6 @@ pub fn Gaps.find(self, count: Int, own: Pages, other: Pages) -> Int? {
   if best.count() < count { return none }
   best.first + min(best.count() - count, count) / 2
 }
-
-const no_pages = Pages { first: 0, end: 0 }
 
 fn Gaps.smallest_with(self, count: Int) -> Pages {
   var large_enough = @sizes.iter().at_least((count, 0))

@@ -8,6 +8,8 @@ pub data Span { start: Int, end: Int } where 0 <= start <= end
 // The virtual pages from `first` up to, but not including, `end`.
 pub data Pages { first: Int, end: Int } where 0 <= first <= end
 
+pub const no_pages = Pages { first: 0, end: 0 }
+
 pub fn Span.size(self) -> Int { @end - @start }
 
 pub fn Span.is_empty(self) -> Bool { @start == @end }
