@@ -7,13 +7,22 @@ pub module
 import idmap { Id, IdMap }
 import ./gaps { Gaps }
 import ./memory { Memory }
-import ./spans { Pages, Span, no_pages }
+import ./plans { Plan }
+import ./spans { Pages, Span, no_pages, offset_of, page_count }
 
 // A power of two, up to 1 GiB.
 pub type PageSize = spans.PageSize
 
+pub type Costs = plans.Costs
+pub type Method = plans.Method
+pub type Work = plans.Work
+
+// How a block was grown, what that took, and its price under the region's Costs.
+pub data Report { method: Method, work: Work, cost: i128 }
+
 pub data Options {
   page_size: PageSize = 4096,
+  costs: Costs = Costs {},
 
   // How many virtual pages there are for each physical one. More of them leave blocks more room to
   // grow in place, and each takes four bytes of the page table.
@@ -47,14 +56,14 @@ Refusal is Shown {
 }
 
 // An empty block has no pages and reserves no addresses.
-pub unique type Region { memory: Memory, gaps: Gaps, blocks: IdMap<Span> }
+pub unique type Region { memory: Memory, gaps: Gaps, blocks: IdMap<Span>, costs: Costs }
 
 // Makes a region with this many pages for blocks. The page table is added to that.
 pub fn Region.new(pages: Size, options: Options = Options {}) -> Region fails Refusal {
   address_count = pages.checked_mul(options.address_ratio) else fail :region_too_large
   address_pages = Size.of(address_count) else fail :region_too_large
   made = Memory.new(options.page_size, pages, address_pages) else fail :region_too_large
-  Region { memory: made, gaps: Gaps.new(address_pages), blocks: IdMap.new() }
+  Region { memory: made, gaps: Gaps.new(address_pages), blocks: IdMap.new(), costs: options.costs }
 }
 
 pub fn Region.page_size(self) -> PageSize { @memory.page_size }
@@ -114,6 +123,33 @@ pub fn Region.write(edit self, block: Block, at: Int, bytes: [u8]) fails Refusal
   @memory.write(@part_of(block, at, bytes.size).start, bytes)
 }
 
+// Adds zeros at either end of a block, or both.
+pub fn Region.grow(edit self, block: Block, front: Size = 0, back: Size = 0) -> ignorable Report
+    fails Refusal {
+  claim if fails { identical(self, old self) }
+
+  (span, report) = @enlarge(block, front, back)
+  @memory.clear(Span { ..span, end: span.start + front })
+  @memory.clear(Span { ..span, start: span.end - back })
+  report
+}
+
+pub fn Region.append(edit self, block: Block, bytes: [u8]) -> ignorable Report fails Refusal {
+  claim if fails { identical(self, old self) }
+
+  (span, report) = @enlarge(block, 0, bytes.size)
+  @memory.write(span.end - bytes.size, bytes)
+  report
+}
+
+pub fn Region.prepend(edit self, block: Block, bytes: [u8]) -> ignorable Report fails Refusal {
+  claim if fails { identical(self, old self) }
+
+  (span, report) = @enlarge(block, bytes.size, 0)
+  @memory.write(span.start, bytes)
+  report
+}
+
 fn Region.span_of(self, block: Block) -> Span fails Refusal {
   @blocks.get(block.id) else fail :no_such_block
 }
@@ -125,21 +161,81 @@ fn Region.part_of(self, block: Block, at: Int, size: Int) -> Span fails Refusal 
 }
 
 fn Region.allocate_at_offset(edit self, size: Size, offset: Int) -> Block fails Refusal {
-  var span = Span { start: offset, end: offset + size }
-  if size > 0 {
-    if span.pages(@page_size()).count() > @free_pages() { fail :out_of_pages }
-    start = @find_room(offset, size, no_pages, no_pages) else fail :out_of_addresses
-    span = Span { start, end: start + size }
+  plan = @plan_growth(Span { start: offset, end: offset }, 0, size)
+  _ = @carry_out(plan)
+  @memory.clear(plan.target)
+  Block { id: @blocks.add(plan.target) }
+}
+
+// Returns the block's new span, in which the added bytes still have to be filled in.
+fn Region.enlarge(edit self, block: Block, front: Size, back: Size) -> (Span, Report)
+    fails Refusal {
+  plan = @plan_growth(@span_of(block), front, back)
+  @blocks.at(block.id) = plan.target
+  (plan.target, @carry_out(plan))
+}
+
+// Every byte keeps its offset in its page, even in a copy, so that blocks which line up for a join
+// still do after they've grown. That's also why every method needs the same number of free pages.
+fn Region.plan_growth(self, span: Span, front: Size, back: Size) -> Plan fails Refusal {
+  size = front + span.size() + back
+  own = span.pages(@page_size())
+  offset = offset_of(span.start - front, @page_size())
+  if page_count(offset, size, @page_size()) - own.count() > @free_pages() { fail :out_of_pages }
+
+  start = if size == 0 or @fits(span.start - front, size, own, no_pages) {
+    span.start - front
+  } else {
+    @find_room(offset, size, own, no_pages) else fail :out_of_addresses
   }
 
-  @gaps.reserve(span.pages(@page_size()))
-  _ = @memory.map_missing(span.pages(@page_size()))
-  @memory.clear(span)
-  Block { id: @blocks.add(span) }
+  plans.for_growth(span, front, Span { start, end: start + size }, @page_size(), @costs)
+}
+
+// Whether a block with the pages `own` could stretch over the `size` bytes at `start`.
+fn Region.fits(self, start: Int, size: Int, own: Pages, other: Pages) -> Bool {
+  if start < 0 { return false }
+  wanted = Span { start, end: start + size }.pages(@page_size())
+  own.covers(wanted) or @gaps.around(own, other).covers(wanted)
 }
 
 // Returns an address for `size` bytes that's `offset` bytes into a page.
 fn Region.find_room(self, offset: Int, size: Int, own: Pages, other: Pages) -> Int? {
-  count = Span { start: offset, end: offset + size }.pages(@page_size()).count()
-  (try @gaps.find(count, own, other)) * @page_size() + offset
+  first = try @gaps.find(page_count(offset, size, @page_size()), own, other)
+  first * @page_size() + offset
+}
+
+// This can't fail, so a call that has a plan has passed all of its checks. It counts the work as it
+// goes, and doesn't take the plan's word for it.
+fn Region.carry_out(edit self, plan: Plan) -> Report {
+  page_size = @page_size()
+  move = plan.move
+  var work = Work {}
+
+  old_pages = move.source().pages(page_size)
+  if old_pages != plan.target.pages(page_size) {
+    @gaps.release(old_pages)
+    @gaps.reserve(plan.target.pages(page_size))
+  }
+
+  @memory.park(move.copied.pages(page_size))
+  if move.is_remap() {
+    @memory.park(move.kept.pages(page_size))
+    pages = move.kept.shifted(move.shift).pages(page_size)
+    @memory.unpark(pages)
+    work.pages_remapped += pages.count()
+  }
+
+  work.pages_mapped += @memory.copy_parked(move.copied, move.copied.start + move.shift)
+  work.bytes_copied += move.copied.size()
+
+  moved = move.source().shifted(move.shift)
+  for added in [
+    Span { ..plan.target, end: moved.start },
+    Span { ..plan.target, start: moved.end },
+  ] {
+    work.pages_mapped += @memory.map_missing(added.pages(page_size))
+  }
+
+  Report { method: plan.method(), work, cost: @costs.of(work) }
 }

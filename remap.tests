@@ -1,5 +1,8 @@
+// With these, copying a 4-byte page costs 5 and remapping it 1, plus 6 for the flush.
+const small_costs = Costs { byte_copied: 1, page_mapped: 1, page_remapped: 1, flush: 6 }
+
 fn small_region(pages: Size, address_ratio: AddressRatio = 8) -> Region {
-  Region.new(pages, Options { page_size: 4, address_ratio })
+  Region.new(pages, Options { page_size: 4, costs: small_costs, address_ratio })
 }
 
 fn Region.block_of(edit self, text: Str) -> Block {
@@ -67,4 +70,66 @@ test "every page can be used, and an empty block needs none" {
 test "a region that's too large is refused" {
   expect Region.new(1 << 32) fails :region_too_large
   expect Region.new(each(1, 2, 1 << 56), Options { address_ratio: 1 << 56 }) fails :region_too_large
+}
+
+// Where in the region each of a block's bytes is.
+fn Region.places_of(self, block: Block) -> List<Int?> {
+  address = @address(block) else return []
+  List.filled_by(@size(block), i => @translate(address + i))
+}
+
+test "a block with room around it is extended at either end" {
+  var region = small_region(8)
+  block = region.block_of("efghijkl")
+  address = try region.address(block)
+  extended = Report { method: :extend, work: Work { pages_mapped: 1 }, cost: 1 }
+  expect region.append(block, "mn") == extended
+  expect region.prepend(block, "bcd") == extended
+  expect region.grow(block, front: 1, back: 2) == Report { method: :extend, work: Work {}, cost: 0 }
+  expect region.text_of(block) == "\0bcdefghijklmn\0\0" and region.address(block) == address - 4
+}
+
+test "a large block with no room is remapped, and none of its data moves" {
+  var region = small_region(6)
+  block = region.block_of("abcdefghijkl")
+  places = region.places_of(block)
+  work = Work { pages_mapped: 3, pages_remapped: 3 }
+  expect region.prepend(block, "0123456789") == Report { method: :remap, work, cost: 12 }
+  expect region.text_of(block) == "0123456789abcdefghijkl"
+  expect region.places_of(block)[10..] == places and region.free_pages() == 0
+}
+
+test "a small block is copied if that's cheaper than a flush" {
+  var region = small_region(2)
+  block = region.block_of("abc")
+  work = Work { bytes_copied: 3, pages_mapped: 2 }
+  expect region.prepend(block, "01") == Report { method: :copy, work, cost: 5 }
+  expect region.text_of(block) == "01abc" and region.free_pages() == 0
+}
+
+test "a growth is refused if pages or addresses run out" {
+  var region = small_region(3, address_ratio: 1)
+  blocks = ["a", "b", "c"].map(text => region.block_of(text))
+  region.free(blocks[each(0, 2)])
+  expect region.grow(blocks[1], front: 1 << 56, back: 1 << 56) fails :out_of_pages
+  expect region.text_of(blocks[1]) == "b"
+
+  var split = small_region(3, address_ratio: 1)
+  three = ["a", "b", "c"].map(text => split.block_of(text)).sorted_by(b => split.address(b) else 0)
+  split.free(three[2])
+  expect split.append(three[0], "more") fails :out_of_addresses
+  expect split.size(three[0]) == 1 and split.free_pages() == 1
+}
+
+test "a block that keeps growing remaps each page only a few times" {
+  var region = small_region(4000), remapped = 0
+  blocks = [region.allocate(0), region.allocate(0)]
+  for _ in 0..1000 {
+    for block in blocks {
+      remapped += region.append(block, "abcd").work.pages_remapped
+      remapped += region.prepend(block, "abcd").work.pages_remapped
+    }
+  }
+
+  expect remapped <= 4 * 4000
 }

@@ -14,9 +14,13 @@ pub fn Span.size(self) -> Int { @end - @start }
 
 pub fn Span.is_empty(self) -> Bool { @start == @end }
 
+pub fn Span.shifted(self, shift: Int) -> Span { Span { start: @start + shift, end: @end + shift } }
+
 pub fn Pages.count(self) -> Int { @end - @first }
 
 pub fn Pages.is_empty(self) -> Bool { @first == @end }
+
+pub fn Pages.covers(self, inner: Pages) -> Bool { @first <= inner.first and inner.end <= @end }
 
 pub fn page_of(address: Int, page_size: PageSize) -> Int { address >> page_size.trailing_zeros() }
 
@@ -26,4 +30,9 @@ pub fn offset_of(address: Int, page_size: PageSize) -> Int { address & (page_siz
 pub fn Span.pages(self, page_size: PageSize) -> Pages {
   first = page_of(@start, page_size)
   Pages { first, end: if @is_empty() { first } else { page_of(@end - 1, page_size) + 1 } }
+}
+
+// How many pages `size` bytes need, if they start `offset` bytes into one.
+pub fn page_count(offset: Int, size: Int, page_size: PageSize) -> Int {
+  Span { start: offset, end: offset + size }.pages(page_size).count()
 }
