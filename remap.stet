@@ -17,7 +17,7 @@ pub type Costs = plans.Costs
 pub type Method = plans.Method
 pub type Work = plans.Work
 
-// How a block was grown, what that took, and its price under the region's Costs.
+// How a block was grown or joined, what that took, and its price under the region's Costs.
 pub data Report { method: Method, work: Work, cost: i128 }
 
 pub data Options {
@@ -41,6 +41,7 @@ pub type Refusal =
   | out_of_pages
   | out_of_addresses
   | no_such_block
+  | same_block
   | out_of_bounds
 
 Refusal is Shown {
@@ -49,7 +50,8 @@ Refusal is Shown {
       :region_too_large => "a region can't have more than 2^32 pages or 2^48 addresses"
       :out_of_pages => "there aren't enough free pages"
       :out_of_addresses => "no free range of addresses is long enough"
-      :no_such_block => "the block has been freed"
+      :no_such_block => "the block has been freed, or joined onto another"
+      :same_block => "a block can't be joined to itself"
       :out_of_bounds => "the range isn't inside the block"
     }
   }
@@ -81,6 +83,21 @@ pub fn Region.allocate(edit self, size: Size) -> Block fails Refusal {
   claim if fails { identical(self, old self) }
 
   @allocate_at_offset(size, 0)
+}
+
+// Makes a block of zeros that lines up with the end of `left`, so that `join(left, block)` can be a
+// remap. That lasts however the new block grows at its back, and `left` at its front.
+pub fn Region.allocate_after(edit self, left: Block, size: Size) -> Block fails Refusal {
+  claim if fails { identical(self, old self) }
+
+  @allocate_at_offset(size, offset_of(@span_of(left).end, @page_size()))
+}
+
+// The same, for `join(block, right)`. The new block may grow at its front, and `right` at its back.
+pub fn Region.allocate_before(edit self, right: Block, size: Size) -> Block fails Refusal {
+  claim if fails { identical(self, old self) }
+
+  @allocate_at_offset(size, offset_of(@span_of(right).start - size, @page_size()))
 }
 
 // Gives a block's pages back. Its handle is refused from then on.
@@ -150,6 +167,20 @@ pub fn Region.prepend(edit self, block: Block, bytes: [u8]) -> ignorable Report 
   report
 }
 
+// Puts the bytes of `right` at the end of `left`, and ends `right`. It needs no free pages.
+//
+// Both blocks can keep their pages only if `right` starts at the offset in a page where `left`
+// ends, as `allocate_after` and `allocate_before` arrange. Otherwise one is copied, a page at a
+// time.
+pub fn Region.join(edit self, left: Block, right: Block) -> ignorable Report fails Refusal {
+  claim if fails { identical(self, old self) }
+
+  plan = @plan_join(left, right)
+  @blocks.at(left.id) = plan.target
+  _ = @blocks.remove(right.id)
+  @carry_out(plan)
+}
+
 fn Region.span_of(self, block: Block) -> Span fails Refusal {
   @blocks.get(block.id) else fail :no_such_block
 }
@@ -192,6 +223,30 @@ fn Region.plan_growth(self, span: Span, front: Size, back: Size) -> Plan fails R
   plans.for_growth(span, front, Span { start, end: start + size }, @page_size(), @costs)
 }
 
+// One block or the other keeps its bytes' offsets in their pages. It either stays where it is or
+// moves, and a move costs the same wherever it leads, so there are four addresses to consider.
+fn Region.plan_join(self, left_block: Block, right_block: Block) -> Plan fails Refusal {
+  left = @span_of(left_block)
+  right = @span_of(right_block)
+  if left_block == right_block { fail :same_block }
+
+  size = left.size() + right.size()
+  left_pages = left.pages(@page_size())
+  right_pages = right.pages(@page_size())
+  var starts = List<Int>()
+  for (start, own, other) in [
+    (left.start, left_pages, right_pages),
+    (right.start - left.size(), right_pages, left_pages),
+  ] {
+    if @fits(start, size, own, other) { starts.push(start) }
+    if @find_room(offset_of(start, @page_size()), size, own, other) is some(elsewhere) {
+      starts.push(elsewhere)
+    }
+  }
+
+  plans.for_join(left, right, starts, @page_size(), @costs) else fail :out_of_addresses
+}
+
 // Whether a block with the pages `own` could stretch over the `size` bytes at `start`.
 fn Region.fits(self, start: Int, size: Int, own: Pages, other: Pages) -> Bool {
   if start < 0 { return false }
@@ -209,31 +264,37 @@ fn Region.find_room(self, offset: Int, size: Int, own: Pages, other: Pages) -> I
 // goes, and doesn't take the plan's word for it.
 fn Region.carry_out(edit self, plan: Plan) -> Report {
   page_size = @page_size()
-  move = plan.move
+  moves = [plan.left, plan.right]
   var work = Work {}
 
-  old_pages = move.source().pages(page_size)
-  if old_pages != plan.target.pages(page_size) {
-    @gaps.release(old_pages)
+  if plan.left.source().pages(page_size) != plan.target.pages(page_size)
+      or not plan.right.source().is_empty() {
+    for move in moves { @gaps.release(move.source().pages(page_size)) }
     @gaps.reserve(plan.target.pages(page_size))
   }
 
-  @memory.park(move.copied.pages(page_size))
-  if move.is_remap() {
-    @memory.park(move.kept.pages(page_size))
-    pages = move.kept.shifted(move.shift).pages(page_size)
-    @memory.unpark(pages)
-    work.pages_remapped += pages.count()
+  // All that moves leaves the table before any of it returns. It's parked on a stack, so that's
+  // done in the opposite order.
+  for move in reverse moves { @memory.park(move.copied.pages(page_size)) }
+  for move in reverse moves {
+    if move.is_remap() { @memory.park(move.kept.pages(page_size)) }
   }
 
-  work.pages_mapped += @memory.copy_parked(move.copied, move.copied.start + move.shift)
-  work.bytes_copied += move.copied.size()
+  // The kept pages return first, since bytes may be copied into the one at the seam.
+  for move in moves {
+    if not move.is_remap() { continue }
+    @memory.unpark(move.landing(page_size))
+    work.pages_remapped += move.landing(page_size).count()
+  }
 
-  moved = move.source().shifted(move.shift)
-  for added in [
-    Span { ..plan.target, end: moved.start },
-    Span { ..plan.target, start: moved.end },
-  ] {
+  for move in moves {
+    work.pages_mapped += @memory.copy_parked(move.copied, move.copied.start + move.shift)
+    work.bytes_copied += move.copied.size()
+  }
+
+  front = Span { ..plan.target, end: plan.left.source().start + plan.left.shift }
+  back = Span { ..plan.target, start: plan.right.source().end + plan.right.shift }
+  for added in [front, back] {
     work.pages_mapped += @memory.map_missing(added.pages(page_size))
   }
 

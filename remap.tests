@@ -133,3 +133,81 @@ test "a block that keeps growing remaps each page only a few times" {
 
   expect remapped <= 4 * 4000
 }
+
+const first_half = "abcdefghijklmnopqrstuvwxyz"
+const second_half = "ABCDEFGHIJKLMNOPQRSTUVWXYZ"
+
+test "blocks that line up are joined by copying only the smaller edge" {
+  var region = small_region(14)
+  size = each(24, 25, 26, 23)
+  left = region.block_of(first_half[..size])
+  right = region.allocate_after(left, 0)
+  region.append(right, second_half)
+  places = region.places_of(left) + region.places_of(right)
+
+  report = region.join(left, right)
+  expect report.method == :remap and report.work.pages_mapped == 0
+  expect report.work.bytes_copied == min(size % 4, 4 - size % 4)
+  expect region.text_of(left) == first_half[..size] + second_half
+  expect region.size(right) fails :no_such_block
+
+  has_moved = List.filled_by(places.size, i => region.places_of(left)[i] != places[i])
+  expect has_moved.count(moved => moved) == report.work.bytes_copied
+}
+
+test "a block can be made to fit in front of another, and grow there" {
+  var region = small_region(15)
+  right = region.block_of(second_half[1..])
+  region.prepend(right, "A")
+  left = region.allocate_before(right, 5)
+  region.write(left, 0, first_half[21..])
+  region.prepend(left, first_half[..21])
+  report = region.join(left, right)
+  expect report.method == :remap and report.work.bytes_copied == 1
+  expect region.text_of(left) == first_half + second_half
+}
+
+test "if blocks don't line up, the smaller is copied, even in a full region" {
+  // The larger block keeps its offsets, so the second result starts in mid-page and needs one more.
+  (left_size, right_size, pages_left) = each((26, 10, 1), (10, 26, 0))
+  var region = small_region(10)
+  left = region.block_of(first_half[..left_size])
+  right = region.block_of(second_half[..right_size])
+  expect region.free_pages() == 0
+
+  report = region.join(left, right)
+  expect report.method == :copy and report.work.bytes_copied == 10
+  expect region.text_of(left) == first_half[..left_size] + second_half[..right_size]
+  expect region.free_pages() == pages_left
+}
+
+test "neighbors are joined for nothing, or swap places in a full address space" {
+  var region = small_region(2, address_ratio: 1)
+  low = region.block_of("abcd")
+  high = region.block_of("efgh")
+  if each(true, false) {
+    expect region.join(low, high) == Report { method: :extend, work: Work {}, cost: 0 }
+    expect region.text_of(low) == "abcdefgh"
+  } else {
+    expect region.join(high, low).work == Work { pages_remapped: 2 }
+    expect region.text_of(high) == "efghabcd"
+  }
+}
+
+test "a join with an empty block moves nothing" {
+  var region = small_region(2)
+  full = region.block_of(each("", "abcde"))
+  (text, address) = (region.text_of(full), region.address(full))
+  empty = region.allocate_after(full, 0)
+  (left, right) = each((full, empty), (empty, full))
+  expect region.join(left, right) == Report { method: :extend, work: Work {}, cost: 0 }
+  expect region.text_of(left) == text and region.address(left) == address
+}
+
+test "a join that's refused leaves both blocks" {
+  var region = small_region(3, address_ratio: 1)
+  blocks = ["aaaa", "bbbb", "cccc"].map(text => region.block_of(text))
+  expect region.join(blocks[0], blocks[2]) fails :out_of_addresses
+  expect region.join(blocks[1], blocks[1]) fails :same_block
+  expect blocks.map(block => region.text_of(block)) == ["aaaa", "bbbb", "cccc"]
+}
