@@ -154,6 +154,8 @@ pub fn Memory.edit_pieces(edit self, span: Span, change: fn(Int, edit [u8])) {
 }
 
 pub fn Memory.write(edit self, address: Int, bytes: [u8]) {
+  require bytes.is_empty() or @is_mapped(address, address + bytes.size - 1)
+
   span = Span { start: address, end: address + bytes.size }
   @edit_pieces(span, (at, edit piece) => piece.copy_from(bytes[at..at + piece.size]))
 }
@@ -161,6 +163,13 @@ pub fn Memory.write(edit self, address: Int, bytes: [u8]) {
 pub fn Memory.clear(edit self, span: Span) { @edit_pieces(span, (_, edit piece) => piece.fill(0)) }
 
 fn Memory.entry(self, page: Int) -> u32 { @bytes.load_le32(page * entry_size) }
+
+// Whether every address from `first` to `last`, inclusive, leads to a page.
+fn Memory.is_mapped(self, first: Int, last: Int) -> Bool {
+  every page in page_of(first, @page_size)..=page_of(last, @page_size) {
+    page < @address_pages and @entry(page) != unmapped
+  }
+}
 
 fn Memory.entries(self, pages: Pages) -> edit [u8] {
   @bytes[pages.first * entry_size..pages.end * entry_size]

@@ -1,5 +1,7 @@
 // A full memory of three 4-byte pages, with `text` at `address`.
 fn holding(address: Int, text: Str) -> Memory {
+  require spans.page_count(address % 4, text.size, 4) <= 3
+
   var memory = Memory.new(4, 3, 8) else panic("it's small")
   _ = memory.map_missing(Span { start: address, end: address + text.size }.pages(4))
   memory.write(address, text)
