@@ -1,0 +1,318 @@
+// Runs random calls on a small region and on plain lists of bytes, using only what a caller can
+// see. The cheapest method is found by trying every address, and the work is read off the page
+// table.
+
+import random { Rng }
+import remap { Block, Costs, Method, Options, Refusal, Region, Report, Work }
+
+const total_pages = 10
+
+// An array as the model knows it. `places` is where in the region each of its bytes is.
+data Array { block: Block, bytes: List<u8>, address: Int, places: List<Int> = [] }
+
+type World { region: Region, options: Options, arrays: List<Array>, rng: Rng }
+
+fn World.new(seed: u32) -> World {
+  var rng = random.new(seed)
+  prices = List.filled_by(4, _ => u32([0, 1, 1, 2, 5, 30][rng.below(6)]))
+  options = Options {
+    page_size: [1, 2, 4, 4, 8, 8][rng.below(6)],
+    costs: Costs {
+      byte_copied: prices[0],
+      page_mapped: prices[1],
+      page_remapped: prices[2],
+      flush: prices[3],
+    },
+    address_ratio: 1 + rng.below(3),
+  }
+
+  World { region: Region.new(total_pages, options), options, arrays: [], rng }
+}
+
+// What the rules say
+
+fn World.pages_of(self, address: Int, size: Int) -> List<Int> {
+  var pages = List.filled_by(size, i => (address + i).floor_div(@options.page_size))
+  pages.dedup()
+  pages
+}
+
+fn World.price(self, work: Work) -> Int {
+  costs = @options.costs
+  flush = if work.pages_remapped == 0 { 0 } else { Int(costs.flush) }
+  work.bytes_copied * costs.byte_copied
+    + work.pages_mapped * costs.page_mapped
+    + work.pages_remapped * costs.page_remapped
+    + flush
+}
+
+// Every address at which `size` bytes would be clear of the arrays that are in the list.
+fn World.free_addresses(self, size: Int) -> List<Int> {
+  taken = @arrays.flat_map(array => @pages_of(array.address, array.bytes.size))
+  address_count = total_pages * @options.address_ratio * @options.page_size
+  List
+    .filled_by(max(0, address_count - size + 1), address => address)
+    .filter(address => not @pages_of(address, size).any(page => taken.has(page)))
+}
+
+// `size` bytes that go from one address to another along with their pages.
+data Ride { from: Int, to: Int, size: Int }
+
+// The price of ending up with `size` bytes at `start`, by these rides and by copying the rest of
+// the `old_size` bytes. It's none if a page table can't do that.
+fn World.price_of(self, rides: [Ride], old_size: Int, start: Int, size: Int) -> Int? {
+  var work = Work { bytes_copied: old_size, pages_mapped: @pages_of(start, size).size }
+  var filled = Set<Int>()
+  for ride in rides {
+    for page in @pages_of(ride.to, ride.size) {
+      if (ride.to - ride.from) % @options.page_size != 0 or filled.has(page) { return none }
+      filled.add(page)
+      work.pages_mapped -= 1
+      if ride.to != ride.from { work.pages_remapped += 1 }
+    }
+
+    work.bytes_copied -= ride.size
+  }
+
+  @price(work)
+}
+
+fn World.cheapest_growth(self, array: Array, front: Int, back: Int) -> Int? {
+  old_size = array.bytes.size
+  size = front + old_size + back
+  var prices = List<Int>()
+  for start in @free_addresses(size) {
+    if (start + front - array.address) % @options.page_size != 0 { continue }
+    for kept in [old_size, 0] {
+      ride = Ride { from: array.address, to: start + front, size: kept }
+      if @price_of([ride], old_size, start, size) is some(price) { prices.push(price) }
+    }
+  }
+
+  prices.min()
+}
+
+fn World.cheapest_join(self, left: Array, right: Array) -> Int? {
+  page_size = @options.page_size
+  (a, b) = (left.bytes.size, right.bytes.size)
+  tail = min(a, (left.address + a) % page_size)
+  head = min(b, (page_size - right.address % page_size) % page_size)
+  var prices = List<Int>()
+  for start in @free_addresses(a + b) {
+    if (start - left.address) % page_size != 0 and (start + a - right.address) % page_size != 0 {
+      continue
+    }
+
+    for (left_copied, right_copied) in [(0, 0), (tail, 0), (0, head), (a, 0), (0, b), (a, b)] {
+      rides = [
+        Ride { from: left.address, to: start, size: a - left_copied },
+        Ride {
+          from: right.address + right_copied,
+          to: start + a + right_copied,
+          size: b - right_copied,
+        },
+      ]
+
+      if @price_of(rides, a + b, start, a + b) is some(price) { prices.push(price) }
+    }
+  }
+
+  prices.min()
+}
+
+// What the region shows
+
+fn World.observe(self, block: Block, bytes: [u8], address_if_empty: Int) -> Array {
+  address = @region.address(block) else address_if_empty
+  places = List.filled_by(bytes.size, i => @region.translate(address + i) else panic("unmapped"))
+  Array { block, bytes: copy bytes, address, places }
+}
+
+// Checks a report against what happened to `parts`, which are now in `after`, from `front` on.
+fn World.check_report(self, report: Report, parts: [Array], front: Int, after: Array) {
+  var at = front, bytes_copied = 0, kept = Set<Int>(), remapped = Set<Int>(), is_copy = false
+  for part in parts {
+    copied_before = bytes_copied
+    for i, place in part.places {
+      if after.places[at + i] != place {
+        bytes_copied += 1
+      } else {
+        kept.add(place / @options.page_size)
+        if after.address + at != part.address { remapped.add(place / @options.page_size) }
+      }
+    }
+
+    if part.bytes.size > 0 and bytes_copied - copied_before == part.bytes.size { is_copy = true }
+    at += part.bytes.size
+  }
+
+  pages_mapped = @pages_of(after.address, after.bytes.size).size - kept.size
+  work = Work { bytes_copied, pages_mapped, pages_remapped: remapped.size }
+  method: Method = if is_copy { :copy } else if remapped.size > 0 { :remap } else { :extend }
+  expect report == Report { method, work, cost: @price(work) }
+  if method != :copy { expect bytes_copied < @options.page_size }
+}
+
+// Each array has its bytes where they last were, and each page is free or has a single use.
+fn World.check_arrays(self) {
+  page_size = @options.page_size
+  address_pages = total_pages * @options.address_ratio
+  var physical = Set<Int>(), needed = 0
+  for array in @arrays {
+    expect @region.read(array.block, 0, @region.size(array.block)) == array.bytes
+    expect array.places.map(place => @region.bytes()[place]) == array.bytes
+    expect @observe(array.block, array.bytes, array.address) == array
+    for place in array.places { physical.add(place / page_size) }
+    needed += @pages_of(array.address, array.bytes.size).size
+  }
+
+  expect physical.size == needed and needed + @region.free_pages() == total_pages
+  mapped = List.filled_by(address_pages, page => @region.translate(page * page_size))
+  expect mapped.count(place => place is not none) == needed
+}
+
+// The steps
+
+fn World.some_bytes(edit self) -> List<u8> {
+  most = [1, @options.page_size, 3 * @options.page_size][@rng.below(3)]
+  @rng.bytes(@rng.below(most + 1))
+}
+
+fn World.take_array(edit self) -> Array { @arrays.remove(@rng.below(@arrays.size)) }
+
+// Makes a call that has to fail for this reason, and change no byte of the region.
+fn World.check_refused(edit self, reason: Refusal, call: fn(edit Region) fails Refusal) {
+  before = copy @region.bytes()
+  call(edit @region) catch refusal {
+    expect refusal == reason and @region.bytes() == before
+    return
+  }
+
+  panic("the call should have failed with {reason}")
+}
+
+// Why an array can't grow like this, if it can't.
+fn World.growth_refusal(self, array: Array, front: Int, back: Int) -> Refusal? {
+  had = @pages_of(array.address, array.bytes.size).size
+  needed = @pages_of(array.address - front, front + array.bytes.size + back).size
+  if needed - had > @region.free_pages() { return :out_of_pages }
+  if @cheapest_growth(array, front, back) is none { :out_of_addresses } else { none }
+}
+
+fn World.allocate(edit self) {
+  bytes = @some_bytes()
+  neighbor = @rng.choice(@arrays)
+  side = if neighbor is none { 0 } else { @rng.below(3) }
+  offset = match (side, neighbor) {
+    (1, some(left)) => (left.address + left.bytes.size) % @options.page_size
+    (2, some(right)) => (right.address - bytes.size).floor_mod(@options.page_size)
+    else => 0
+  }
+
+  nothing = Array { block: @region.allocate(0), bytes: [], address: offset }
+  @region.free(nothing.block)
+  if @growth_refusal(nothing, 0, bytes.size) is some(reason) {
+    @check_refused(
+      reason,
+      (edit region) => _ = allocate_by(edit region, side, neighbor, bytes.size),
+    )
+    return
+  }
+
+  block = allocate_by(edit @region, side, neighbor, bytes.size)
+  expect @region.read(block, 0, bytes.size).all(byte => byte == 0)
+  @region.write(block, 0, bytes)
+  array = @observe(block, bytes, offset)
+  expect array.address % @options.page_size == offset
+  @arrays.push(array)
+}
+
+fn allocate_by(edit region: Region, side: Int, neighbor: Array?, size: Size) -> Block {
+  match (side, neighbor) {
+    (1, some(left)) => region.allocate_after(left.block, size)
+    (2, some(right)) => region.allocate_before(right.block, size)
+    else => region.allocate(size)
+  }
+}
+
+type Growth = append | prepend | zeros
+
+fn grow_by(edit region: Region, block: Block, growth: Growth, front: [u8], back: [u8]) -> Report {
+  match growth {
+    :append => region.append(block, back)
+    :prepend => region.prepend(block, front)
+    :zeros => region.grow(block, front.size, back.size)
+  }
+}
+
+fn World.grow(edit self) {
+  array = @take_array()
+  growth = Growth.all[@rng.below(3)]
+  var front = @some_bytes(), back = @some_bytes()
+  match growth {
+    :append => front.clear()
+    :prepend => back.clear()
+    :zeros => {
+      front.fill(0)
+      back.fill(0)
+    }
+  }
+
+  if @growth_refusal(array, front.size, back.size) is some(reason) {
+    @check_refused(
+      reason,
+      (edit region) => _ = grow_by(edit region, array.block, growth, front, back),
+    )
+    @arrays.push(array)
+    return
+  }
+
+  report = grow_by(edit @region, array.block, growth, front, back)
+  expect @cheapest_growth(array, front.size, back.size) is some(least) and report.cost == least
+  after = @observe(array.block, front + array.bytes + back, array.address)
+  expect (after.address + front.size - array.address) % @options.page_size == 0
+  @check_report(report, [array], front.size, after)
+  @arrays.push(after)
+}
+
+fn World.join(edit self) {
+  left = @take_array()
+  right = @take_array()
+  least = @cheapest_join(left, right) else {
+    @check_refused(:out_of_addresses, (edit region) => _ = region.join(left.block, right.block))
+    @arrays.extend([left, right])
+    return
+  }
+
+  report = @region.join(left.block, right.block)
+  expect report.cost == least
+  expect @region.size(right.block) fails :no_such_block
+  after = @observe(left.block, left.bytes + right.bytes, left.address)
+  @check_report(report, [left, right], 0, after)
+  @arrays.push(after)
+}
+
+fn World.overwrite(edit self) {
+  var array = @take_array()
+  at = @rng.below(array.bytes.size + 1)
+  bytes = @rng.bytes(@rng.below(array.bytes.size - at + 1))
+  @region.write(array.block, at, bytes)
+  array.bytes[at..at + bytes.size].copy_from(bytes)
+  @arrays.push(array)
+}
+
+test "a region agrees with plain lists, and always takes the cheapest way" (seed: u32) {
+  set_time_limit(120s)
+  var world = World.new(seed)
+  for _ in 0..150 {
+    match world.rng.below(12) {
+      0..=2 if world.arrays.size >= 1 => world.grow()
+      3..=5 if world.arrays.size >= 2 => world.join()
+      6..=7 if world.arrays.size >= 1 => world.region.free(world.take_array().block)
+      8 if world.arrays.size >= 1 => world.overwrite()
+      else => world.allocate()
+    }
+
+    world.check_arrays()
+  }
+}
