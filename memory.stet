@@ -153,6 +153,7 @@ pub fn Memory.edit_pieces(edit self, span: Span, change: fn(Int, edit [u8])) {
   }
 }
 
+// allow(slow-guard): the require reads one entry for each page that's about to be written.
 pub fn Memory.write(edit self, address: Int, bytes: [u8]) {
   require bytes.is_empty() or @is_mapped(address, address + bytes.size - 1)
 
