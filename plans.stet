@@ -24,6 +24,12 @@ pub data Work {
   pages_remapped: Int = 0,
 }
 
+pub fn Work.add(edit self, more: Work) {
+  @bytes_copied += more.bytes_copied
+  @pages_mapped += more.pages_mapped
+  @pages_remapped += more.pages_remapped
+}
+
 pub fn Costs.of(self, work: Work) -> i128 {
   i128(work.bytes_copied) * @byte_copied
     + i128(work.pages_mapped) * @page_mapped

@@ -49,7 +49,8 @@ Refusal is Shown {
     match self {
       :region_too_large => "a region can't have more than 2^32 pages or 2^48 addresses"
       :out_of_pages => "there aren't enough free pages"
-      :out_of_addresses => "no free range of addresses is long enough"
+      :out_of_addresses =>
+        "no free range of addresses is long enough, until the region is compacted"
       :no_such_block => "the block has been freed, or joined onto another"
       :same_block => "a block can't be joined to itself"
       :out_of_bounds => "the range isn't inside the block"
@@ -179,6 +180,24 @@ pub fn Region.join(edit self, left: Block, right: Block) -> ignorable Report fai
   @blocks.at(left.id) = plan.target
   _ = @blocks.remove(right.id)
   @carry_out(plan)
+}
+
+// Packs every block at the lowest addresses, in the order that they're in, and returns the total
+// work. This is the cure for `out_of_addresses`: with an `address_ratio` of 2 or more, the next
+// call can't fail that way. It's the only call that moves a block which it wasn't given.
+pub fn Region.compact(edit self) -> ignorable Work {
+  var total = Work {}, next_page = 0
+  for id in @blocks.ids().sorted_by(id => @blocks.at(id).start) {
+    span = @blocks.at(id)
+    if span.is_empty() { continue }
+    start = next_page * @page_size() + offset_of(span.start, @page_size())
+    target = span.shifted(start - span.start)
+    @blocks.at(id) = target
+    total.add(@carry_out(plans.for_growth(span, 0, target, @page_size(), @costs)).work)
+    next_page = target.pages(@page_size()).end
+  }
+
+  total
 }
 
 fn Region.span_of(self, block: Block) -> Span fails Refusal {

@@ -211,3 +211,21 @@ test "a join that's refused leaves both blocks" {
   expect region.join(blocks[1], blocks[1]) fails :same_block
   expect blocks.map(block => region.text_of(block)) == ["aaaa", "bbbb", "cccc"]
 }
+
+test "compacting makes room when small blocks have split up the addresses" {
+  var region = small_region(8, address_ratio: 1)
+  blocks = List.filled_by(8, i => region.block_of("{i}"))
+  for i, block in blocks {
+    if i != 2 and i != 5 { region.free(block) }
+  }
+
+  expect region.allocate(24) fails :out_of_addresses
+
+  expect region.compact() == Work { bytes_copied: 2, pages_mapped: 2 }
+  expect region.allocate(24) succeeds
+  expect region.text_of(blocks[2]) == "2" and region.text_of(blocks[5]) == "5"
+}
+
+test "a refusal says what to do" {
+  expect "{Refusal.out_of_addresses}".ends_with("until the region is compacted")
+}

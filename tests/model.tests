@@ -301,15 +301,38 @@ fn World.overwrite(edit self) {
   @arrays.push(array)
 }
 
+fn World.compact(edit self) {
+  work = @region.compact()
+  var seen = Work {}, pages = List<Int>()
+  for i in 0..@arrays.size {
+    before = copy @arrays[i]
+    after = @observe(before.block, before.bytes, before.address)
+    expect (after.address - before.address) % @options.page_size == 0
+    own = @pages_of(after.address, after.bytes.size)
+    if after.places != before.places {
+      seen.bytes_copied += after.bytes.size
+      seen.pages_mapped += own.size
+    } else if after.address != before.address {
+      seen.pages_remapped += own.size
+    }
+
+    pages.extend(own)
+    @arrays[i] = after
+  }
+
+  expect work == seen and pages.sorted() == List.filled_by(pages.size, page => page)
+}
+
 test "a region agrees with plain lists, and always takes the cheapest way" (seed: u32) {
   set_time_limit(120s)
   var world = World.new(seed)
   for _ in 0..150 {
-    match world.rng.below(12) {
+    match world.rng.below(13) {
       0..=2 if world.arrays.size >= 1 => world.grow()
       3..=5 if world.arrays.size >= 2 => world.join()
       6..=7 if world.arrays.size >= 1 => world.region.free(world.take_array().block)
       8 if world.arrays.size >= 1 => world.overwrite()
+      9 if world.rng.chance(0.3) => world.compact()
       else => world.allocate()
     }
 
