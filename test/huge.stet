@@ -1,0 +1,97 @@
+// Fills a large region with exposures, grows and joins them, and checks every byte. It prints how
+// long each part took. The region's size in MiB may be given as an argument.
+
+import remap { Block, Region, Report }
+
+const mib = 1 << 20
+
+// A multiple of 8, so that an exposure is made of whole words, but not of the page size.
+const exposure_size = 4 * mib + 2888
+
+// Each 8-byte word of the finished array holds its own position, so any misplaced byte shows.
+fn fill_exposure(edit exposure: [u8], number: Int) {
+  for at in 0..exposure_size by 8 { exposure.store_le64(at, u64(number * exposure_size + at)) }
+}
+
+fn check_exposures(region: Region, block: Block, count: Int) {
+  if region.size(block) != count * exposure_size { panic("the array has the wrong size") }
+  var exposure = List.filled(exposure_size, u8(0))
+  for number in 0..count {
+    fill_exposure(edit exposure, number)
+    if region.read(block, number * exposure_size, exposure_size) != exposure {
+      panic("exposure {number} was damaged")
+    }
+  }
+}
+
+// Adds the exposures from `first` up to `end`, going both ways from `middle`.
+fn observe(edit region: Region, block: Block, first: Int, middle: Int, end: Int) {
+  var exposure = List.filled(exposure_size, u8(0))
+  for number in middle..end {
+    fill_exposure(edit exposure, number)
+    region.append(block, exposure)
+  }
+
+  for number in reverse first..middle {
+    fill_exposure(edit exposure, number)
+    region.prepend(block, exposure)
+  }
+}
+
+fn timed<T, E>(label: Str, run: fn() -> T fails E) -> T fails E {
+  start = Clock.monotonic()
+  answer = run()
+  Console.print("{label}: {Clock.monotonic() - start}")
+  answer
+}
+
+// Fills the region with two arrays, and joins them. If `skew` isn't 0, they don't line up.
+fn fill_and_join(edit region: Region, count: Int, skew: Size) -> Report {
+  half = count / 2
+  left = region.allocate(0)
+  timed("fill the first array", () => observe(edit region, left, 0, half / 2, half))
+
+  guide = region.allocate_after(left, skew)
+  right = region.allocate_after(guide, 0)
+  region.free(guide)
+  timed("fill the second array", () => observe(edit region, right, half, half, count))
+
+  report = timed("join them", () => region.join(left, right))
+  Console.print("  {report}")
+  timed("check every byte", () => check_exposures(region, left, count))
+  timed("free the array", () => region.free(left))
+  report
+}
+
+// Times the calls whose cost is mostly bookkeeping, with many blocks in the region.
+fn many_small_calls(edit region: Region) {
+  count = min(100_000, region.free_pages() / 4)
+  blocks = timed("{count} allocations", () => List.filled_by(count, _ => region.allocate(100)))
+  timed("{10 * count} appends of 64 bytes", () => {
+    for block in blocks {
+      for _ in 0..10 { region.append(block, [u8(7); 64]) }
+    }
+  })
+
+  timed("{count - 1} joins", () => {
+    for block in blocks[1..] { region.join(blocks[0], block) }
+  })
+
+  if region.size(blocks[0]) != count * 740 { panic("the small blocks weren't all joined") }
+  region.free(blocks[0])
+}
+
+fn main() {
+  size = if Env.args() is [given] { given.to_int() else panic("give a size in MiB") } else { 1024 }
+  pages = size * mib / 4096
+  count = (size * mib - 4 * 4096) / exposure_size
+  var region = timed("make a region of {size} MiB", () => Region.new(pages))
+
+  remapped = fill_and_join(edit region, count, 0)
+  if remapped.method != :remap or remapped.work.bytes_copied >= 4096 { panic("it should remap") }
+  copied = fill_and_join(edit region, count, 1)
+  if copied.work.bytes_copied != count / 2 * exposure_size { panic("it should copy the smaller") }
+
+  many_small_calls(edit region)
+  if region.free_pages() != pages { panic("pages were lost") }
+}
