@@ -74,10 +74,17 @@ pub fn Plan.method(self) -> Method {
   if @left.is_remap() or @right.is_remap() { :remap } else { :extend }
 }
 
+pub fn Plan.bytes_copied(self) -> Int { @left.copied.size() + @right.copied.size() }
+
+// Unless it's a copy, it copies less than one page.
+pub spec fn Plan.is_sparing(self, page_size: PageSize) -> Bool {
+  @method() == :copy or @bytes_copied() < page_size
+}
+
 pub fn Plan.work(self, page_size: PageSize) -> Work {
   kept_pages = @left.kept.pages(page_size).count() + @right.kept.pages(page_size).count()
   Work {
-    bytes_copied: @left.copied.size() + @right.copied.size(),
+    bytes_copied: @bytes_copied(),
     pages_mapped: @target.pages(page_size).count() - kept_pages,
     pages_remapped: @left.pages_remapped(page_size) + @right.pages_remapped(page_size),
   }
@@ -107,14 +114,28 @@ pub fn for_growth(
   page_size: PageSize,
   costs: Costs,
 ) -> Plan {
-  shift = target.start + front - block.start
-  right = keeping_from(Span { ..block, start: block.end }, block.end, shift)
-  keeping = Plan { target, left: keeping_before(block, block.end, shift), right }
+  require target.size() >= front + block.size()
+  claim if result.method() != :copy { result.bytes_copied() == 0 }
+  claim every cut in [block.start, block.end] {
+    other = growing(block, front, target, cut)
+    costs.of(result.work(page_size)) <= costs.of(other.work(page_size))
+  }
 
-  // Any other plan maps at least as many pages, and does more besides.
-  if shift == 0 { return keeping }
-  copying = Plan { target, left: keeping_before(block, block.start, shift), right }
+  keeping = growing(block, front, target, block.end)
+
+  // A copy would map at least as many pages, and do more besides.
+  if keeping.left.shift == 0 { return keeping }
+  copying = growing(block, front, target, block.start)
   if copying.rank(page_size, costs) < keeping.rank(page_size, costs) { copying } else { keeping }
+}
+
+fn growing(block: Span, front: Size, target: Span, cut: Int) -> Plan {
+  shift = target.start + front - block.start
+  Plan {
+    target,
+    left: keeping_before(block, cut, shift),
+    right: keeping_from(Span { ..block, start: block.end }, block.end, shift),
+  }
 }
 
 // Returns the cheapest way to have `left` and then `right` at one of the addresses in `starts`.
@@ -125,9 +146,36 @@ pub fn for_join(
   page_size: PageSize,
   costs: Costs,
 ) -> Plan? {
+  claim (result is none) == starts.is_empty()
+  claim if result is some(chosen) {
+    chosen.is_possible(page_size) and chosen.is_sparing(page_size)
+  }
+
+  claim every start in starts {
+    every copied in Copied.all {
+      is_as_cheap(result, joining(left, right, start, copied, page_size), page_size, costs)
+    }
+  }
+
   var best: Plan? = none
-  for start in starts {
-    for copied in Copied.all {
+  for i, start in starts {
+    invariant every done in starts[..i] {
+      every way in Copied.all {
+        is_as_cheap(best, joining(left, right, done, way, page_size), page_size, costs)
+      }
+    }
+
+    for j, copied in Copied.all {
+      invariant every done in starts[..i] {
+        every way in Copied.all {
+          is_as_cheap(best, joining(left, right, done, way, page_size), page_size, costs)
+        }
+      }
+
+      invariant every way in Copied.all[..j] {
+        is_as_cheap(best, joining(left, right, start, way, page_size), page_size, costs)
+      }
+
       plan = joining(left, right, start, copied, page_size)
       if not plan.is_possible(page_size) { continue }
       if best is some(found) and found.rank(page_size, costs) <= plan.rank(page_size, costs) {
@@ -139,6 +187,12 @@ pub fn for_join(
   }
 
   best
+}
+
+spec fn is_as_cheap(chosen: Plan?, other: Plan, page_size: PageSize, costs: Costs) -> Bool {
+  if other.is_possible(page_size) {
+    chosen is some(plan) and costs.of(plan.work(page_size)) <= costs.of(other.work(page_size))
+  }
 }
 
 fn joining(left: Span, right: Span, start: Int, copied: Copied, page_size: PageSize) -> Plan {

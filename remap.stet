@@ -145,6 +145,7 @@ pub fn Region.write(edit self, block: Block, at: Int, bytes: [u8]) fails Refusal
 pub fn Region.grow(edit self, block: Block, front: Size = 0, back: Size = 0) -> ignorable Report
     fails Refusal {
   claim if fails { identical(self, old self) }
+  claim if succeeds and result.method != :copy { result.work.bytes_copied == 0 }
 
   (span, report) = @enlarge(block, front, back)
   @memory.clear(Span { ..span, end: span.start + front })
@@ -154,6 +155,7 @@ pub fn Region.grow(edit self, block: Block, front: Size = 0, back: Size = 0) -> 
 
 pub fn Region.append(edit self, block: Block, bytes: [u8]) -> ignorable Report fails Refusal {
   claim if fails { identical(self, old self) }
+  claim if succeeds and result.method != :copy { result.work.bytes_copied == 0 }
 
   (span, report) = @enlarge(block, 0, bytes.size)
   @memory.write(span.end - bytes.size, bytes)
@@ -162,6 +164,7 @@ pub fn Region.append(edit self, block: Block, bytes: [u8]) -> ignorable Report f
 
 pub fn Region.prepend(edit self, block: Block, bytes: [u8]) -> ignorable Report fails Refusal {
   claim if fails { identical(self, old self) }
+  claim if succeeds and result.method != :copy { result.work.bytes_copied == 0 }
 
   (span, report) = @enlarge(block, bytes.size, 0)
   @memory.write(span.start, bytes)
@@ -175,6 +178,7 @@ pub fn Region.prepend(edit self, block: Block, bytes: [u8]) -> ignorable Report 
 // time.
 pub fn Region.join(edit self, left: Block, right: Block) -> ignorable Report fails Refusal {
   claim if fails { identical(self, old self) }
+  claim if succeeds and result.method != :copy { result.work.bytes_copied < old @page_size() }
 
   plan = @plan_join(left, right)
   @blocks.at(left.id) = plan.target
@@ -282,6 +286,8 @@ fn Region.find_room(self, offset: Int, size: Int, own: Pages, other: Pages) -> I
 // This can't fail, so a call that has a plan has passed all of its checks. It counts the work as it
 // goes, and doesn't take the plan's word for it.
 fn Region.carry_out(edit self, plan: Plan) -> Report {
+  claim result.method == plan.method() and result.work.bytes_copied == plan.bytes_copied()
+
   page_size = @page_size()
   moves = [plan.left, plan.right]
   var work = Work {}
