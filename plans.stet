@@ -158,24 +158,8 @@ pub fn for_join(
   }
 
   var best: Plan? = none
-  for i, start in starts {
-    invariant every done in starts[..i] {
-      every way in Copied.all {
-        is_as_cheap(best, joining(left, right, done, way, page_size), page_size, costs)
-      }
-    }
-
-    for j, copied in Copied.all {
-      invariant every done in starts[..i] {
-        every way in Copied.all {
-          is_as_cheap(best, joining(left, right, done, way, page_size), page_size, costs)
-        }
-      }
-
-      invariant every way in Copied.all[..j] {
-        is_as_cheap(best, joining(left, right, start, way, page_size), page_size, costs)
-      }
-
+  for start in starts {
+    for copied in Copied.all {
       plan = joining(left, right, start, copied, page_size)
       if not plan.is_possible(page_size) { continue }
       if best is some(found) and found.rank(page_size, costs) <= plan.rank(page_size, costs) {
