@@ -6,6 +6,9 @@
   at the top of a page. Such a join copies one of the blocks, a page at a time, and needs no room
   for a second copy. A caller avoids that by allocating one block to fit the other. The alternative
   is a table with partly filled pages in mid-array, where every lookup becomes a search.
+- **Must all bookkeeping be in the region?** The spec only puts the page table there. The pool of
+  free pages is there too, but the list of blocks and the index of free addresses are on the heap,
+  so that the number of blocks has no limit.
 
 ## Rules that must always hold
 1. Growing or joining never loses, changes or reorders an array's bytes, or touches another array's.
@@ -14,3 +17,18 @@
 4. Of the methods that would work, the cheapest under the stated costs is used.
 5. A call that fails leaves everything as it was.
 6. The work that's reported is the work that was done.
+
+## Other rules that a user would notice
+- Growing and compacting keep each byte's offset in its page, so that blocks which line up still do.
+  A growth is thus refused if it would only fit by sliding the block within its pages.
+- A join keeps the offsets of at least one of its blocks. The other's change if they didn't line up.
+- A tie in cost goes to the plan that copies fewer bytes, and then to the one that remaps fewer pages.
+- Filling in added bytes and freeing pages aren't counted as work.
+- A block that's placed or moved gets half its length in free addresses on each side, if a gap has
+  that. The room isn't reserved, and later blocks may take it.
+- An empty block has no pages and no address, but remembers the offset that it was made to fit.
+- A region has two more pages than were asked for, which only a copy in progress uses.
+- A region may have up to 2^32 pages, with its table, and 2^48 bytes of addresses. Asking for more
+  memory than the host will give ends the program, like any other allocation.
+- A handle isn't tied to its region. In another region it's refused, or names some other block.
+- A negative size for a new or growing block is the caller's bug, and panics before any change.
