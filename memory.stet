@@ -186,7 +186,11 @@ fn Memory.locate(self, address: Int) -> Int {
   @start_of(@entry(page_of(address, @page_size))) + offset_of(address, @page_size)
 }
 
-fn Memory.rest_of_page(self, address: Int) -> Int { @page_size - offset_of(address, @page_size) }
+fn Memory.rest_of_page(self, address: Int) -> Int {
+  claim 1 <= result <= @page_size
+
+  @page_size - offset_of(address, @page_size)
+}
 
 fn Memory.pop_free(edit self) -> u32 {
   require @free_end > @pool_start
