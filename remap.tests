@@ -212,6 +212,36 @@ test "a join that's refused leaves both blocks" {
   expect blocks.map(block => region.text_of(block)) == ["aaaa", "bbbb", "cccc"]
 }
 
+// Every way of growing or joining ties, at a cost of 0.
+fn region_without_costs(pages: Size) -> Region {
+  costs = Costs { byte_copied: 0, page_mapped: 0, page_remapped: 0, flush: 0 }
+  Region.new(pages, Options { page_size: 4, costs })
+}
+
+test "a tie in cost goes to the growth that copies fewer bytes" {
+  // A copy costs 3 bytes and 2 pages, and a remap costs 2 pages and the flush.
+  (flush, method) = each((u32(3), Method.remap), (u32(4), Method.copy))
+  var region = Region.new(2, Options { page_size: 4, costs: Costs { ..small_costs, flush } })
+  report = region.prepend(region.block_of("abc"), "01")
+  expect report.method == method and report.cost == 5
+}
+
+test "a tie in cost goes to the join that copies fewer bytes, though it remaps more" {
+  var region = region_without_costs(8)
+  left = region.block_of(first_half[..each(9, 11)])
+  right = region.allocate_after(left, 8)
+  report = region.join(left, right)
+  expect report.method == :remap and report.work.bytes_copied == 1
+}
+
+test "a tie in cost and in bytes goes to the join that remaps fewer pages" {
+  var region = region_without_costs(8)
+  (left_size, right_size) = each((16, 4), (4, 16))
+  left = region.allocate(left_size)
+  right = region.allocate(right_size)
+  expect region.join(left, right).work == Work { pages_remapped: 1 }
+}
+
 test "compacting makes room when small blocks have split up the addresses" {
   var region = small_region(8, address_ratio: 1)
   blocks = List.filled_by(8, i => region.block_of("{i}"))

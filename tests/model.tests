@@ -46,6 +46,12 @@ fn World.price(self, work: Work) -> Int {
     + flush
 }
 
+// The least of these is the way to choose. A tie in price goes to the way that copies fewer bytes,
+// and then to the one that remaps fewer pages.
+type Rank = (Int, Int, Int)
+
+fn World.rank(self, work: Work) -> Rank { (@price(work), work.bytes_copied, work.pages_remapped) }
+
 // Every address at which `size` bytes would be clear of the arrays that are in the list.
 fn World.free_addresses(self, size: Int) -> List<Int> {
   taken = @arrays.flat_map(array => @pages_of(array.address, array.bytes.size))
@@ -58,9 +64,9 @@ fn World.free_addresses(self, size: Int) -> List<Int> {
 // `size` bytes that go from one address to another along with their pages.
 data Ride { from: Int, to: Int, size: Int }
 
-// The price of ending up with `size` bytes at `start`, by these rides and by copying the rest of
+// The rank of ending up with `size` bytes at `start`, by these rides and by copying the rest of
 // the `old_size` bytes. It's none if a page table can't do that.
-fn World.price_of(self, rides: [Ride], old_size: Int, start: Int, size: Int) -> Int? {
+fn World.rank_of(self, rides: [Ride], old_size: Int, start: Int, size: Int) -> Rank? {
   var work = Work { bytes_copied: old_size, pages_mapped: @pages_of(start, size).size }
   var filled = Set<Int>()
   for ride in rides {
@@ -74,30 +80,30 @@ fn World.price_of(self, rides: [Ride], old_size: Int, start: Int, size: Int) -> 
     work.bytes_copied -= ride.size
   }
 
-  @price(work)
+  @rank(work)
 }
 
-fn World.cheapest_growth(self, array: Array, front: Int, back: Int) -> Int? {
+fn World.cheapest_growth(self, array: Array, front: Int, back: Int) -> Rank? {
   old_size = array.bytes.size
   size = front + old_size + back
-  var prices = List<Int>()
+  var ranks = List<Rank>()
   for start in @free_addresses(size) {
     if (start + front - array.address) % @options.page_size != 0 { continue }
     for kept in [old_size, 0] {
       ride = Ride { from: array.address, to: start + front, size: kept }
-      if @price_of([ride], old_size, start, size) is some(price) { prices.push(price) }
+      if @rank_of([ride], old_size, start, size) is some(rank) { ranks.push(rank) }
     }
   }
 
-  prices.min()
+  ranks.min()
 }
 
-fn World.cheapest_join(self, left: Array, right: Array) -> Int? {
+fn World.cheapest_join(self, left: Array, right: Array) -> Rank? {
   page_size = @options.page_size
   (a, b) = (left.bytes.size, right.bytes.size)
   tail = min(a, (left.address + a) % page_size)
   head = min(b, (page_size - right.address % page_size) % page_size)
-  var prices = List<Int>()
+  var ranks = List<Rank>()
   for start in @free_addresses(a + b) {
     if (start - left.address) % page_size != 0 and (start + a - right.address) % page_size != 0 {
       continue
@@ -113,11 +119,11 @@ fn World.cheapest_join(self, left: Array, right: Array) -> Int? {
         },
       ]
 
-      if @price_of(rides, a + b, start, a + b) is some(price) { prices.push(price) }
+      if @rank_of(rides, a + b, start, a + b) is some(rank) { ranks.push(rank) }
     }
   }
 
-  prices.min()
+  ranks.min()
 }
 
 // What the region shows
@@ -268,7 +274,7 @@ fn World.grow(edit self) {
   }
 
   report = grow_by(edit @region, array.block, growth, front, back)
-  expect @cheapest_growth(array, front.size, back.size) is some(least) and report.cost == least
+  expect @cheapest_growth(array, front.size, back.size) == @rank(report.work)
   after = @observe(array.block, front + array.bytes + back, array.address)
   expect (after.address + front.size - array.address) % @options.page_size == 0
   @check_report(report, [array], front.size, after)
@@ -285,7 +291,7 @@ fn World.join(edit self) {
   }
 
   report = @region.join(left.block, right.block)
-  expect report.cost == least
+  expect @rank(report.work) == least
   expect @region.size(right.block) fails :no_such_block
   after = @observe(left.block, left.bytes + right.bytes, left.address)
   @check_report(report, [left, right], 0, after)
