@@ -73,7 +73,7 @@ Proved, for calls that return:
 - At the addresses that it's offered, the planner picks the cheapest way to grow or join that it
   knows. Finding those addresses, and the planner's estimate of each way's work, are only tested.
 
-Only tested, by random calls on small regions against plain lists, and by filling a 1 GiB region:
+Only tested, by random calls on small regions against plain lists, and by filling a 4.1 GiB region:
 - Every array keeps its bytes, in order.
 - No physical page is in two arrays, and none is lost.
 - No other address would have been cheaper, and a call is refused only if none would do. That's

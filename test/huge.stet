@@ -5,6 +5,9 @@ import remap { Block, Region, Report }
 
 const mib = 1 << 20
 
+// Past 4 GiB, so that neither the joined array's size nor a place in the region fits in 32 bits.
+const default_size = 4200
+
 // A multiple of 8, so that an exposure is made of whole words, but not of the page size.
 const exposure_size = 4 * mib + 2888
 
@@ -82,7 +85,12 @@ fn many_small_calls(edit region: Region) {
 }
 
 fn main() {
-  size = if Env.args() is [given] { given.to_int() else panic("give a size in MiB") } else { 1024 }
+  size = if Env.args() is [given] {
+    given.to_int() else panic("give a size in MiB")
+  } else {
+    default_size
+  }
+
   pages = size * mib / 4096
   count = (size * mib - 4 * 4096) / exposure_size
   var region = timed("make a region of {size} MiB", () => Region.new(pages))
