@@ -22,17 +22,100 @@ pub fn Pages.is_empty(self) -> Bool { @first == @end }
 
 pub fn Pages.covers(self, inner: Pages) -> Bool { @first <= inner.first and inner.end <= @end }
 
-pub fn page_of(address: Int, page_size: PageSize) -> Int { address >> page_size.trailing_zeros() }
+pub fn page_of(address: Int, page_size: PageSize) -> Int {
+  claim result == page_at(address, page_size)
 
-pub fn offset_of(address: Int, page_size: PageSize) -> Int { address & (page_size - 1) }
+  address >> page_size.trailing_zeros()
+}
+
+pub fn offset_of(address: Int, page_size: PageSize) -> Int {
+  claim result == offset_at(address, page_size)
+
+  prove address & (page_size - 1) == address.floor_mod(page_size)
+  prove address.floor_div(page_size) == page_at(address, page_size)
+  address & (page_size - 1)
+}
 
 // The pages that hold any of the span's bytes. An empty span has none, wherever it starts.
 pub fn Span.pages(self, page_size: PageSize) -> Pages {
+  claim result.first == @first_page(page_size) and result.end == @end_page(page_size)
+
   first = page_of(@start, page_size)
   Pages { first, end: if @is_empty() { first } else { page_of(@end - 1, page_size) + 1 } }
 }
 
 // How many pages `size` bytes need, if they start `offset` bytes into one.
 pub fn page_count(offset: Int, size: Int, page_size: PageSize) -> Int {
+  claim result == pages_needed(offset, size, page_size)
+
   Span { start: offset, end: offset + size }.pages(page_size).count()
+}
+
+// The same arithmetic for claims, by plain division, on numbers of any size.
+
+pub spec fn page_at(address: Int, page_size: PageSize) -> Int {
+  opaque
+
+  claim (result >= 0) == (address >= 0)
+
+  if address >= 0 { address / page_size } else { -1 - (-1 - address) / page_size }
+}
+
+pub spec fn offset_at(address: Int, page_size: PageSize) -> Int {
+  opaque
+
+  claim 0 <= result < page_size
+
+  address - page_at(address, page_size) * page_size
+}
+
+pub spec fn pages_needed(start: Int, size: Int, page_size: PageSize) -> Int {
+  if size == 0 {
+    0
+  } else {
+    page_at(start + size - 1, page_size) + 1 - page_at(start, page_size)
+  }
+}
+
+pub spec fn Span.first_page(self, page_size: PageSize) -> Int { page_at(@start, page_size) }
+
+pub spec fn Span.end_page(self, page_size: PageSize) -> Int {
+  if @start == @end { page_at(@start, page_size) } else { page_at(@end - 1, page_size) + 1 }
+}
+
+pub spec fn Span.touches(self, page: Int, page_size: PageSize) -> Bool {
+  @first_page(page_size) <= page < @end_page(page_size)
+}
+
+pub spec fn Pages.has(self, page: Int) -> Bool { @first <= page < @end }
+
+pub proof fn pages_are_in_order(a: Int, b: Int, page_size: PageSize) {
+  about page_at(a, page_size), page_at(b, page_size)
+  claim if a <= b { page_at(a, page_size) <= page_at(b, page_size) }
+}
+
+// Where `b` is, if it's in the same page as `a` or the next.
+pub proof fn nearby(a: Int, b: Int, page_size: PageSize) {
+  spec offset = offset_at(a, page_size) + b - a
+
+  claim (page_at(b, page_size) == page_at(a, page_size)) == (0 <= offset < page_size)
+  claim (page_at(b, page_size) == page_at(a, page_size) + 1)
+    == (page_size <= offset < 2 * page_size)
+  claim if 0 <= offset < page_size { offset_at(b, page_size) == offset }
+  claim if page_size <= offset < 2 * page_size { offset_at(b, page_size) == offset - page_size }
+}
+
+// A shift by whole pages is one that keeps an address's offset.
+pub proof fn shift_by_pages(address: Int, shift: Int, page_size: PageSize) {
+  claim (offset_at(shift, page_size) == 0)
+    == (offset_at(address + shift, page_size) == offset_at(address, page_size))
+  claim if offset_at(shift, page_size) == 0 {
+    page_at(address + shift, page_size) == page_at(address, page_size) + page_at(shift, page_size)
+  }
+}
+
+pub proof fn address_splits(page: Int, offset: Int, page_size: PageSize) {
+  require 0 <= offset < page_size
+  claim page_at(page * page_size + offset, page_size) == page
+  claim offset_at(page * page_size + offset, page_size) == offset
 }
