@@ -9,7 +9,9 @@
 // rest of it is thus always large enough to park any mapped pages while they change address, and
 // they're a stack at its top. Parking is why old and new addresses may overlap in any way.
 
-import ./spans { PageSize, Pages, Span, offset_of, page_of }
+part proofs/memory
+
+import ./spans { PageSize, Pages, Span, offset_at, offset_of, page_at, page_of }
 
 const entry_size = 4
 const unmapped: u32 = 0
@@ -29,10 +31,69 @@ pub unique type Memory {
   // The free pages' entries are in pool_start..free_end, and the parked in parked_start..pool_end.
   free_end: Int,
   parked_start: Int,
+
+  // The same entries as lists, for proofs. The top of `free` is last, and that of `parked` first.
+  pub readonly table: ProofOnly<List<u32>>,
+  pub readonly free: ProofOnly<List<u32>>,
+  pub readonly parked: ProofOnly<List<u32>>,
+
+  // The physical pages that come after the pool.
+  pub readonly data_pages: ProofOnly<Pages>,
 }
+  // Each data page is in exactly one place, and no entry names any other page.
+  claim @has_each_page_once()
+  claim @mapped_count() + @free.size + @parked.size == @data_pages.count()
+
+  // The lists are what the region holds.
+  claim @table.size == @address_pages and @pool_start == @address_pages * entry_size
+  claim @pool_end == @pool_start + @data_pages.count() * entry_size
+  claim @free_end == @pool_start + @free.size * entry_size
+  claim @parked_start == @pool_end - @parked.size * entry_size
+  claim @pool_end <= @data_pages.first * @page_size and @bytes.size == @data_pages.end * @page_size
+  claim is_stored(@table, @bytes, 0)
+  claim is_stored(@free, @bytes, @pool_start) and is_stored(@parked, @bytes, @parked_start)
+
+spec fn Memory.has_each_page_once(self) -> Bool {
+  each_page_once(@table, @free, @parked, @data_pages)
+}
+
+spec fn each_page_once(table: [u32], free: [u32], parked: [u32], data_pages: Pages) -> Bool {
+  opaque
+
+  free.count_of(unmapped) == 0 and parked.count_of(unmapped) == 0 and every page: u32 {
+    page == unmapped
+      or table.count_of(page) + free.count_of(page) + parked.count_of(page)
+        == Int(data_pages.has(page))
+  }
+}
+
+spec fn is_stored(entries: [u32], bytes: [u8], at: Int) -> Bool {
+  opaque
+
+  0 <= at
+    and at + entries.size * entry_size <= bytes.size
+    and every i in 0..entries.size { bytes.load_le32(at + i * entry_size) == entries[i] }
+}
+
+pub spec fn Memory.mapped_count(self) -> Int { @table.size - @table.count_of(unmapped) }
+
+pub spec fn Memory.entry_at(self, page: Int) -> u32 {
+  if 0 <= page < @table.size { @table[page] } else { unmapped }
+}
+
+pub spec fn Memory.has_page(self, page: Int) -> Bool { @entry_at(page) != unmapped }
 
 // Returns none if an entry couldn't name every page, or an Int every address.
 pub fn Memory.new(page_size: PageSize, pages: Size, address_pages: Size) -> Memory? {
+  claim if result is some(memory) {
+    memory.page_size == page_size
+      and memory.address_pages == address_pages
+      and memory.parked.is_empty()
+      and memory.free.size == pages + spare_pages
+      and memory.table.count_of(unmapped) == address_pages
+      and every page in 0..address_pages { not memory.has_page(page) }
+  }
+
   data_pages = pages + spare_pages
   pool_start = address_pages * entry_size
   pool_end = pool_start + data_pages * entry_size
@@ -40,8 +101,18 @@ pub fn Memory.new(page_size: PageSize, pages: Size, address_pages: Size) -> Memo
   if all_pages > max_pages or max(all_pages, address_pages) > (1 << 48) / page_size { return none }
 
   var bytes = List.filled(all_pages * page_size, u8(0))
+  spec table = zeros(address_pages)
+  spec var free: List<u32> = []
   for i in 0..data_pages {
+    invariant bytes.size == all_pages * page_size and free.size == i
+    invariant every at in 0..pool_start { bytes[at] == 0 }
+    invariant is_stored(free, bytes, pool_start)
+    invariant every page: u32 {
+      free.count_of(page) == Int(all_pages - i <= page < all_pages)
+    }
+
     bytes.store_le32(pool_start + i * entry_size, u32(all_pages - 1 - i))
+    spec free = free + [u32(all_pages - 1 - i)]
   }
 
   Memory {
@@ -52,10 +123,18 @@ pub fn Memory.new(page_size: PageSize, pages: Size, address_pages: Size) -> Memo
     pool_end,
     free_end: pool_end,
     parked_start: pool_end,
+    table: proof_only(table),
+    free: proof_only(free),
+    parked: proof_only([]),
+    data_pages: proof_only(Pages { first: all_pages - data_pages, end: all_pages }),
   }
 }
 
-pub fn Memory.free_pages(self) -> Int { (@free_end - @pool_start) / entry_size - spare_pages }
+pub fn Memory.free_pages(self) -> Int {
+  claim result == @free.size - spare_pages
+
+  (@free_end - @pool_start) / entry_size - spare_pages
+}
 
 // Returns where in the region a virtual address leads, or none if it's unmapped.
 pub fn Memory.translate(self, address: Int) -> Int? {
@@ -67,10 +146,29 @@ pub fn Memory.translate(self, address: Int) -> Int? {
 // Gives a free page to each of these that has none, and returns how many that was. The pages
 // aren't cleared.
 pub fn Memory.map_missing(edit self, pages: Pages) -> Int {
+  proved require pages.is_empty() or pages.end <= @address_pages
+  claim result == old @free.size - @free.size
+  claim every page: Int {
+    if (old self).has_page(page) {
+      @entry_at(page) == (old self).entry_at(page)
+    } else {
+      @has_page(page) == pages.has(page)
+    }
+  }
+
   var mapped = 0
   for page in pages.first..pages.end {
+    invariant mapped == old @free.size - @free.size
+    invariant every other: Int {
+      if (old self).has_page(other) {
+        @entry_at(other) == (old self).entry_at(other)
+      } else {
+        @has_page(other) == (pages.first <= other < page)
+      }
+    }
+
     if @entry(page) == unmapped {
-      @bytes.store_le32(page * entry_size, @pop_free())
+      @map_page(page)
       mapped += 1
     }
   }
@@ -79,24 +177,74 @@ pub fn Memory.map_missing(edit self, pages: Pages) -> Int {
 }
 
 pub fn Memory.unmap(edit self, pages: Pages) {
+  proved require @has_pages(pages)
+  claim @free.size == old @free.size + pages.count()
+  claim @is_table_without(old self, pages)
+
   // Going backward lets the next user have the pages in the same order.
-  for page in reverse pages.first..pages.end { @push_free(@entry(page)) }
-  @entries(pages).fill(0)
+  for page in reverse pages.first..pages.end {
+    invariant @free.size == old @free.size + pages.end - page
+    invariant every other: Int {
+      @entry_at(other)
+        == if page <= other < pages.end { unmapped } else { (old self).entry_at(other) }
+    }
+
+    @unmap_page(page)
+  }
+}
+
+pub spec fn Memory.has_pages(self, pages: Pages) -> Bool {
+  every page in pages.first..pages.end { @has_page(page) }
+}
+
+pub spec fn Memory.is_table_without(self, before: Memory, pages: Pages) -> Bool {
+  every page: Int {
+    @entry_at(page) == if pages.has(page) { unmapped } else { before.entry_at(page) }
+  }
 }
 
 // Takes these pages out of the table, and puts them on top of the parked ones, first page on top.
 pub fn Memory.park(edit self, pages: Pages) {
+  proved require @has_pages(pages)
+  claim @is_table_without(old self, pages)
+  claim @parked.size == old @parked.size + pages.count()
+  claim every i in 0..@parked.size {
+    @parked[i]
+      == if i < pages.count() {
+        (old self).entry_at(pages.first + i)
+      } else {
+        (old @parked)[i - pages.count()]
+      }
+  }
+
+  if pages.is_empty() { return }
+  prove @has_page(pages.end - 1)
+  spec moved = @table[pages.first..pages.end]
+  proof parking_keeps_pages(@table, @free, @parked, @data_pages, pages)
   size = pages.count() * entry_size
   @parked_start -= size
   @bytes.copy_items(pages.first * entry_size, @parked_start, size)
-  @entries(pages).fill(0)
+  @bytes[pages.first * entry_size..pages.end * entry_size].fill(0)
+  @parked = proof_only(moved + @parked)
+  @table = proof_only(spliced(@table, pages.first, zeros(pages.count())))
 }
 
 // Maps the top parked pages at these virtual pages, without touching their data.
 pub fn Memory.unpark(edit self, pages: Pages) {
+  proved require pages.count() <= @parked.size and pages.end <= @address_pages
+  proved require every page in pages.first..pages.end { not @has_page(page) }
+  claim @parked == (old @parked)[pages.count()..]
+  claim every page: Int {
+    @entry_at(page)
+      == if pages.has(page) { (old @parked)[page - pages.first] } else { (old self).entry_at(page) }
+  }
+
+  proof unparking_keeps_pages(@table, @free, @parked, @data_pages, pages)
   size = pages.count() * entry_size
   @bytes.copy_items(@parked_start, pages.first * entry_size, size)
   @parked_start += size
+  @table = proof_only(spliced(@table, pages.first, @parked[..pages.count()]))
+  @parked = proof_only(@parked[pages.count()..])
 }
 
 // Copies the bytes that were at `source`, whose pages are the top parked ones, to the address `to`.
@@ -119,8 +267,7 @@ pub fn Memory.copy_parked(edit self, source: Span, to: Int) -> Int {
       @bytes.copy_items(from + first_size, @locate(target.start + first_size), size - first_size)
     }
 
-    @parked_start += entry_size
-    @push_free(entry)
+    @free_top_parked()
     done += size
   }
 
@@ -163,17 +310,17 @@ pub fn Memory.write(edit self, address: Int, bytes: [u8]) {
 
 pub fn Memory.clear(edit self, span: Span) { @edit_pieces(span, (_, edit piece) => piece.fill(0)) }
 
-fn Memory.entry(self, page: Int) -> u32 { @bytes.load_le32(page * entry_size) }
+fn Memory.entry(self, page: Int) -> u32 {
+  claim if page < @address_pages { result == @entry_at(page) }
+
+  @bytes.load_le32(page * entry_size)
+}
 
 // Whether every address from `first` to `last`, inclusive, leads to a page.
 fn Memory.is_mapped(self, first: Int, last: Int) -> Bool {
   every page in page_of(first, @page_size)..=page_of(last, @page_size) {
     page < @address_pages and @entry(page) != unmapped
   }
-}
-
-fn Memory.entries(self, pages: Pages) -> edit [u8] {
-  @bytes[pages.first * entry_size..pages.end * entry_size]
 }
 
 fn Memory.start_of(self, entry: u32) -> Int {
@@ -192,16 +339,41 @@ fn Memory.rest_of_page(self, address: Int) -> Int {
   @page_size - offset_of(address, @page_size)
 }
 
-fn Memory.pop_free(edit self) -> u32 {
+fn Memory.map_page(edit self, page: Int) {
   require @free_end > @pool_start
+  proved require 0 <= page < @address_pages and not @has_page(page)
+  claim @has_page(page) and @free.size == old @free.size - 1
+  claim every other: Int {
+    other == page or @entry_at(other) == (old self).entry_at(other)
+  }
 
   @free_end -= entry_size
-  @bytes.load_le32(@free_end)
+  @bytes.store_le32(page * entry_size, @bytes.load_le32(@free_end))
+  @table = proof_only(@table.with_item_at(page, @free[@free.size - 1]))
+  @free = proof_only(@free[..@free.size - 1])
 }
 
-fn Memory.push_free(edit self, entry: u32) {
-  require entry != unmapped, @free_end < @parked_start
+fn Memory.unmap_page(edit self, page: Int) {
+  proved require @has_page(page)
+  claim not @has_page(page) and @free.size == old @free.size + 1
+  claim every other: Int {
+    other == page or @entry_at(other) == (old self).entry_at(other)
+  }
 
-  @bytes.store_le32(@free_end, entry)
+  @bytes.store_le32(@free_end, @entry(page))
   @free_end += entry_size
+  @bytes.store_le32(page * entry_size, unmapped)
+  @free = proof_only(@free + [@table[page]])
+  @table = proof_only(@table.with_item_at(page, unmapped))
+}
+
+fn Memory.free_top_parked(edit self) {
+  proved require not @parked.is_empty()
+  claim @parked == (old @parked)[1..] and @free.size == old @free.size + 1
+
+  @bytes.store_le32(@free_end, @bytes.load_le32(@parked_start))
+  @free_end += entry_size
+  @parked_start += entry_size
+  @free = proof_only(@free + [@parked[0]])
+  @parked = proof_only(@parked[1..])
 }
