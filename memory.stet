@@ -11,7 +11,9 @@
 
 part proofs/memory
 
-import ./spans { PageSize, Pages, Span, offset_at, offset_of, page_at, page_of }
+import ./spans {
+  PageSize, Pages, Span, nearby, offset_at, offset_of, page_at, page_of, pages_needed,
+}
 
 const entry_size = 4
 const unmapped: u32 = 0
@@ -39,6 +41,9 @@ pub unique type Memory {
 
   // The physical pages that come after the pool.
   pub readonly data_pages: ProofOnly<Pages>,
+
+  // The data pages' bytes, at their places in `bytes`. A change to the table leaves this alone.
+  pub readonly data: ProofOnly<List<u8>>,
 }
   // Each data page is in exactly one place, and no entry names any other page.
   claim @has_each_page_once()
@@ -52,36 +57,7 @@ pub unique type Memory {
   claim @pool_end <= @data_pages.first * @page_size and @bytes.size == @data_pages.end * @page_size
   claim is_stored(@table, @bytes, 0)
   claim is_stored(@free, @bytes, @pool_start) and is_stored(@parked, @bytes, @parked_start)
-
-spec fn Memory.has_each_page_once(self) -> Bool {
-  each_page_once(@table, @free, @parked, @data_pages)
-}
-
-spec fn each_page_once(table: [u32], free: [u32], parked: [u32], data_pages: Pages) -> Bool {
-  opaque
-
-  free.count_of(unmapped) == 0 and parked.count_of(unmapped) == 0 and every page: u32 {
-    page == unmapped
-      or table.count_of(page) + free.count_of(page) + parked.count_of(page)
-        == Int(data_pages.has(page))
-  }
-}
-
-spec fn is_stored(entries: [u32], bytes: [u8], at: Int) -> Bool {
-  opaque
-
-  0 <= at
-    and at + entries.size * entry_size <= bytes.size
-    and every i in 0..entries.size { bytes.load_le32(at + i * entry_size) == entries[i] }
-}
-
-pub spec fn Memory.mapped_count(self) -> Int { @table.size - @table.count_of(unmapped) }
-
-pub spec fn Memory.entry_at(self, page: Int) -> u32 {
-  if 0 <= page < @table.size { @table[page] } else { unmapped }
-}
-
-pub spec fn Memory.has_page(self, page: Int) -> Bool { @entry_at(page) != unmapped }
+  claim agree_from(@pool_end, @data, @bytes)
 
 // Returns none if an entry couldn't name every page, or an Int every address.
 pub fn Memory.new(page_size: PageSize, pages: Size, address_pages: Size) -> Memory? {
@@ -115,6 +91,7 @@ pub fn Memory.new(page_size: PageSize, pages: Size, address_pages: Size) -> Memo
     spec free = free + [u32(all_pages - 1 - i)]
   }
 
+  spec data = bytes
   Memory {
     page_size,
     address_pages,
@@ -127,6 +104,7 @@ pub fn Memory.new(page_size: PageSize, pages: Size, address_pages: Size) -> Memo
     free: proof_only(free),
     parked: proof_only([]),
     data_pages: proof_only(Pages { first: all_pages - data_pages, end: all_pages }),
+    data: proof_only(data),
   }
 }
 
@@ -138,8 +116,14 @@ pub fn Memory.free_pages(self) -> Int {
 
 // Returns where in the region a virtual address leads, or none if it's unmapped.
 pub fn Memory.translate(self, address: Int) -> Int? {
+  claim (result is not none) == @has_address(address)
+  claim if result is some(place) {
+    place == @place_of(address) and @bytes.get(place) == @byte_at(address)
+  }
+
   page = page_of(address, @page_size)
   if not 0 <= page < @address_pages or @entry(page) == unmapped { return none }
+  proof piece_is_data(self, address, 1)
   @locate(address)
 }
 
@@ -193,16 +177,6 @@ pub fn Memory.unmap(edit self, pages: Pages) {
   }
 }
 
-pub spec fn Memory.has_pages(self, pages: Pages) -> Bool {
-  every page in pages.first..pages.end { @has_page(page) }
-}
-
-pub spec fn Memory.is_table_without(self, before: Memory, pages: Pages) -> Bool {
-  every page: Int {
-    @entry_at(page) == if pages.has(page) { unmapped } else { before.entry_at(page) }
-  }
-}
-
 // Takes these pages out of the table, and puts them on top of the parked ones, first page on top.
 pub fn Memory.park(edit self, pages: Pages) {
   proved require @has_pages(pages)
@@ -250,28 +224,106 @@ pub fn Memory.unpark(edit self, pages: Pages) {
 // Copies the bytes that were at `source`, whose pages are the top parked ones, to the address `to`.
 // It frees those pages and maps the missing new ones as it goes, and returns how many it mapped.
 pub fn Memory.copy_parked(edit self, source: Span, to: Int) -> Int {
+  spec first = source.first_page(old @page_size)
+  spec count = source.end_page(old @page_size) - first
+
+  proved require count <= @parked.size and to >= 0
+  proved require source.is_empty() or page_at(to + source.size() - 1, @page_size) < @address_pages
+  claim result == old @free.size + count - @free.size
+  claim @parked == (old @parked)[count..]
+  claim @has_mapped(old self, to, source.size())
+  claim @has_copied(old self, source.start, to, source.size())
+  claim @keeps_data_except(old self, to, source.size())
+
   var done = 0, mapped = 0
+  spec var freed = 0
   while done < source.size() {
     decreases source.size() - done
-
-    entry = @bytes.load_le32(@parked_start)
-    from = @start_of(entry) + offset_of(source.start + done, @page_size)
-    size = min(source.size() - done, @rest_of_page(from))
-    target = Span { start: to + done, end: to + done + size }
-    mapped += @map_missing(target.pages(@page_size))
-
-    // One old page's bytes land in at most two new ones.
-    first_size = min(size, @rest_of_page(target.start))
-    @bytes.copy_items(from, @locate(target.start), first_size)
-    if first_size < size {
-      @bytes.copy_items(from + first_size, @locate(target.start + first_size), size - first_size)
+    invariant 0 <= done <= source.size() and 0 <= freed <= count
+    invariant if done < source.size() {
+      page_at(source.start + done, @page_size) == first + freed
+    } else {
+      freed == count
     }
 
-    @free_top_parked()
+    invariant mapped == old @free.size + freed - @free.size
+    invariant @parked == (old @parked)[freed..]
+    invariant @has_mapped(old self, to, done)
+    invariant @has_copied(old self, source.start, to, done)
+    invariant @keeps_data_except(old self, to, done)
+
+    from = source.start + done
+    size = min(source.size() - done, @rest_of_page(from))
+    proof nearby(from, from + size, @page_size)
+    proof nearby(from, from + size - 1, @page_size)
+    spec before = self
+    mapped += @copy_top_parked(from, to + done, size)
+    proof copies_add_up(old self, before, self, source.start, to, done, size, freed)
+    spec freed += 1
     done += size
   }
 
   mapped
+}
+
+// Does that for one old page, whose bytes land in at most two new ones.
+fn Memory.copy_top_parked(edit self, from: Int, to: Int, size: Int) -> Int {
+  proved require not @parked.is_empty() and 0 < size <= @page_size - offset_at(from, @page_size)
+  proved require to >= 0 and page_at(to + size - 1, @page_size) < @address_pages
+  claim result == old @free.size + 1 - @free.size
+  claim @parked == (old @parked)[1..]
+  claim @has_mapped(old self, to, size)
+  claim @has_copied(old self, from, to, size)
+  claim @keeps_data_except(old self, to, size)
+
+  mapped = @map_missing(Span { start: to, end: to + size }.pages(@page_size))
+  offset = offset_of(from, @page_size)
+  first_size = min(size, @rest_of_page(to))
+  proof nearby(to, to + first_size, @page_size)
+  prove every address in to..to + size { @has_address(address) }
+  prove every address in to..to + size { @entry_for(address) != @parked[0] } by {
+    pages_are_distinct(self, page_at(address, @page_size))
+  }
+
+  prove every address in from..from + size {
+    page_at(address, @page_size) == page_at(from, @page_size)
+      and offset_at(address, @page_size) == offset + address - from
+  } by {
+    nearby(from, address, @page_size)
+  }
+
+  @copy_piece(offset, to, first_size)
+  if first_size < size {
+    @copy_piece(offset + first_size, to + first_size, size - first_size)
+  }
+
+  prove every address in to..to + size {
+    @byte_at(address) == (old self).byte_in(@parked[0], offset + address - to)
+  }
+
+  @free_top_parked()
+  mapped
+}
+
+// Copies from an offset in the top parked page to addresses that are all in one page.
+fn Memory.copy_piece(edit self, offset: Int, to: Int, size: Int) {
+  proved require not @parked.is_empty() and 0 <= offset and offset + size <= @page_size
+  proved require @is_piece(to, size)
+  claim every address in to..to + size {
+    @byte_at(address) == (old self).byte_in(@parked[0], offset + address - to)
+  }
+
+  claim @keeps_data_except(old self, to, size)
+
+  from = @start_of(@bytes.load_le32(@parked_start)) + offset
+  at = @locate(to)
+  proof parked_page_is_data(self, offset)
+  proof piece_is_data(self, to, size)
+  spec piece = @bytes[from..from + size]
+  prove every i in 0..size { piece[i] == @byte_in(@parked[0], offset + i) }
+  @bytes.copy_items(from, at, size)
+  @data = proof_only(spliced(@data, at, piece))
+  proof piece_is_written(old self, @data, to, piece)
 }
 
 // Calls `visit` with the span's bytes in order, one page's worth at a time.
@@ -280,35 +332,104 @@ pub fn Memory.each_piece<E>(self, span: Span, visit: fn([u8]) fails E) fails E {
   while address < span.end {
     decreases span.end - address
 
-    at = @locate(address)
-    size = min(span.end - address, @rest_of_page(address))
-    visit(@bytes[at..at + size])
-    address += size
+    piece = @piece_at(address, span.end)
+    visit(piece)
+    address += piece.size
   }
 }
 
-// The same, for changing them. `change` is also told how far into the span each piece starts.
-pub fn Memory.edit_pieces(edit self, span: Span, change: fn(Int, edit [u8])) {
-  var address = span.start
-  while address < span.end {
-    decreases span.end - address
+pub fn Memory.read(self, span: Span) -> List<u8> {
+  proved require every at in span.start..span.end { @has_address(at) }
+  claim result == @bytes_in(span)
 
-    at = @locate(address)
-    size = min(span.end - address, @rest_of_page(address))
-    change(address - span.start, edit @bytes[at..at + size])
-    address += size
+  var bytes = List<u8>()
+  bytes.reserve_exact(span.size())
+  while bytes.size < span.size() {
+    decreases span.size() - bytes.size
+    invariant bytes.size <= span.size()
+    invariant every i, byte in bytes { byte == @byte_at(span.start + i) }
+
+    bytes.extend(@piece_at(span.start + bytes.size, span.end))
   }
+
+  bytes
+}
+
+// Lends the bytes from `address` up to `end`, or to the end of its page if that comes first.
+fn Memory.piece_at(self, address: Int, end: Int) -> [u8] {
+  require address < end
+  claim 1 <= result.size <= min(end - address, @page_size)
+  claim if @has_address(address) {
+    every i, byte in result { byte == @byte_at(address + i) }
+  }
+
+  at = @locate(address)
+  size = min(end - address, @rest_of_page(address))
+  proof if @has_address(address) { piece_is_data(self, address, size) }
+  @bytes[at..at + size]
 }
 
 // allow(slow-guard): the require reads one entry for each page that's about to be written.
 pub fn Memory.write(edit self, address: Int, bytes: [u8]) {
   require bytes.is_empty() or @is_mapped(address, address + bytes.size - 1)
+  proved require every at in address..address + bytes.size { @has_address(at) }
+  claim every at in address..address + bytes.size { @byte_at(at) == bytes[at - address] }
+  claim @keeps_data_except(old self, address, bytes.size)
 
-  span = Span { start: address, end: address + bytes.size }
-  @edit_pieces(span, (at, edit piece) => piece.copy_from(bytes[at..at + piece.size]))
+  var done = 0
+  while done < bytes.size {
+    decreases bytes.size - done
+    invariant 0 <= done <= bytes.size
+    invariant every at in address..address + done { @byte_at(at) == bytes[at - address] }
+    invariant @keeps_data_except(old self, address, done)
+
+    size = min(bytes.size - done, @rest_of_page(address + done))
+    @write_piece(address + done, bytes[done..done + size])
+    done += size
+  }
 }
 
-pub fn Memory.clear(edit self, span: Span) { @edit_pieces(span, (_, edit piece) => piece.fill(0)) }
+fn Memory.write_piece(edit self, address: Int, bytes: [u8]) {
+  proved require @is_piece(address, bytes.size)
+  claim every at in address..address + bytes.size { @byte_at(at) == bytes[at - address] }
+  claim @keeps_data_except(old self, address, bytes.size)
+
+  at = @locate(address)
+  proof piece_is_data(self, address, bytes.size)
+  @bytes[at..at + bytes.size].copy_from(bytes)
+  @data = proof_only(spliced(@data, at, bytes))
+  proof piece_is_written(old self, @data, address, bytes)
+}
+
+pub fn Memory.clear(edit self, span: Span) {
+  proved require every at in span.start..span.end { @has_address(at) }
+  claim every at in span.start..span.end { @byte_at(at) == 0 }
+  claim @keeps_data_except(old self, span.start, span.size())
+
+  var address = span.start
+  while address < span.end {
+    decreases span.end - address
+    invariant span.start <= address <= span.end
+    invariant every at in span.start..address { @byte_at(at) == 0 }
+    invariant @keeps_data_except(old self, span.start, address - span.start)
+
+    size = min(span.end - address, @rest_of_page(address))
+    @clear_piece(address, size)
+    address += size
+  }
+}
+
+fn Memory.clear_piece(edit self, address: Int, size: Int) {
+  proved require @is_piece(address, size)
+  claim every at in address..address + size { @byte_at(at) == 0 }
+  claim @keeps_data_except(old self, address, size)
+
+  at = @locate(address)
+  proof piece_is_data(self, address, size)
+  @bytes[at..at + size].fill(0)
+  @data = proof_only(spliced(@data, at, repeated_byte(0, size)))
+  proof piece_is_written(old self, @data, address, repeated_byte(0, size))
+}
 
 fn Memory.entry(self, page: Int) -> u32 {
   claim if page < @address_pages { result == @entry_at(page) }
@@ -325,16 +446,20 @@ fn Memory.is_mapped(self, first: Int, last: Int) -> Bool {
 
 fn Memory.start_of(self, entry: u32) -> Int {
   require entry != unmapped
+  claim result == place_in(entry, 0, @page_size)
 
   Int(entry) * @page_size
 }
 
 fn Memory.locate(self, address: Int) -> Int {
+  claim if @has_address(address) { result == @place_of(address) }
+
   @start_of(@entry(page_of(address, @page_size))) + offset_of(address, @page_size)
 }
 
 fn Memory.rest_of_page(self, address: Int) -> Int {
   claim 1 <= result <= @page_size
+  claim result == @page_size - offset_at(address, @page_size)
 
   @page_size - offset_of(address, @page_size)
 }
@@ -376,4 +501,139 @@ fn Memory.free_top_parked(edit self) {
   @parked_start += entry_size
   @free = proof_only(@free + [@parked[0]])
   @parked = proof_only(@parked[1..])
+}
+
+// The terms that the claims use.
+
+spec fn Memory.has_each_page_once(self) -> Bool {
+  each_page_once(@table, @free, @parked, @data_pages)
+}
+
+spec fn each_page_once(table: [u32], free: [u32], parked: [u32], data_pages: Pages) -> Bool {
+  opaque
+
+  free.count_of(unmapped) == 0 and parked.count_of(unmapped) == 0 and every page: u32 {
+    page == unmapped
+      or table.count_of(page) + free.count_of(page) + parked.count_of(page)
+        == Int(data_pages.has(page))
+  }
+}
+
+spec fn is_stored(entries: [u32], bytes: [u8], at: Int) -> Bool {
+  opaque
+
+  0 <= at
+    and at + entries.size * entry_size <= bytes.size
+    and every i in 0..entries.size { bytes.load_le32(at + i * entry_size) == entries[i] }
+}
+
+spec fn agree_from(start: Int, a: [u8], b: [u8]) -> Bool {
+  opaque
+
+  0 <= start and a.size == b.size and every at in start..a.size { a[at] == b[at] }
+}
+
+pub spec fn Memory.mapped_count(self) -> Int { @table.size - @table.count_of(unmapped) }
+
+pub spec fn Memory.entry_at(self, page: Int) -> u32 {
+  if 0 <= page < @table.size { @table[page] } else { unmapped }
+}
+
+pub spec fn Memory.has_page(self, page: Int) -> Bool { @entry_at(page) != unmapped }
+
+// Where in the region the byte at this offset in this physical page is.
+pub spec fn place_in(entry: u32, offset: Int, page_size: PageSize) -> Int {
+  opaque
+
+  Int(entry) * page_size + offset
+}
+
+pub spec fn Memory.byte_in(self, entry: u32, offset: Int) -> u8 {
+  byte_of_page(@data, entry, offset, @page_size)
+}
+
+pub spec fn byte_of_page(data: [u8], entry: u32, offset: Int, page_size: PageSize) -> u8 {
+  opaque
+
+  data.get(place_in(entry, offset, page_size)) else 0
+}
+
+pub spec fn Memory.entry_for(self, address: Int) -> u32 { @entry_at(page_at(address, @page_size)) }
+
+pub spec fn Memory.has_address(self, address: Int) -> Bool { @entry_for(address) != unmapped }
+
+pub spec fn Memory.has_span(self, span: Span) -> Bool {
+  every page in span.first_page(@page_size)..span.end_page(@page_size) { @has_page(page) }
+}
+
+// Where in the region a mapped address leads, and what's there.
+pub spec fn Memory.place_of(self, address: Int) -> Int {
+  place_in(@entry_for(address), offset_at(address, @page_size), @page_size)
+}
+
+pub spec fn Memory.byte_at(self, address: Int) -> u8 {
+  @byte_in(@entry_for(address), offset_at(address, @page_size))
+}
+
+pub spec fn Memory.bytes_in(self, span: Span) -> [u8] {
+  opaque
+
+  claim result.size == span.size()
+  claim every i, byte in result { byte == @byte_at(span.start + i) }
+
+  range_list(span.start, span.end).map(address => @byte_at(address))
+}
+
+pub spec fn Memory.has_pages(self, pages: Pages) -> Bool {
+  every page in pages.first..pages.end { @has_page(page) }
+}
+
+pub spec fn Memory.is_table_without(self, before: Memory, pages: Pages) -> Bool {
+  every page: Int {
+    @entry_at(page) == if pages.has(page) { unmapped } else { before.entry_at(page) }
+  }
+}
+
+// Every page that was mapped still is, and so is each that these addresses are in, but no other.
+pub spec fn Memory.has_mapped(self, before: Memory, start: Int, size: Int) -> Bool {
+  spec first = page_at(start, @page_size)
+  every page: Int {
+    if before.has_page(page) {
+      @entry_at(page) == before.entry_at(page)
+    } else {
+      @has_page(page) == (first <= page < first + pages_needed(start, size, @page_size))
+    }
+  }
+}
+
+// The bytes at `to` are those that were at `from`, whose pages were the top parked ones. Each is in
+// another physical page than it was.
+pub spec fn Memory.has_copied(self, before: Memory, from: Int, to: Int, size: Int) -> Bool {
+  every address in to..to + size {
+    source = address - to + from
+    entry = before.parked_at(page_at(source, @page_size) - page_at(from, @page_size))
+    @byte_at(address) == before.byte_in(entry, offset_at(source, @page_size))
+      and @entry_for(address) != entry
+  }
+}
+
+pub spec fn Memory.parked_at(self, depth: Int) -> u32 {
+  if 0 <= depth < @parked.size { @parked[depth] } else { unmapped }
+}
+
+// No other address that was mapped has changed its byte, and nor has any page that's still parked.
+pub spec fn Memory.keeps_data_except(self, before: Memory, start: Int, size: Int) -> Bool {
+  (every address: Int {
+    if before.has_address(address) and not start <= address < start + size {
+      @byte_at(address) == before.byte_at(address)
+    }
+  })
+    and every entry in @parked {
+      every offset in 0..@page_size { @byte_in(entry, offset) == before.byte_in(entry, offset) }
+    }
+}
+
+// These addresses are all in one page, which is mapped.
+spec fn Memory.is_piece(self, address: Int, size: Int) -> Bool {
+  @has_address(address) and 0 <= size <= @page_size - offset_at(address, @page_size)
 }

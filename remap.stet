@@ -121,11 +121,7 @@ pub fn Region.address(self, block: Block) -> Int? fails Refusal {
 
 // Returns a copy of `size` bytes, from `at` on.
 pub fn Region.read(self, block: Block, at: Int, size: Int) -> List<u8> fails Refusal {
-  part = @part_of(block, at, size)
-  var bytes = List<u8>()
-  bytes.reserve_exact(size)
-  @memory.each_piece(part, piece => bytes.extend(piece))
-  bytes
+  @memory.read(@part_of(block, at, size))
 }
 
 // Lends the same bytes to `visit` without copying them, in order and at most a page at a time.

@@ -89,3 +89,193 @@ proof fn unparking_keeps_pages(
     splice_counts(table, pages.first, moved, page)
   }
 }
+
+// A mapped page is a data page, and no other entry of the table or the parked stack names it.
+pub proof fn pages_are_distinct(memory: Memory, page: Int) {
+  require memory.has_page(page)
+
+  spec entry = memory.entry_at(page)
+  claim memory.data_pages.has(entry)
+  claim every other: Int { other == page or memory.entry_at(other) != entry }
+  claim not memory.parked.has(entry) and not memory.free.has(entry)
+
+  count_of_positive(memory.table, entry)
+  count_of_positive(memory.free, entry)
+  count_of_positive(memory.parked, entry)
+  prove memory.table.count_of(entry) + memory.free.count_of(entry) + memory.parked.count_of(entry)
+    == Int(memory.data_pages.has(entry))
+  prove every other in 0..memory.table.size { other == page or memory.table[other] != entry } by {
+    count_of_repeated(memory.table, min(other, page), max(other, page))
+  }
+}
+
+proof fn parked_page_is_data(memory: Memory, offset: Int) {
+  require not memory.parked.is_empty()
+
+  spec start = place_in(memory.parked[0], 0, memory.page_size)
+  claim memory.bytes.load_le32(memory.parked_start) == memory.parked[0]
+  claim memory.pool_end <= start and start + memory.page_size <= memory.bytes.size
+  claim every at in start..start + memory.page_size {
+    memory.bytes[at] == memory.byte_in(memory.parked[0], at - start)
+  }
+
+  count_of_positive(memory.parked, memory.parked[0])
+  prove memory.data_pages.has(memory.parked[0])
+  page_is_data(memory, memory.parked[0])
+}
+
+proof fn page_is_data(memory: Memory, entry: u32) {
+  require memory.data_pages.has(entry)
+
+  spec start = place_in(entry, 0, memory.page_size)
+  claim memory.pool_end <= start and start + memory.page_size <= memory.bytes.size
+  claim every at in start..start + memory.page_size {
+    memory.bytes[at] == memory.byte_in(entry, at - start)
+  }
+
+  scaling_keeps_order(memory.data_pages.first, entry, memory.page_size)
+  scaling_keeps_order(entry, memory.data_pages.end, memory.page_size)
+}
+
+// The places that a piece's addresses lead to are next to each other, in a data page.
+proof fn piece_is_data(memory: Memory, address: Int, size: Int) {
+  require memory.is_piece(address, size)
+
+  spec at = memory.place_of(address)
+  claim memory.pool_end <= at and at + size <= memory.bytes.size
+  claim every other in address..address + size {
+    memory.byte_at(other) == memory.bytes[at + other - address]
+  }
+
+  pages_are_distinct(memory, page_at(address, memory.page_size))
+  page_is_data(memory, memory.entry_for(address))
+  prove at
+    == place_in(memory.entry_for(address), 0, memory.page_size)
+      + offset_at(address, memory.page_size)
+  prove every other in address..address + size {
+    memory.byte_at(other) == memory.bytes[at + other - address]
+  } by {
+    nearby(address, other, memory.page_size)
+  }
+}
+
+// Writing inside one physical page changes no other.
+proof fn splice_is_in_page(
+  data: [u8],
+  entry: u32,
+  offset: Int,
+  piece: [u8],
+  other: u32,
+  at: Int,
+  page_size: PageSize,
+) {
+  spec start = place_in(entry, offset, page_size)
+
+  require 0 <= offset and offset + piece.size <= page_size and 0 <= at < page_size
+  require 0 <= start and start + piece.size <= data.size
+
+  claim byte_of_page(spliced(data, start, piece), other, at, page_size)
+    == if other == entry and offset <= at < offset + piece.size {
+      piece[at - offset]
+    } else {
+      byte_of_page(data, other, at, page_size)
+    }
+
+  scaling_keeps_order(entry, other, page_size)
+}
+
+// What `memory` holds once `piece` has been written at `address`, so that its data is `data`.
+proof fn piece_is_written(memory: Memory, data: [u8], address: Int, piece: [u8]) {
+  spec page_size = memory.page_size
+
+  require memory.is_piece(address, piece.size)
+  require 0 <= memory.place_of(address)
+    and memory.place_of(address) + piece.size <= memory.data.size
+  require identical(data, spliced(memory.data, memory.place_of(address), piece))
+
+  claim every other: Int {
+    byte_of_page(data, memory.entry_for(other), offset_at(other, page_size), page_size)
+      == if address <= other < address + piece.size {
+        piece[other - address]
+      } else {
+        memory.byte_at(other)
+      }
+  }
+
+  claim every entry in memory.parked {
+    every offset in 0..page_size {
+      byte_of_page(data, entry, offset, page_size) == memory.byte_in(entry, offset)
+    }
+  }
+
+  pages_are_distinct(memory, page_at(address, page_size))
+  spec written = memory.entry_for(address)
+  spec start = offset_at(address, page_size)
+  prove every other: Int {
+    byte_of_page(data, memory.entry_for(other), offset_at(other, page_size), page_size)
+      == if address <= other < address + piece.size {
+        piece[other - address]
+      } else {
+        memory.byte_at(other)
+      }
+  } by {
+    nearby(address, other, page_size)
+    splice_is_in_page(
+      memory.data,
+      written,
+      start,
+      piece,
+      memory.entry_for(other),
+      offset_at(other, page_size),
+      page_size,
+    )
+  }
+
+  prove every entry in memory.parked {
+    every offset in 0..page_size {
+      byte_of_page(data, entry, offset, page_size) == memory.byte_in(entry, offset)
+    }
+  } by {
+    splice_is_in_page(memory.data, written, start, piece, entry, offset, page_size)
+  }
+}
+
+// `middle` has the first `done` bytes copied, and `last` has `size` more.
+proof fn copies_add_up(
+  first: Memory,
+  middle: Memory,
+  last: Memory,
+  from: Int,
+  to: Int,
+  done: Int,
+  size: Int,
+  freed: Int,
+) {
+  spec page_size = first.page_size
+
+  require middle.page_size == page_size and last.page_size == page_size
+  require 0 <= done
+    and 0 < size
+    and 0 <= freed < first.parked.size
+    and 0 <= to
+    and to + done + size <= Int.max_value()
+  require page_at(from + done, page_size) == page_at(from, page_size) + freed
+  require page_at(from + done + size - 1, page_size) == page_at(from + done, page_size)
+  require middle.parked == first.parked[freed..] and last.parked == middle.parked[1..]
+  require middle.has_mapped(first, to, done) and last.has_mapped(middle, to + done, size)
+  require middle.has_copied(first, from, to, done)
+    and last.has_copied(middle, from + done, to + done, size)
+  require middle.keeps_data_except(first, to, done)
+    and last.keeps_data_except(middle, to + done, size)
+
+  claim last.has_mapped(first, to, done + size)
+  claim last.has_copied(first, from, to, done + size)
+  claim last.keeps_data_except(first, to, done + size)
+
+  nearby(to + done - 1, to + done, page_size)
+  prove every address in to..to + done { middle.has_address(address) }
+  prove last.has_copied(first, from, to, done)
+  prove every address in from + done..from + done + size {
+    page_at(address, page_size) == page_at(from + done, page_size)
+  }
+}
