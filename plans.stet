@@ -1,6 +1,10 @@
 // The cost model, and the choice of how to grow or join blocks. Nothing here touches memory.
 
-import ./spans { PageSize, Pages, Span, offset_of }
+import ./spans { PageSize, Pages, Span, nearby, offset_at, offset_of, page_at, shift_by_pages }
+import ./ways {
+  Effort, can_join, effort_of, growth_effort, is_no_worse, join_effort, left_copied, lines_up,
+  price, right_copied,
+}
 
 // The price of each kind of work. By default, the unit is the time that it takes to copy a byte.
 pub data Costs {
@@ -31,6 +35,8 @@ pub fn Work.add(edit self, more: Work) {
 }
 
 pub fn Costs.of(self, work: Work) -> i128 {
+  claim result == price(effort_of(work), self)
+
   i128(work.bytes_copied) * @byte_copied
     + i128(work.pages_mapped) * @page_mapped
     + i128(work.pages_remapped) * @page_remapped
@@ -82,12 +88,58 @@ pub spec fn Plan.is_sparing(self, page_size: PageSize) -> Bool {
 }
 
 pub fn Plan.work(self, page_size: PageSize) -> Work {
+  claim effort_of(result) == @effort(page_size)
+
   kept_pages = @left.kept.pages(page_size).count() + @right.kept.pages(page_size).count()
   Work {
     bytes_copied: @bytes_copied(),
     pages_mapped: @target.pages(page_size).count() - kept_pages,
     pages_remapped: @left.pages_remapped(page_size) + @right.pages_remapped(page_size),
   }
+}
+
+// The same for claims.
+pub spec fn Plan.effort(self, page_size: PageSize) -> Effort {
+  left_pages = @left.kept.page_total(page_size)
+  right_pages = @right.kept.page_total(page_size)
+  Effort {
+    bytes_copied: @left.copied.size() + @right.copied.size(),
+    pages_mapped: @target.page_total(page_size) - left_pages - right_pages,
+    pages_remapped: (if @left.shift == 0 { 0 } else { left_pages })
+      + if @right.shift == 0 { 0 } else { right_pages },
+  }
+}
+
+// The plan takes every byte of `left` and then of `right` to its target, from `front` bytes in.
+pub spec fn Plan.takes(self, left: Span, right: Span, front: Int) -> Bool {
+  @left.kept.start == left.start
+    and @left.kept.end == @left.copied.start
+    and @left.copied.end == left.end
+    and @right.copied.start == right.start
+    and @right.copied.end == @right.kept.start
+    and @right.kept.end == right.end
+    and left.start + @left.shift == @target.start + front
+    and right.start + @right.shift == left.end + @left.shift
+    and 0 <= front
+    and right.end + @right.shift <= @target.end
+}
+
+// A page table can carry it out: no page is split, shifted by part of a page or put on another.
+pub spec fn Plan.is_sound(self, page_size: PageSize) -> Bool {
+  opaque
+
+  @left.is_sound(page_size)
+    and @right.is_sound(page_size)
+    and (@left.kept.is_empty()
+      or @right.kept.is_empty()
+      or page_at(@left.kept.end + @left.shift - 1, page_size)
+        < page_at(@right.kept.start + @right.shift, page_size))
+}
+
+pub spec fn Move.is_sound(self, page_size: PageSize) -> Bool {
+  cut = max(@kept.start, @copied.start)
+  @kept.is_empty()
+    or offset_at(@shift, page_size) == 0 and (@copied.is_empty() or offset_at(cut, page_size) == 0)
 }
 
 // A page table can only move bytes by whole pages, and can't put two pages at one address.
@@ -115,6 +167,14 @@ pub fn for_growth(
   costs: Costs,
 ) -> Plan {
   require target.size() >= front + block.size()
+  proved require lines_up(block.start, target.start + front, page_size)
+  claim result.target == target and result.takes(block, Span { ..block, start: block.end }, front)
+  claim result.is_sound(page_size)
+  claim every is_copied: Bool {
+    other = growth_effort(block, front, target.start, target.size(), is_copied, page_size)
+    is_no_worse(result.effort(page_size), other, costs)
+  }
+
   claim if result.method() != :copy { result.bytes_copied() == 0 }
   claim every cut in [block.start, block.end] {
     other = growing(block, front, target, cut)
@@ -122,10 +182,22 @@ pub fn for_growth(
   }
 
   keeping = growing(block, front, target, block.end)
+  proof shift_by_pages(block.start, keeping.left.shift, page_size)
+  prove keeping.effort(page_size)
+    == growth_effort(block, front, target.start, target.size(), false, page_size)
+  proof if keeping.left.shift == 0 {
+    ways.less_is_no_worse(
+      keeping.effort(page_size),
+      growth_effort(block, front, target.start, target.size(), true, page_size),
+      costs,
+    )
+  }
 
   // A copy would map at least as many pages, and do more besides.
   if keeping.left.shift == 0 { return keeping }
   copying = growing(block, front, target, block.start)
+  prove copying.effort(page_size)
+    == growth_effort(block, front, target.start, target.size(), true, page_size)
   if copying.rank(page_size, costs) < keeping.rank(page_size, costs) { copying } else { keeping }
 }
 
@@ -157,9 +229,37 @@ pub fn for_join(
     }
   }
 
+  claim if result is some(chosen) {
+    chosen.joins(left, right, page_size) and starts.has(chosen.target.start)
+  }
+
+  claim every start in starts {
+    every copied: Copied { beats(result, left, right, start, copied, page_size, costs) }
+  }
+
   var best: Plan? = none
-  for start in starts {
-    for copied in Copied.all {
+  for at, start in starts {
+    invariant if best is some(chosen) {
+      chosen.joins(left, right, page_size) and starts.has(chosen.target.start)
+    }
+
+    invariant every earlier in starts[..at] {
+      every copied: Copied { beats(best, left, right, earlier, copied, page_size, costs) }
+    }
+
+    for tried, copied in Copied.all {
+      invariant if best is some(chosen) {
+        chosen.joins(left, right, page_size) and starts.has(chosen.target.start)
+      }
+
+      invariant every earlier in starts[..at] {
+        every other: Copied { beats(best, left, right, earlier, other, page_size, costs) }
+      }
+
+      invariant every other in Copied.all[..tried] {
+        beats(best, left, right, start, other, page_size, costs)
+      }
+
       plan = joining(left, right, start, copied, page_size)
       if not plan.is_possible(page_size) { continue }
       if best is some(found) and found.rank(page_size, costs) <= plan.rank(page_size, costs) {
@@ -173,6 +273,30 @@ pub fn for_join(
   best
 }
 
+pub spec fn Plan.joins(self, left: Span, right: Span, page_size: PageSize) -> Bool {
+  @takes(left, right, 0) and @target.size() == left.size() + right.size() and @is_sound(page_size)
+}
+
+// If that way to join would work, there's a plan and it's no worse.
+pub spec fn beats(
+  chosen: Plan?,
+  left: Span,
+  right: Span,
+  start: Int,
+  copied: Copied,
+  page_size: PageSize,
+  costs: Costs,
+) -> Bool {
+  if can_join(left, right, start, copied, page_size) {
+    chosen is some(plan)
+      and is_no_worse(
+        plan.effort(page_size),
+        join_effort(left, right, start, copied, page_size),
+        costs,
+      )
+  }
+}
+
 spec fn is_as_cheap(chosen: Plan?, other: Plan, page_size: PageSize, costs: Costs) -> Bool {
   if other.is_possible(page_size) {
     chosen is some(plan) and costs.of(plan.work(page_size)) <= costs.of(other.work(page_size))
@@ -180,6 +304,12 @@ spec fn is_as_cheap(chosen: Plan?, other: Plan, page_size: PageSize, costs: Cost
 }
 
 fn joining(left: Span, right: Span, start: Int, copied: Copied, page_size: PageSize) -> Plan {
+  claim result.takes(left, right, 0)
+  claim result.target.start == start and result.target.size() == left.size() + right.size()
+  claim result.effort(page_size) == join_effort(left, right, start, copied, page_size)
+  claim result.is_sound(page_size) == can_join(left, right, start, copied, page_size)
+  claim result.is_possible(page_size) == result.is_sound(page_size)
+
   left_cut = match copied {
     :nothing | :right_edge | :right => left.end
     :left_edge => max(left.start, left.end - offset_of(left.end, page_size))
@@ -193,6 +323,16 @@ fn joining(left: Span, right: Span, start: Int, copied: Copied, page_size: PageS
   }
 
   seam = start + left.size()
+  proof {
+    nearby(left.end, left_cut, page_size)
+    nearby(right.start, right_cut, page_size)
+    spans.offset_of_negation(right.start, page_size)
+    shift_by_pages(left.start, start - left.start, page_size)
+    shift_by_pages(right.start, seam - right.start, page_size)
+  }
+
+  prove left.end - left_cut == left_copied(left, copied, page_size)
+  prove right_cut - right.start == right_copied(right, copied, page_size)
   Plan {
     target: Span { start, end: seam + right.size() },
     left: keeping_before(left, left_cut, start - left.start),

@@ -83,6 +83,10 @@ pub spec fn Span.end_page(self, page_size: PageSize) -> Int {
   if @start == @end { page_at(@start, page_size) } else { page_at(@end - 1, page_size) + 1 }
 }
 
+pub spec fn Span.page_total(self, page_size: PageSize) -> Int {
+  pages_needed(@start, @end - @start, page_size)
+}
+
 pub spec fn Span.touches(self, page: Int, page_size: PageSize) -> Bool {
   @first_page(page_size) <= page < @end_page(page_size)
 }
@@ -118,4 +122,13 @@ pub proof fn address_splits(page: Int, offset: Int, page_size: PageSize) {
   require 0 <= offset < page_size
   claim page_at(page * page_size + offset, page_size) == page
   claim offset_at(page * page_size + offset, page_size) == offset
+}
+
+pub proof fn offset_of_negation(address: Int, page_size: PageSize) {
+  spec offset = offset_at(address, page_size)
+  claim offset_at(-address, page_size) == if offset == 0 { 0 } else { page_size - offset }
+
+  address_splits(-page_at(address, page_size), 0, page_size)
+  nearby(offset - address, -address, page_size)
+  nearby(-address, offset - address, page_size)
 }
