@@ -584,6 +584,23 @@ pub spec fn Memory.bytes_in(self, span: Span) -> [u8] {
   range_list(span.start, span.end).map(address => @byte_at(address))
 }
 
+// Where in the region each of the span's bytes is.
+pub spec fn Memory.places_in(self, span: Span) -> [Int] { places_through(@table, span, @page_size) }
+
+pub spec fn places_through(table: [u32], span: Span, page_size: PageSize) -> [Int] {
+  opaque
+
+  claim result.size == span.size()
+  claim every i, place in result { place == place_through(table, span.start + i, page_size) }
+
+  range_list(span.start, span.end).map(address => place_through(table, address, page_size))
+}
+
+pub spec fn place_through(table: [u32], address: Int, page_size: PageSize) -> Int {
+  entry = table.get(page_at(address, page_size)) else unmapped
+  place_in(entry, offset_at(address, page_size), page_size)
+}
+
 pub spec fn Memory.has_pages(self, pages: Pages) -> Bool {
   every page in pages.first..pages.end { @has_page(page) }
 }

@@ -170,6 +170,8 @@ pub fn for_growth(
   proved require lines_up(block.start, target.start + front, page_size)
   claim result.target == target and result.takes(block, Span { ..block, start: block.end }, front)
   claim result.is_sound(page_size)
+  claim result.effort(page_size)
+    == growth_effort(block, front, target.start, target.size(), result.method() == :copy, page_size)
   claim every is_copied: Bool {
     other = growth_effort(block, front, target.start, target.size(), is_copied, page_size)
     is_no_worse(result.effort(page_size), other, costs)
@@ -274,7 +276,12 @@ pub fn for_join(
 }
 
 pub spec fn Plan.joins(self, left: Span, right: Span, page_size: PageSize) -> Bool {
-  @takes(left, right, 0) and @target.size() == left.size() + right.size() and @is_sound(page_size)
+  @takes(left, right, 0)
+    and @target.size() == left.size() + right.size()
+    and @is_sound(page_size)
+    and any copied: Copied {
+      @effort(page_size) == join_effort(left, right, @target.start, copied, page_size)
+    }
 }
 
 // If that way to join would work, there's a plan and it's no worse.

@@ -7,6 +7,7 @@ pub module
 import idmap { Id, IdMap }
 import ./gaps { Gaps }
 import ./memory { Memory }
+import ./moves
 import ./plans { Plan }
 import ./spans { Pages, Span, no_pages, offset_of, page_count }
 
@@ -285,39 +286,13 @@ fn Region.carry_out(edit self, plan: Plan) -> Report {
   claim result.method == plan.method() and result.work.bytes_copied == plan.bytes_copied()
 
   page_size = @page_size()
-  moves = [plan.left, plan.right]
-  var work = Work {}
-
   if plan.left.source().pages(page_size) != plan.target.pages(page_size)
       or not plan.right.source().is_empty() {
-    for move in moves { @gaps.release(move.source().pages(page_size)) }
+    @gaps.release(plan.left.source().pages(page_size))
+    @gaps.release(plan.right.source().pages(page_size))
     @gaps.reserve(plan.target.pages(page_size))
   }
 
-  // All that moves leaves the table before any of it returns. It's parked on a stack, so that's
-  // done in the opposite order.
-  for move in reverse moves { @memory.park(move.copied.pages(page_size)) }
-  for move in reverse moves {
-    if move.is_remap() { @memory.park(move.kept.pages(page_size)) }
-  }
-
-  // The kept pages return first, since bytes may be copied into the one at the seam.
-  for move in moves {
-    if not move.is_remap() { continue }
-    @memory.unpark(move.landing(page_size))
-    work.pages_remapped += move.landing(page_size).count()
-  }
-
-  for move in moves {
-    work.pages_mapped += @memory.copy_parked(move.copied, move.copied.start + move.shift)
-    work.bytes_copied += move.copied.size()
-  }
-
-  front = Span { ..plan.target, end: plan.left.source().start + plan.left.shift }
-  back = Span { ..plan.target, start: plan.right.source().end + plan.right.shift }
-  for added in [front, back] {
-    work.pages_mapped += @memory.map_missing(added.pages(page_size))
-  }
-
+  work = moves.carry_out(edit @memory, plan)
   Report { method: plan.method(), work, cost: @costs.of(work) }
 }
