@@ -4,12 +4,15 @@
 
 pub module
 
+part terms, proofs/remap
+
 import idmap { Id, IdMap }
 import ./gaps { Gaps }
 import ./memory { Memory }
-import ./moves
+import ./moves { are_apart, bytes_moved, front_size }
 import ./plans { Plan }
-import ./spans { Pages, Span, no_pages, offset_of, page_count }
+import ./spans { Pages, Span, no_pages, offset_at, offset_of, page_at, page_count, pages_needed }
+import ./ways { effort_of, lines_up, price }
 
 // A power of two, up to 1 GiB.
 pub type PageSize = spans.PageSize
@@ -61,9 +64,23 @@ Refusal is Shown {
 
 // An empty block has no pages and reserves no addresses.
 pub unique type Region { memory: Memory, gaps: Gaps, blocks: IdMap<Span>, costs: Costs }
+  // No virtual page is in two blocks, and a page is mapped exactly when it's in one. Memory's own
+  // claims then say the same of the physical pages.
+  claim blocks_are_apart(@blocks, @memory.page_size)
+  claim every page: Int {
+    @memory.has_page(page) == is_in_a_block(page, @blocks, @memory.page_size)
+  }
+  claim @memory.parked.is_empty()
+  claim every page: Int {
+    @gaps.is_free(page) == (0 <= page < @memory.address_pages and not @memory.has_page(page))
+  }
 
 // Makes a region with this many pages for blocks. The page table is added to that.
 pub fn Region.new(pages: Size, options: Options = Options {}) -> Region fails Refusal {
+  claim if succeeds {
+    result.free_pages() == pages and every block: Block { not result.has(block) }
+  }
+
   address_count = pages.checked_mul(options.address_ratio) else fail :region_too_large
   address_pages = Size.of(address_count) else fail :region_too_large
   made = Memory.new(options.page_size, pages, address_pages) else fail :region_too_large
@@ -83,6 +100,7 @@ pub fn Region.translate(self, address: Int) -> Int? { @memory.translate(address)
 // Makes a block of zeros that starts at the top of a page.
 pub fn Region.allocate(edit self, size: Size) -> Block fails Refusal {
   claim if fails { identical(self, old self) }
+  claim if succeeds { @has_added(old self, result, size) }
 
   @allocate_at_offset(size, 0)
 }
@@ -91,6 +109,7 @@ pub fn Region.allocate(edit self, size: Size) -> Block fails Refusal {
 // remap. That lasts however the new block grows at its back, and `left` at its front.
 pub fn Region.allocate_after(edit self, left: Block, size: Size) -> Block fails Refusal {
   claim if fails { identical(self, old self) }
+  claim if succeeds { @has_added(old self, result, size) }
 
   @allocate_at_offset(size, offset_of(@span_of(left).end, @page_size()))
 }
@@ -98,6 +117,7 @@ pub fn Region.allocate_after(edit self, left: Block, size: Size) -> Block fails 
 // The same, for `join(block, right)`. The new block may grow at its front, and `right` at its back.
 pub fn Region.allocate_before(edit self, right: Block, size: Size) -> Block fails Refusal {
   claim if fails { identical(self, old self) }
+  claim if succeeds { @has_added(old self, result, size) }
 
   @allocate_at_offset(size, offset_of(@span_of(right).start - size, @page_size()))
 }
@@ -105,14 +125,27 @@ pub fn Region.allocate_before(edit self, right: Block, size: Size) -> Block fail
 // Gives a block's pages back. Its handle is refused from then on.
 pub fn Region.free(edit self, block: Block) fails Refusal {
   claim if fails { identical(self, old self) }
+  claim succeeds == (old self).has(block)
+  claim if succeeds { not @has(block) and @spares_others(old self, block, block) }
 
   pages = @span_of(block).pages(@page_size())
+  proof block_is_mapped(self, block)
   @memory.unmap(pages)
   @gaps.release(pages)
   _ = @blocks.remove(block.id)
+  proof blocks_after_free(old @blocks, @blocks, block.id, @memory.page_size)
+  proof others_are_spared(old self, self, block, block)
 }
 
-pub fn Region.size(self, block: Block) -> Size fails Refusal { @span_of(block).size() }
+pub fn Region.size(self, block: Block) -> Size fails Refusal {
+  claim if @has(block) {
+    succeeds and result == @contents(block).size
+  } else {
+    fails :no_such_block
+  }
+
+  @span_of(block).size()
+}
 
 // Returns the virtual address of a block's first byte, or none if it's empty.
 pub fn Region.address(self, block: Block) -> Int? fails Refusal {
@@ -122,6 +155,9 @@ pub fn Region.address(self, block: Block) -> Int? fails Refusal {
 
 // Returns a copy of `size` bytes, from `at` on.
 pub fn Region.read(self, block: Block, at: Int, size: Int) -> List<u8> fails Refusal {
+  claim succeeds == @has_part(block, at, size)
+  claim if succeeds { result == @contents(block)[at..at + size] }
+
   @memory.read(@part_of(block, at, size))
 }
 
@@ -134,37 +170,62 @@ pub fn Region.scan<E>(self, block: Block, at: Int, size: Int, visit: fn([u8]) fa
 // Overwrites bytes that the block already has.
 pub fn Region.write(edit self, block: Block, at: Int, bytes: [u8]) fails Refusal {
   claim if fails { identical(self, old self) }
+  claim succeeds == (old self).has_part(block, at, bytes.size)
+  claim if succeeds { @has_written(old self, block, at, bytes) }
 
-  @memory.write(@part_of(block, at, bytes.size).start, bytes)
+  part = @part_of(block, at, bytes.size)
+  @memory.write(part.start, bytes)
+  proof write_stays_inside(old self, self, block, at, bytes)
 }
 
 // Adds zeros at either end of a block, or both.
 pub fn Region.grow(edit self, block: Block, front: Size = 0, back: Size = 0) -> ignorable Report
     fails Refusal {
   claim if fails { identical(self, old self) }
+  claim if succeeds {
+    @contents(block) == zeros(front) + (old self).contents(block) + zeros(back)
+  }
+
+  claim if succeeds { @spares_others(old self, block, block) }
+  claim if succeeds {
+    result.work.bytes_copied == bytes_moved((old self).places(block), @places(block), front)
+  }
+
   claim if succeeds and result.method != :copy { result.work.bytes_copied == 0 }
 
   (span, report) = @enlarge(block, front, back)
-  @memory.clear(Span { ..span, end: span.start + front })
-  @memory.clear(Span { ..span, start: span.end - back })
+  @clear(block, span, 0, front)
+  @clear(block, span, span.size() - back, back)
   report
 }
 
 pub fn Region.append(edit self, block: Block, bytes: [u8]) -> ignorable Report fails Refusal {
   claim if fails { identical(self, old self) }
+  claim if succeeds { @contents(block) == (old self).contents(block) + bytes }
+  claim if succeeds { @spares_others(old self, block, block) }
+  claim if succeeds {
+    result.work.bytes_copied == bytes_moved((old self).places(block), @places(block), 0)
+  }
+
   claim if succeeds and result.method != :copy { result.work.bytes_copied == 0 }
 
   (span, report) = @enlarge(block, 0, bytes.size)
-  @memory.write(span.end - bytes.size, bytes)
+  @fill(block, span, span.size() - bytes.size, bytes)
   report
 }
 
 pub fn Region.prepend(edit self, block: Block, bytes: [u8]) -> ignorable Report fails Refusal {
   claim if fails { identical(self, old self) }
+  claim if succeeds { @contents(block) == bytes + (old self).contents(block) }
+  claim if succeeds { @spares_others(old self, block, block) }
+  claim if succeeds {
+    result.work.bytes_copied == bytes_moved((old self).places(block), @places(block), bytes.size)
+  }
+
   claim if succeeds and result.method != :copy { result.work.bytes_copied == 0 }
 
   (span, report) = @enlarge(block, bytes.size, 0)
-  @memory.write(span.start, bytes)
+  @fill(block, span, 0, bytes)
   report
 }
 
@@ -175,26 +236,50 @@ pub fn Region.prepend(edit self, block: Block, bytes: [u8]) -> ignorable Report 
 // time.
 pub fn Region.join(edit self, left: Block, right: Block) -> ignorable Report fails Refusal {
   claim if fails { identical(self, old self) }
+  claim if succeeds {
+    @contents(left) == (old self).contents(left) + (old self).contents(right)
+  }
+
+  claim if succeeds {
+    @has(left) and not @has(right) and @spares_others(old self, left, right)
+  }
+
+  claim if succeeds {
+    result.work.bytes_copied
+      == bytes_moved((old self).places(left) + (old self).places(right), @places(left), 0)
+  }
+
   claim if succeeds and result.method != :copy { result.work.bytes_copied < old @page_size() }
 
-  plan = @plan_join(left, right)
-  @blocks.at(left.id) = plan.target
-  _ = @blocks.remove(right.id)
-  @carry_out(plan)
+  @carry_out(@plan_join(left, right), left, right)
 }
 
 // Packs every block at the lowest addresses, in the order that they're in, and returns the total
 // work. This is the cure for `out_of_addresses`: with an `address_ratio` of 2 or more, the next
 // call can't fail that way. It's the only call that moves a block which it wasn't given.
 pub fn Region.compact(edit self) -> ignorable Work {
+  claim @holds_the_same(old self)
+
   var total = Work {}, next_page = 0
-  for id in @blocks.ids().sorted_by(id => @blocks.at(id).start) {
+  ids = @blocks.ids().sorted_by(id => @blocks.at(id).start)
+  for done, id in ids {
+    invariant @holds_the_same(old self) and @memory.page_size == old @memory.page_size
+    invariant next_page >= 0 and is_packed(self, ids, done, next_page)
+
     span = @blocks.at(id)
     if span.is_empty() { continue }
     start = next_page * @page_size() + offset_of(span.start, @page_size())
     target = span.shifted(start - span.start)
-    @blocks.at(id) = target
-    total.add(@carry_out(plans.for_growth(span, 0, target, @page_size(), @costs)).work)
+    proof spans.address_splits(
+      next_page,
+      offset_at(span.start, @memory.page_size),
+      @memory.page_size,
+    )
+    proof next_block_has_room(self, ids, done, next_page, target)
+    plan = plans.for_growth(span, 0, target, @page_size(), @costs)
+    spec before = self
+    total.add(@carry_out(plan, Block { id }, none).work)
+    proof packing_goes_on(before, self, ids, done, next_page)
     next_page = target.pages(@page_size()).end
   }
 
@@ -202,33 +287,106 @@ pub fn Region.compact(edit self) -> ignorable Work {
 }
 
 fn Region.span_of(self, block: Block) -> Span fails Refusal {
+  claim if @has(block) { succeeds and result == @span(block) } else { fails :no_such_block }
+
   @blocks.get(block.id) else fail :no_such_block
 }
 
 fn Region.part_of(self, block: Block, at: Int, size: Int) -> Span fails Refusal {
+  claim succeeds == @has_part(block, at, size)
+  claim if succeeds {
+    result.start == @span(block).start + at and result.size() == size
+  }
+
+  claim if succeeds {
+    every address in result.start..result.end { @memory.has_address(address) }
+  }
+
   span = @span_of(block)
+  proof block_is_mapped(self, block)
   if at < 0 or size < 0 or at > span.size() - size { fail :out_of_bounds }
   Span { start: span.start + at, end: span.start + at + size }
 }
 
 fn Region.allocate_at_offset(edit self, size: Size, offset: Int) -> Block fails Refusal {
-  plan = @plan_growth(Span { start: offset, end: offset }, 0, size)
-  _ = @carry_out(plan)
-  @memory.clear(plan.target)
-  Block { id: @blocks.add(plan.target) }
+  claim if fails { identical(self, old self) }
+  claim if succeeds { @has_added(old self, result, size) }
+
+  empty = Span { start: offset, end: offset }
+  plan = @plan_growth(empty, 0, size)
+  block = @add_empty(empty)
+  _ = @carry_out(plan, block, none)
+  @clear(block, plan.target, 0, size)
+  block
+}
+
+fn Region.add_empty(edit self, span: Span) -> Block {
+  proved require span.is_empty()
+  claim not (old self).has(result) and @has(result) and @span(result) == span
+  claim @spares_others(old self, result, result)
+
+  Block { id: @blocks.add(span) }
+}
+
+// Both of these are given the block's span, to save looking it up.
+fn Region.fill(edit self, block: Block, span: Span, at: Int, bytes: [u8]) {
+  proved require @has_part(block, at, bytes.size) and span == @span(block)
+  claim @has_written(old self, block, at, bytes)
+
+  proof block_is_mapped(self, block)
+  @memory.write(span.start + at, bytes)
+  proof write_stays_inside(old self, self, block, at, bytes)
+}
+
+fn Region.clear(edit self, block: Block, span: Span, at: Int, size: Int) {
+  proved require @has_part(block, at, size) and span == @span(block)
+  claim @has_written(old self, block, at, zeros(size))
+
+  proof block_is_mapped(self, block)
+  @memory.clear(Span { start: span.start + at, end: span.start + at + size })
+  proof write_stays_inside(old self, self, block, at, zeros(size))
 }
 
 // Returns the block's new span, in which the added bytes still have to be filled in.
 fn Region.enlarge(edit self, block: Block, front: Size, back: Size) -> (Span, Report)
     fails Refusal {
-  plan = @plan_growth(@span_of(block), front, back)
-  @blocks.at(block.id) = plan.target
-  (plan.target, @carry_out(plan))
+  spec size = (old self).contents(block).size
+
+  claim if fails { identical(self, old self) }
+  claim if succeeds {
+    @has(block) and result.0 == @span(block) and result.0.size() == front + size + back
+  }
+
+  claim if succeeds {
+    @contents(block)[front..front + size] == (old self).contents(block)
+  }
+
+  claim if succeeds { @spares_others(old self, block, block) }
+  claim if succeeds {
+    result.1.work.bytes_copied == bytes_moved((old self).places(block), @places(block), front)
+  }
+
+  claim if succeeds and result.1.method != :copy { result.1.work.bytes_copied == 0 }
+
+  span = @span_of(block)
+  proof block_is_mapped(self, block)
+  plan = @plan_growth(span, front, back)
+  (plan.target, @carry_out(plan, block, none))
 }
 
 // Every byte keeps its offset in its page, even in a copy, so that blocks which line up for a join
 // still do after they've grown. That's also why every method needs the same number of free pages.
 fn Region.plan_growth(self, span: Span, front: Size, back: Size) -> Plan fails Refusal {
+  spec nothing = Span { ..span, start: span.end }
+
+  proved require @memory.has_span(span)
+  claim if succeeds {
+    result.takes(span, nothing, front) and result.target.size() == front + span.size() + back
+  }
+
+  claim if succeeds { moves.can_carry_out(@memory, result) }
+  claim if succeeds and result.method() != :copy { result.bytes_copied() == 0 }
+
   size = front + span.size() + back
   own = span.pages(@page_size())
   offset = offset_of(span.start - front, @page_size())
@@ -240,12 +398,25 @@ fn Region.plan_growth(self, span: Span, front: Size, back: Size) -> Plan fails R
     @find_room(offset, size, own, no_pages) else fail :out_of_addresses
   }
 
+  proof ways.stays_lined_up(span.start - front, start, front, @memory.page_size)
   plans.for_growth(span, front, Span { start, end: start + size }, @page_size(), @costs)
 }
 
 // One block or the other keeps its bytes' offsets in their pages. It either stays where it is or
 // moves, and a move costs the same wherever it leads, so there are four addresses to consider.
 fn Region.plan_join(self, left_block: Block, right_block: Block) -> Plan fails Refusal {
+  claim if succeeds {
+    @has(left_block) and @has(right_block) and left_block != right_block
+  }
+
+  claim if succeeds {
+    result.joins(@span(left_block), @span(right_block), @memory.page_size)
+  }
+
+  claim if succeeds {
+    moves.can_carry_out(@memory, result) and result.is_sparing(@memory.page_size)
+  }
+
   left = @span_of(left_block)
   right = @span_of(right_block)
   if left_block == right_block { fail :same_block }
@@ -253,22 +424,40 @@ fn Region.plan_join(self, left_block: Block, right_block: Block) -> Plan fails R
   size = left.size() + right.size()
   left_pages = left.pages(@page_size())
   right_pages = right.pages(@page_size())
+  proof block_is_mapped(self, left_block)
+  proof block_is_mapped(self, right_block)
+  prove are_apart(left, right, @memory.page_size)
   var starts = List<Int>()
-  for (start, own, other) in [
-    (left.start, left_pages, right_pages),
-    (right.start - left.size(), right_pages, left_pages),
-  ] {
-    if @fits(start, size, own, other) { starts.push(start) }
-    if @find_room(offset_of(start, @page_size()), size, own, other) is some(elsewhere) {
-      starts.push(elsewhere)
-    }
+  @add_starts(edit starts, left.start, size, left_pages, right_pages)
+  @add_starts(edit starts, right.start - left.size(), size, right_pages, left_pages)
+  plans.for_join(left, right, starts, @page_size(), @costs) else fail :out_of_addresses
+}
+
+// Adds `start` if there's room there, and another address with its offset if there's room anywhere.
+fn Region.add_starts(
+  self,
+  edit starts: List<Int>,
+  start: Int,
+  size: Int,
+  own: Pages,
+  other: Pages,
+) {
+  proved require @can_lend(own, other) and size >= 0
+  claim every added in starts {
+    (old starts).has(added) or @has_room(added, size, own, other)
   }
 
-  plans.for_join(left, right, starts, @page_size(), @costs) else fail :out_of_addresses
+  if @fits(start, size, own, other) { starts.push(start) }
+  if @find_room(offset_of(start, @page_size()), size, own, other) is some(elsewhere) {
+    starts.push(elsewhere)
+  }
 }
 
 // Whether a block with the pages `own` could stretch over the `size` bytes at `start`.
 fn Region.fits(self, start: Int, size: Int, own: Pages, other: Pages) -> Bool {
+  proved require @can_lend(own, other) and size >= 0
+  claim if result { @has_room(start, size, own, other) }
+
   if start < 0 { return false }
   wanted = Span { start, end: start + size }.pages(@page_size())
   own.covers(wanted) or @gaps.around(own, other).covers(wanted)
@@ -276,14 +465,38 @@ fn Region.fits(self, start: Int, size: Int, own: Pages, other: Pages) -> Bool {
 
 // Returns an address for `size` bytes that's `offset` bytes into a page.
 fn Region.find_room(self, offset: Int, size: Int, own: Pages, other: Pages) -> Int? {
+  proved require @can_lend(own, other) and size >= 0 and 0 <= offset < @memory.page_size
+  claim if result is some(start) {
+    offset_at(start, @memory.page_size) == offset and @has_room(start, size, own, other)
+  }
+
   first = try @gaps.find(page_count(offset, size, @page_size()), own, other)
+  proof spans.address_splits(first, offset, @memory.page_size)
+  proof pages_needed_at(first * @memory.page_size + offset, size, @memory.page_size)
   first * @page_size() + offset
 }
 
-// This can't fail, so a call that has a plan has passed all of its checks. It counts the work as it
-// goes, and doesn't take the plan's word for it.
-fn Region.carry_out(edit self, plan: Plan) -> Report {
+// Moves `left` to the plan's target, and ends `right` if this is a join. It can't fail, so a call
+// that has a plan has passed all of its checks.
+fn Region.carry_out(edit self, plan: Plan, left: Block, right: Block?) -> Report {
+  spec gone = right else left
+  spec front = front_size(plan)
+  spec left_span = plan.left.source()
+  spec right_span = plan.right.source()
+
+  proved require moves.can_carry_out(@memory, plan) and is_plan_for(plan, @blocks, left, right)
   claim result.method == plan.method() and result.work.bytes_copied == plan.bytes_copied()
+  claim effort_of(result.work) == plan.effort(@memory.page_size)
+    and result.cost == price(effort_of(result.work), @costs)
+  claim @has(left) and @span(left) == plan.target and (right is none or not @has(gone))
+  claim @contents(left)[front..front + left_span.size() + right_span.size()]
+    == (old self).contents(left) + (old @memory).bytes_in(right_span)
+  claim result.work.bytes_copied == bytes_moved(
+    (old self).places(left) + (old @memory).places_in(right_span),
+    @places(left),
+    front,
+  )
+  claim @spares_others(old self, left, gone)
 
   page_size = @page_size()
   if plan.left.source().pages(page_size) != plan.target.pages(page_size)
@@ -293,6 +506,27 @@ fn Region.carry_out(edit self, plan: Plan) -> Report {
     @gaps.reserve(plan.target.pages(page_size))
   }
 
+  prove every page: Int {
+    @gaps.is_free(page)
+      == (((old @gaps).is_free(page) or moves.leaves(plan, page, page_size))
+        and not plan.target.touches(page, page_size))
+  }
+
   work = moves.carry_out(edit @memory, plan)
+  @blocks.at(left.id) = plan.target
+  if right is some(joined) { _ = @blocks.remove(joined.id) }
+  prove every id: Id<Span> {
+    @blocks.get(id)
+      == if id == left.id {
+        some(plan.target)
+      } else if id == gone.id {
+        none
+      } else {
+        (old @blocks).get(id)
+      }
+  }
+
+  proof blocks_after_move(old @blocks, @blocks, plan, left, right, page_size)
+  proof others_are_spared(old self, self, left, gone)
   Report { method: plan.method(), work, cost: @costs.of(work) }
 }

@@ -1,0 +1,268 @@
+part of remap
+
+proof fn block_is_mapped(region: Region, block: Block) {
+  spec span = region.span(block)
+  claim region.memory.has_span(span)
+  claim every address in span.start..span.end { region.memory.has_address(address) }
+
+  prove every page in span.first_page(region.memory.page_size)..span.end_page(
+    region.memory.page_size
+  ) {
+    is_in_a_block(page, region.blocks, region.memory.page_size)
+  }
+}
+
+proof fn pages_needed_at(start: Int, size: Int, page_size: PageSize) {
+  claim pages_needed(start, size, page_size)
+    == pages_needed(offset_at(start, page_size), size, page_size)
+
+  spans.address_splits(0, offset_at(start, page_size), page_size)
+  ways.stays_lined_up(start, offset_at(start, page_size), size - 1, page_size)
+}
+
+spec fn is_plan_for(plan: Plan, blocks: IdMap<Span>, left: Block, right: Block?) -> Bool {
+  blocks.get(left.id) == plan.left.source()
+    and if right is some(joined) {
+      joined != left and blocks.get(joined.id) == plan.right.source()
+    } else {
+      plan.right.source().is_empty()
+    }
+}
+
+proof fn blocks_after_free(
+  before: IdMap<Span>,
+  after: IdMap<Span>,
+  freed: Id<Span>,
+  page_size: PageSize,
+) {
+  require blocks_are_apart(before, page_size) and before.has(freed) and not after.has(freed)
+  require every id: Id<Span> { id == freed or after.get(id) == before.get(id) }
+  claim blocks_are_apart(after, page_size)
+  claim every page: Int {
+    is_in_a_block(page, after, page_size)
+      == (is_in_a_block(page, before, page_size) and not before.at(freed).touches(page, page_size))
+  }
+}
+
+proof fn blocks_after_move(
+  before: IdMap<Span>,
+  after: IdMap<Span>,
+  plan: Plan,
+  left: Block,
+  right: Block?,
+  page_size: PageSize,
+) {
+  spec gone = right else left
+
+  require blocks_are_apart(before, page_size) and is_plan_for(plan, before, left, right)
+  require every page in plan.target.first_page(page_size)..plan.target.end_page(page_size) {
+    not is_in_a_block(page, before, page_size) or moves.leaves(plan, page, page_size)
+  }
+
+  require every id: Id<Span> {
+    after.get(id)
+      == if id == left.id {
+        some(plan.target)
+      } else if id == gone.id {
+        none
+      } else {
+        before.get(id)
+      }
+  }
+
+  claim blocks_are_apart(after, page_size)
+  claim every page: Int {
+    is_in_a_block(page, after, page_size)
+      == (plan.target.touches(page, page_size)
+        or is_in_a_block(page, before, page_size) and not moves.leaves(plan, page, page_size))
+  }
+
+  prove every id: Id<Span> {
+    if id != left.id and id != gone.id and before.get(id) is some(span) {
+      are_apart(span, plan.left.source(), page_size)
+        and are_apart(span, plan.right.source(), page_size)
+        and are_apart(span, plan.target, page_size)
+    }
+  } by {
+    spec span = before.at(id)
+    spec page = max(span.first_page(page_size), plan.target.first_page(page_size))
+    prove are_apart(span, plan.left.source(), page_size)
+      and are_apart(span, plan.right.source(), page_size)
+    prove if span.touches(page, page_size) { is_in_a_block(page, before, page_size) }
+  }
+
+  prove every page: Int {
+    if plan.target.touches(page, page_size) { is_in_a_block(page, after, page_size) }
+  } by {
+    prove after.get(left.id) == plan.target
+  }
+}
+
+proof fn span_is_spared(before: Memory, after: Memory, span: Span) {
+  require after.page_size == before.page_size
+  require every address in span.start..span.end {
+    after.entry_for(address) == before.entry_for(address)
+      and after.byte_at(address) == before.byte_at(address)
+  }
+
+  claim after.bytes_in(span) == before.bytes_in(span)
+    and after.places_in(span) == before.places_in(span)
+}
+
+// A change that stays inside two blocks' pages leaves every other block alone.
+proof fn others_are_spared(before: Region, after: Region, a: Block, b: Block) {
+  spec page_size = before.memory.page_size
+
+  require after.memory.page_size == page_size
+  require every id: Id<Span> {
+    id == a.id or id == b.id or after.blocks.get(id) == before.blocks.get(id)
+  }
+
+  require every address: Int {
+    page = page_at(address, page_size)
+    if before.memory.has_page(page)
+        and not before.span(a).touches(page, page_size)
+        and not before.span(b).touches(page, page_size) {
+      after.memory.entry_for(address) == before.memory.entry_for(address)
+        and after.memory.byte_at(address) == before.memory.byte_at(address)
+    }
+  }
+
+  claim after.spares_others(before, a, b)
+
+  prove every other: Block {
+    if other != a and other != b {
+      after.contents(other) == before.contents(other)
+        and after.places(other) == before.places(other)
+    }
+  } by {
+    spec span = before.span(other)
+    block_is_mapped(before, other)
+    prove after.span(other) == span
+    prove are_apart(span, before.span(a), page_size) and are_apart(span, before.span(b), page_size)
+    span_is_spared(before.memory, after.memory, span)
+  }
+}
+
+proof fn write_stays_inside(before: Region, after: Region, block: Block, at: Int, bytes: [u8]) {
+  spec start = before.span(block).start + at
+
+  require before.has_part(block, at, bytes.size) and identical(after.blocks, before.blocks)
+  require after.memory.page_size == before.memory.page_size
+    and identical(after.memory.table, before.memory.table)
+  require every address in start..start + bytes.size {
+    after.memory.byte_at(address) == bytes[address - start]
+  }
+
+  require after.memory.keeps_data_except(before.memory, start, bytes.size)
+
+  claim after.has_written(before, block, at, bytes)
+
+  block_is_mapped(before, block)
+  others_are_spared(before, after, block, block)
+  prove every i, byte in after.contents(block) {
+    byte == if at <= i < at + bytes.size { bytes[i - at] } else { before.contents(block)[i] }
+  }
+}
+
+// The first `done` blocks are below `next_page`, and the rest are from there on, in order.
+spec fn is_packed(region: Region, ids: [Id<Span>], done: Int, next_page: Int) -> Bool {
+  page_size = region.memory.page_size
+  (every id: Id<Span> { region.blocks.has(id) == ids.has(id) })
+    and (every i, id in ids {
+      span = region.span(Block { id })
+      span.is_empty()
+        or if i < done {
+          span.end_page(page_size) <= next_page
+        } else {
+          next_page <= span.first_page(page_size)
+        }
+    })
+    and every j in 0..ids.size {
+      every i in 0..j {
+        ids[i] != ids[j]
+          and (i < done
+            or region.span(Block { id: ids[i] }).start <= region.span(Block { id: ids[j] }).start)
+      }
+    }
+}
+
+proof fn later_blocks_are_higher(region: Region, ids: [Id<Span>], done: Int, next_page: Int) {
+  spec page_size = region.memory.page_size
+
+  require 0 <= done < ids.size and is_packed(region, ids, done, next_page)
+
+  spec span = region.span(Block { id: ids[done] })
+
+  require not span.is_empty()
+
+  claim every i in done + 1..ids.size {
+    later = region.span(Block { id: ids[i] })
+    later.is_empty() or span.end_page(page_size) <= later.first_page(page_size)
+  } by {
+    prove are_apart(span, region.span(Block { id: ids[i] }), page_size)
+  }
+}
+
+proof fn next_block_has_room(
+  region: Region,
+  ids: [Id<Span>],
+  done: Int,
+  next_page: Int,
+  target: Span,
+) {
+  spec page_size = region.memory.page_size
+
+  require 0 <= done < ids.size and is_packed(region, ids, done, next_page)
+
+  spec span = region.span(Block { id: ids[done] })
+
+  require not span.is_empty() and target.size() == span.size()
+  require target.first_page(page_size) == next_page
+    and lines_up(span.start, target.start, page_size)
+
+  claim region.memory.has_span(span) and target.end_page(page_size) <= span.end_page(page_size)
+  claim every page in next_page..target.end_page(page_size) {
+    page < region.memory.address_pages
+      and (not region.memory.has_page(page) or span.touches(page, page_size))
+  }
+
+  block_is_mapped(region, Block { id: ids[done] })
+  later_blocks_are_higher(region, ids, done, next_page)
+  ways.stays_lined_up(span.start, target.start, span.size() - 1, page_size)
+  prove target.end_page(page_size) <= span.end_page(page_size)
+  prove region.memory.has_page(span.end_page(page_size) - 1)
+  prove every page in next_page..span.first_page(page_size) {
+    not is_in_a_block(page, region.blocks, page_size)
+  }
+}
+
+proof fn packing_goes_on(
+  before: Region,
+  after: Region,
+  ids: [Id<Span>],
+  done: Int,
+  next_page: Int,
+) {
+  spec page_size = before.memory.page_size
+
+  require 0 <= done < ids.size and is_packed(before, ids, done, next_page)
+
+  spec block = Block { id: ids[done] }
+  spec end = after.span(block).end_page(page_size)
+
+  require after.memory.page_size == page_size
+    and after.has(block)
+    and after.spares_others(before, block, block)
+  require not before.span(block).is_empty()
+    and next_page <= end <= before.span(block).end_page(page_size)
+
+  claim is_packed(after, ids, done + 1, end)
+
+  later_blocks_are_higher(before, ids, done, next_page)
+  prove every id: Id<Span> {
+    id == block.id or after.blocks.get(id) == before.blocks.get(id)
+  } by {
+    prove Block { id } == block or after.contents(Block { id }) == before.contents(Block { id })
+  }
+}
