@@ -10,9 +10,11 @@ import idmap { Id, IdMap }
 import ./gaps { Gaps }
 import ./memory { Memory }
 import ./moves { are_apart, bytes_moved, front_size }
-import ./plans { Plan }
+import ./plans { Copied, Plan }
 import ./spans { Pages, Span, no_pages, offset_at, offset_of, page_at, page_count, pages_needed }
-import ./ways { effort_of, lines_up, price }
+import ./ways {
+  Effort, can_join, effort_of, growth_effort, is_no_worse, join_effort, lines_up, price,
+}
 
 // A power of two, up to 1 GiB.
 pub type PageSize = spans.PageSize
@@ -70,6 +72,7 @@ pub unique type Region { memory: Memory, gaps: Gaps, blocks: IdMap<Span>, costs:
   claim every page: Int {
     @memory.has_page(page) == is_in_a_block(page, @blocks, @memory.page_size)
   }
+  claim every pub method { @costs == old @costs and @page_size() == old @page_size() }
   claim @memory.parked.is_empty()
   claim every page: Int {
     @gaps.is_free(page) == (0 <= page < @memory.address_pages and not @memory.has_page(page))
@@ -77,6 +80,10 @@ pub unique type Region { memory: Memory, gaps: Gaps, blocks: IdMap<Span>, costs:
 
 // Makes a region with this many pages for blocks. The page table is added to that.
 pub fn Region.new(pages: Size, options: Options = Options {}) -> Region fails Refusal {
+  claim if succeeds {
+    result.costs == options.costs and result.page_size() == options.page_size
+  }
+
   claim if succeeds {
     result.free_pages() == pages and every block: Block { not result.has(block) }
   }
@@ -99,6 +106,9 @@ pub fn Region.translate(self, address: Int) -> Int? { @memory.translate(address)
 
 // Makes a block of zeros that starts at the top of a page.
 pub fn Region.allocate(edit self, size: Size) -> Block fails Refusal {
+  spec refusal = (old self).lack_of_room(0, size)
+
+  claim if fails reason { refusal == reason } else { refusal is none }
   claim if fails { identical(self, old self) }
   claim if succeeds { @has_added(old self, result, size) }
 
@@ -108,6 +118,12 @@ pub fn Region.allocate(edit self, size: Size) -> Block fails Refusal {
 // Makes a block of zeros that lines up with the end of `left`, so that `join(left, block)` can be a
 // remap. That lasts however the new block grows at its back, and `left` at its front.
 pub fn Region.allocate_after(edit self, left: Block, size: Size) -> Block fails Refusal {
+  spec end = (old self).span(left).end
+
+  claim succeeds
+    == ((old self).has(left)
+      and (old self).lack_of_room(offset_at(end, old @page_size()), size) is none)
+  claim if succeeds { lines_up(end, @span(result).start, @page_size()) }
   claim if fails { identical(self, old self) }
   claim if succeeds { @has_added(old self, result, size) }
 
@@ -116,6 +132,12 @@ pub fn Region.allocate_after(edit self, left: Block, size: Size) -> Block fails 
 
 // The same, for `join(block, right)`. The new block may grow at its front, and `right` at its back.
 pub fn Region.allocate_before(edit self, right: Block, size: Size) -> Block fails Refusal {
+  spec start = (old self).span(right).start - size
+
+  claim succeeds
+    == ((old self).has(right)
+      and (old self).lack_of_room(offset_at(start, old @page_size()), size) is none)
+  claim if succeeds { lines_up(start, @span(result).start, @page_size()) }
   claim if fails { identical(self, old self) }
   claim if succeeds { @has_added(old self, result, size) }
 
@@ -181,6 +203,9 @@ pub fn Region.write(edit self, block: Block, at: Int, bytes: [u8]) fails Refusal
 // Adds zeros at either end of a block, or both.
 pub fn Region.grow(edit self, block: Block, front: Size = 0, back: Size = 0) -> ignorable Report
     fails Refusal {
+  spec refusal = (old self).growth_refusal(block, front, back)
+
+  claim if fails reason { refusal == reason } else { refusal is none }
   claim if fails { identical(self, old self) }
   claim if succeeds {
     @contents(block) == zeros(front) + (old self).contents(block) + zeros(back)
@@ -191,6 +216,7 @@ pub fn Region.grow(edit self, block: Block, front: Size = 0, back: Size = 0) -> 
     result.work.bytes_copied == bytes_moved((old self).places(block), @places(block), front)
   }
 
+  claim if succeeds { @grew_cheapest(old self, block, front, back, result) }
   claim if succeeds and result.method != :copy { result.work.bytes_copied == 0 }
 
   (span, report) = @enlarge(block, front, back)
@@ -200,6 +226,9 @@ pub fn Region.grow(edit self, block: Block, front: Size = 0, back: Size = 0) -> 
 }
 
 pub fn Region.append(edit self, block: Block, bytes: [u8]) -> ignorable Report fails Refusal {
+  spec refusal = (old self).growth_refusal(block, 0, bytes.size)
+
+  claim if fails reason { refusal == reason } else { refusal is none }
   claim if fails { identical(self, old self) }
   claim if succeeds { @contents(block) == (old self).contents(block) + bytes }
   claim if succeeds { @spares_others(old self, block, block) }
@@ -207,6 +236,7 @@ pub fn Region.append(edit self, block: Block, bytes: [u8]) -> ignorable Report f
     result.work.bytes_copied == bytes_moved((old self).places(block), @places(block), 0)
   }
 
+  claim if succeeds { @grew_cheapest(old self, block, 0, bytes.size, result) }
   claim if succeeds and result.method != :copy { result.work.bytes_copied == 0 }
 
   (span, report) = @enlarge(block, 0, bytes.size)
@@ -215,6 +245,9 @@ pub fn Region.append(edit self, block: Block, bytes: [u8]) -> ignorable Report f
 }
 
 pub fn Region.prepend(edit self, block: Block, bytes: [u8]) -> ignorable Report fails Refusal {
+  spec refusal = (old self).growth_refusal(block, bytes.size, 0)
+
+  claim if fails reason { refusal == reason } else { refusal is none }
   claim if fails { identical(self, old self) }
   claim if succeeds { @contents(block) == bytes + (old self).contents(block) }
   claim if succeeds { @spares_others(old self, block, block) }
@@ -222,6 +255,7 @@ pub fn Region.prepend(edit self, block: Block, bytes: [u8]) -> ignorable Report 
     result.work.bytes_copied == bytes_moved((old self).places(block), @places(block), bytes.size)
   }
 
+  claim if succeeds { @grew_cheapest(old self, block, bytes.size, 0, result) }
   claim if succeeds and result.method != :copy { result.work.bytes_copied == 0 }
 
   (span, report) = @enlarge(block, bytes.size, 0)
@@ -235,6 +269,9 @@ pub fn Region.prepend(edit self, block: Block, bytes: [u8]) -> ignorable Report 
 // ends, as `allocate_after` and `allocate_before` arrange. Otherwise one is copied, a page at a
 // time.
 pub fn Region.join(edit self, left: Block, right: Block) -> ignorable Report fails Refusal {
+  spec refusal = (old self).join_refusal(left, right)
+
+  claim if fails reason { refusal == reason } else { refusal is none }
   claim if fails { identical(self, old self) }
   claim if succeeds {
     @contents(left) == (old self).contents(left) + (old self).contents(right)
@@ -249,6 +286,7 @@ pub fn Region.join(edit self, left: Block, right: Block) -> ignorable Report fai
       == bytes_moved((old self).places(left) + (old self).places(right), @places(left), 0)
   }
 
+  claim if succeeds { @joined_cheapest(old self, left, right, result) }
   claim if succeeds and result.method != :copy { result.work.bytes_copied < old @page_size() }
 
   @carry_out(@plan_join(left, right), left, right)
@@ -309,10 +347,16 @@ fn Region.part_of(self, block: Block, at: Int, size: Int) -> Span fails Refusal 
 }
 
 fn Region.allocate_at_offset(edit self, size: Size, offset: Int) -> Block fails Refusal {
+  spec refusal = (old self).lack_of_room(offset, size)
+
+  proved require 0 <= offset < @page_size()
+  claim if fails reason { refusal == reason } else { refusal is none }
+  claim if succeeds { offset_at(@span(result).start, @page_size()) == offset }
   claim if fails { identical(self, old self) }
   claim if succeeds { @has_added(old self, result, size) }
 
   empty = Span { start: offset, end: offset }
+  proof spans.address_splits(0, offset, @page_size())
   plan = @plan_growth(empty, 0, size)
   block = @add_empty(empty)
   _ = @carry_out(plan, block, none)
@@ -352,6 +396,9 @@ fn Region.enlarge(edit self, block: Block, front: Size, back: Size) -> (Span, Re
     fails Refusal {
   spec size = (old self).contents(block).size
 
+  spec refusal = (old self).growth_refusal(block, front, back)
+
+  claim if fails reason { refusal == reason } else { refusal is none }
   claim if fails { identical(self, old self) }
   claim if succeeds {
     @has(block) and result.0 == @span(block) and result.0.size() == front + size + back
@@ -366,6 +413,7 @@ fn Region.enlarge(edit self, block: Block, front: Size, back: Size) -> (Span, Re
     result.1.work.bytes_copied == bytes_moved((old self).places(block), @places(block), front)
   }
 
+  claim if succeeds { @grew_cheapest(old self, block, front, back, result.1) }
   claim if succeeds and result.1.method != :copy { result.1.work.bytes_copied == 0 }
 
   span = @span_of(block)
@@ -377,9 +425,19 @@ fn Region.enlarge(edit self, block: Block, front: Size, back: Size) -> (Span, Re
 // Every byte keeps its offset in its page, even in a copy, so that blocks which line up for a join
 // still do after they've grown. That's also why every method needs the same number of free pages.
 fn Region.plan_growth(self, span: Span, front: Size, back: Size) -> Plan fails Refusal {
+  spec refusal = @refusal_to_grow(span, front, back)
   spec nothing = Span { ..span, start: span.end }
 
   proved require @memory.has_span(span)
+  claim if fails reason { refusal == reason } else { refusal is none }
+  claim if succeeds {
+    @is_cheapest_growth(span, front, result.target, result.method(), result.effort(@page_size()))
+  }
+
+  claim if succeeds {
+    lines_up(span.start, result.target.start + front, @page_size())
+  }
+
   claim if succeeds {
     result.takes(span, nothing, front) and result.target.size() == front + span.size() + back
   }
@@ -390,6 +448,13 @@ fn Region.plan_growth(self, span: Span, front: Size, back: Size) -> Plan fails R
   size = front + span.size() + back
   own = span.pages(@page_size())
   offset = offset_of(span.start - front, @page_size())
+  proof pages_needed_at(span.start - front, size, @page_size())
+  prove every other: Int {
+    lines_up(span.start, other + front, @page_size()) == (offset_at(other, @page_size()) == offset)
+  } by {
+    ways.stays_lined_up(span.start - front, other, front, @page_size())
+  }
+
   if page_count(offset, size, @page_size()) - own.count() > @free_pages() { fail :out_of_pages }
 
   start = if size == 0 or @fits(span.start - front, size, own, no_pages) {
@@ -398,13 +463,39 @@ fn Region.plan_growth(self, span: Span, front: Size, back: Size) -> Plan fails R
     @find_room(offset, size, own, no_pages) else fail :out_of_addresses
   }
 
-  proof ways.stays_lined_up(span.start - front, start, front, @memory.page_size)
+  prove @can_grow_at(span, front, size, start)
+  prove every other: Int {
+    every is_copied: Bool {
+      if @can_grow_at(span, front, size, other) {
+        is_no_worse(
+          growth_effort(span, front, start, size, is_copied, @page_size()),
+          growth_effort(span, front, other, size, is_copied, @page_size()),
+          @costs,
+        )
+      }
+    }
+  } by {
+    ways.growth_is_alike_anywhere(span, front, start, other, size, is_copied, @page_size(), @costs)
+  }
+
   plans.for_growth(span, front, Span { start, end: start + size }, @page_size(), @costs)
 }
 
 // One block or the other keeps its bytes' offsets in their pages. It either stays where it is or
 // moves, and a move costs the same wherever it leads, so there are four addresses to consider.
 fn Region.plan_join(self, left_block: Block, right_block: Block) -> Plan fails Refusal {
+  spec refusal = @join_refusal(left_block, right_block)
+
+  claim if fails reason { refusal == reason } else { refusal is none }
+  claim if succeeds {
+    @is_cheapest_join(
+      @span(left_block),
+      @span(right_block),
+      result.target.start,
+      result.effort(@page_size()),
+    )
+  }
+
   claim if succeeds {
     @has(left_block) and @has(right_block) and left_block != right_block
   }
@@ -430,7 +521,16 @@ fn Region.plan_join(self, left_block: Block, right_block: Block) -> Plan fails R
   var starts = List<Int>()
   @add_starts(edit starts, left.start, size, left_pages, right_pages)
   @add_starts(edit starts, right.start - left.size(), size, right_pages, left_pages)
-  plans.for_join(left, right, starts, @page_size(), @costs) else fail :out_of_addresses
+  prove every start in starts { @can_join_at(left, right, start) }
+  prove every start: Int {
+    if @can_join_at(left, right, start) {
+      any offered in starts { stands_for(offered, start, left, right, @page_size()) }
+    }
+  }
+
+  plan = plans.for_join(left, right, starts, @page_size(), @costs) else fail :out_of_addresses
+  proof offered_starts_suffice(self, left, right, starts, plan)
+  plan
 }
 
 // Adds `start` if there's room there, and another address with its offset if there's room anywhere.
@@ -443,8 +543,20 @@ fn Region.add_starts(
   other: Pages,
 ) {
   proved require @can_lend(own, other) and size >= 0
+  claim every earlier in old starts { starts.has(earlier) }
+  claim if @has_room(start, size, own, other) and reaches_over(start, size, own, @page_size()) {
+    starts.has(start)
+  }
+
+  claim every elsewhere: Int {
+    if lines_up(elsewhere, start, @page_size()) and @has_room(elsewhere, size, own, other) {
+      any added in starts { lines_up(added, start, @page_size()) }
+    }
+  }
+
   claim every added in starts {
-    (old starts).has(added) or @has_room(added, size, own, other)
+    (old starts).has(added)
+      or lines_up(added, start, @page_size()) and @has_room(added, size, own, other)
   }
 
   if @fits(start, size, own, other) { starts.push(start) }
@@ -456,6 +568,10 @@ fn Region.add_starts(
 // Whether a block with the pages `own` could stretch over the `size` bytes at `start`.
 fn Region.fits(self, start: Int, size: Int, own: Pages, other: Pages) -> Bool {
   proved require @can_lend(own, other) and size >= 0
+  claim if @has_room(start, size, own, other) and reaches_over(start, size, own, @page_size()) {
+    result
+  }
+
   claim if result { @has_room(start, size, own, other) }
 
   if start < 0 { return false }
@@ -466,8 +582,24 @@ fn Region.fits(self, start: Int, size: Int, own: Pages, other: Pages) -> Bool {
 // Returns an address for `size` bytes that's `offset` bytes into a page.
 fn Region.find_room(self, offset: Int, size: Int, own: Pages, other: Pages) -> Int? {
   proved require @can_lend(own, other) and size >= 0 and 0 <= offset < @memory.page_size
+  claim every start: Int {
+    if offset_at(start, @page_size()) == offset and @has_room(start, size, own, other) {
+      result is not none
+    }
+  }
+
   claim if result is some(start) {
     offset_at(start, @memory.page_size) == offset and @has_room(start, size, own, other)
+  }
+
+  prove every start: Int {
+    if offset_at(start, @page_size()) == offset and @has_room(start, size, own, other) {
+      any room: Pages {
+        room.count() == pages_needed(offset, size, @page_size()) and @gaps.is_room(room, own, other)
+      }
+    }
+  } by {
+    room_is_open(self, start, size, own, other)
   }
 
   first = try @gaps.find(page_count(offset, size, @page_size()), own, other)

@@ -55,6 +55,128 @@ pub spec fn Region.holds_the_same(self, before: Region) -> Bool {
   }
 }
 
+// Why a growth has to be refused, if it does.
+pub spec fn Region.growth_refusal(self, block: Block, front: Int, back: Int) -> Refusal? {
+  if @has(block) { @refusal_to_grow(@span(block), front, back) } else { :no_such_block }
+}
+
+// The same, for a new block that starts `offset` bytes into a page.
+pub spec fn Region.lack_of_room(self, offset: Int, size: Int) -> Refusal? {
+  require 0 <= offset < @page_size()
+
+  @refusal_to_grow(Span { start: offset, end: offset }, 0, size)
+}
+
+spec fn Region.refusal_to_grow(self, span: Span, front: Int, back: Int) -> Refusal? {
+  size = front + span.size() + back
+  added = pages_needed(span.start - front, size, @page_size()) - span.page_total(@page_size())
+  if added > @free_pages() { return :out_of_pages }
+  if any start: Int { @can_grow_at(span, front, size, start) } { none } else { :out_of_addresses }
+}
+
+// A join is never refused for lack of pages.
+pub spec fn Region.join_refusal(self, left: Block, right: Block) -> Refusal? {
+  if not @has(left) or not @has(right) { return :no_such_block }
+  if left == right { return :same_block }
+  if any start: Int { @can_join_at(@span(left), @span(right), start) } {
+    none
+  } else {
+    :out_of_addresses
+  }
+}
+
+// A growth keeps each byte's offset in its page.
+spec fn Region.can_grow_at(self, span: Span, front: Int, size: Int, start: Int) -> Bool {
+  lines_up(span.start, start + front, @page_size())
+    and @has_room(start, size, span.pages(@page_size()), no_pages)
+}
+
+// A join keeps the offsets of at least one of its blocks.
+spec fn Region.can_join_at(self, left: Span, right: Span, start: Int) -> Bool {
+  (lines_up(start, left.start, @page_size())
+      or lines_up(start, right.start - left.size(), @page_size()))
+    and @has_room(
+      start,
+      left.size() + right.size(),
+      left.pages(@page_size()),
+      right.pages(@page_size()),
+    )
+}
+
+pub spec fn Region.grew_cheapest(
+  self,
+  before: Region,
+  block: Block,
+  front: Int,
+  back: Int,
+  report: Report,
+) -> Bool {
+  effort = effort_of(report.work)
+  report.cost == price(effort, before.costs)
+    and @span(block).size() == front + before.span(block).size() + back
+    and before.is_cheapest_growth(before.span(block), front, @span(block), report.method, effort)
+}
+
+// `effort` is that of this method at `target`, and no method at any address would be better.
+spec fn Region.is_cheapest_growth(
+  self,
+  span: Span,
+  front: Int,
+  target: Span,
+  method: Method,
+  effort: Effort,
+) -> Bool {
+  opaque
+
+  size = target.size()
+  effort == growth_effort(span, front, target.start, size, method == :copy, @page_size())
+    and every start: Int {
+      every is_copied: Bool {
+        if @can_grow_at(span, front, size, start) {
+          is_no_worse(
+            effort,
+            growth_effort(span, front, start, size, is_copied, @page_size()),
+            @costs,
+          )
+        }
+      }
+    }
+}
+
+pub spec fn Region.joined_cheapest(
+  self,
+  before: Region,
+  left: Block,
+  right: Block,
+  report: Report,
+) -> Bool {
+  effort = effort_of(report.work)
+  report.cost == price(effort, before.costs)
+    and before.is_cheapest_join(before.span(left), before.span(right), @span(left).start, effort)
+}
+
+// `effort` is that of some way to join at `chosen`, and no way at any address would be better.
+spec fn Region.is_cheapest_join(
+  self,
+  left: Span,
+  right: Span,
+  chosen: Int,
+  effort: Effort,
+) -> Bool {
+  opaque
+
+  (any copied: Copied {
+    effort == join_effort(left, right, chosen, copied, @page_size())
+  })
+    and every start: Int {
+      every copied: Copied {
+        if @can_join_at(left, right, start) and can_join(left, right, start, copied, @page_size()) {
+          is_no_worse(effort, join_effort(left, right, start, copied, @page_size()), @costs)
+        }
+      }
+    }
+}
+
 spec fn blocks_are_apart(blocks: IdMap<Span>, page_size: PageSize) -> Bool {
   opaque
 
@@ -90,4 +212,11 @@ spec fn Region.has_room(self, start: Int, size: Int, own: Pages, other: Pages) -
     page < @memory.address_pages
       and (not @memory.has_page(page) or own.has(page) or other.has(page))
   }
+}
+
+// The `size` bytes at `start` take in a page of `own`.
+spec fn reaches_over(start: Int, size: Int, own: Pages, page_size: PageSize) -> Bool {
+  not own.is_empty()
+    and size > 0
+    and page_at(start, page_size) <= own.first <= page_at(start + size - 1, page_size)
 }

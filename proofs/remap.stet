@@ -20,6 +20,78 @@ proof fn pages_needed_at(start: Int, size: Int, page_size: PageSize) {
   ways.stays_lined_up(start, offset_at(start, page_size), size - 1, page_size)
 }
 
+proof fn room_is_open(region: Region, start: Int, size: Int, own: Pages, other: Pages) {
+  spec page_size = region.page_size()
+  spec count = pages_needed(offset_at(start, page_size), size, page_size)
+
+  require size >= 0 and region.has_room(start, size, own, other)
+
+  claim any room: Pages {
+    room.count() == count and region.gaps.is_room(room, own, other)
+  }
+
+  pages_needed_at(start, size, page_size)
+  if size == 0 {
+    prove region.gaps.is_room(no_pages, own, other)
+    return
+  }
+
+  spec first = page_at(start, page_size)
+  prove count >= 1 and first + count - 1 < region.memory.address_pages
+  prove region.gaps.is_room(Pages { first, end: first + count }, own, other)
+}
+
+// A join at `offered` is as good as one at `start`.
+spec fn stands_for(offered: Int, start: Int, left: Span, right: Span, page_size: PageSize) -> Bool {
+  offered == start
+    or lines_up(offered, start, page_size)
+      and (start != left.start or left.is_empty())
+      and (start + left.size() != right.start or right.is_empty())
+}
+
+proof fn offered_starts_suffice(
+  region: Region,
+  left: Span,
+  right: Span,
+  starts: [Int],
+  plan: Plan,
+) {
+  spec page_size = region.page_size()
+  spec effort = plan.effort(page_size)
+
+  require plan.joins(left, right, page_size)
+  require every start: Int {
+    if region.can_join_at(left, right, start) {
+      any offered in starts { stands_for(offered, start, left, right, page_size) }
+    }
+  }
+
+  require every start in starts {
+    every copied: Copied {
+      plans.beats(plan, left, right, start, copied, page_size, region.costs)
+    }
+  }
+
+  claim region.is_cheapest_join(left, right, plan.target.start, effort)
+
+  prove every start: Int {
+    every copied: Copied {
+      if region.can_join_at(left, right, start)
+          and can_join(left, right, start, copied, page_size) {
+        is_no_worse(effort, join_effort(left, right, start, copied, page_size), region.costs)
+      }
+    }
+  } by {
+    if starts.first_where(offered => stands_for(offered, start, left, right, page_size))
+        is some(offered) {
+      prove plans.beats(plan, left, right, offered, copied, page_size, region.costs)
+      if offered != start {
+        ways.join_is_alike_anywhere(left, right, offered, start, copied, page_size, region.costs)
+      }
+    }
+  }
+}
+
 spec fn is_plan_for(plan: Plan, blocks: IdMap<Span>, left: Block, right: Block?) -> Bool {
   blocks.get(left.id) == plan.left.source()
     and if right is some(joined) {
