@@ -4,7 +4,7 @@
 
 pub module
 
-part terms, proofs/remap
+part laws, terms, proofs/remap
 
 import idmap { Id, IdMap }
 import ./gaps { Gaps }
@@ -72,10 +72,14 @@ pub unique type Region { memory: Memory, gaps: Gaps, blocks: IdMap<Span>, costs:
   claim every page: Int {
     @memory.has_page(page) == is_in_a_block(page, @blocks, @memory.page_size)
   }
-  claim every pub method { @costs == old @costs and @page_size() == old @page_size() }
-  claim @memory.parked.is_empty()
+  claim @memory.mapped_count() == pages_in(@blocks, @memory.page_size) and @memory.parked.is_empty()
   claim every page: Int {
     @gaps.is_free(page) == (0 <= page < @memory.address_pages and not @memory.has_page(page))
+  }
+  claim every pub method {
+    @costs == old @costs
+      and @page_size() == old @page_size()
+      and @capacity() == (old self).capacity()
   }
 
 // Makes a region with this many pages for blocks. The page table is added to that.
@@ -85,7 +89,7 @@ pub fn Region.new(pages: Size, options: Options = Options {}) -> Region fails Re
   }
 
   claim if succeeds {
-    result.free_pages() == pages and every block: Block { not result.has(block) }
+    result.capacity() == pages and every block: Block { not result.has(block) }
   }
 
   address_count = pages.checked_mul(options.address_ratio) else fail :region_too_large
@@ -96,7 +100,11 @@ pub fn Region.new(pages: Size, options: Options = Options {}) -> Region fails Re
 
 pub fn Region.page_size(self) -> PageSize { @memory.page_size }
 
-pub fn Region.free_pages(self) -> Int { @memory.free_pages() }
+pub fn Region.free_pages(self) -> Int {
+  claim result == @capacity() - @pages_in_use()
+
+  @memory.free_pages()
+}
 
 // The whole region, beginning with its page table.
 pub fn Region.bytes(self) -> [u8] { @memory.bytes }
@@ -111,6 +119,7 @@ pub fn Region.allocate(edit self, size: Size) -> Block fails Refusal {
   claim if fails reason { refusal == reason } else { refusal is none }
   claim if fails { identical(self, old self) }
   claim if succeeds { @has_added(old self, result, size) }
+  claim if succeeds { offset_at(@span(result).start, @page_size()) == 0 }
 
   @allocate_at_offset(size, 0)
 }
@@ -154,7 +163,7 @@ pub fn Region.free(edit self, block: Block) fails Refusal {
   proof block_is_mapped(self, block)
   @memory.unmap(pages)
   @gaps.release(pages)
-  _ = @blocks.remove(block.id)
+  forget(edit @blocks, block)
   proof blocks_after_free(old @blocks, @blocks, block.id, @memory.page_size)
   proof others_are_spared(old self, self, block, block)
 }
@@ -211,7 +220,7 @@ pub fn Region.grow(edit self, block: Block, front: Size = 0, back: Size = 0) -> 
     @contents(block) == zeros(front) + (old self).contents(block) + zeros(back)
   }
 
-  claim if succeeds { @spares_others(old self, block, block) }
+  claim if succeeds { @has(block) and @spares_others(old self, block, block) }
   claim if succeeds {
     result.work.bytes_copied == bytes_moved((old self).places(block), @places(block), front)
   }
@@ -231,7 +240,7 @@ pub fn Region.append(edit self, block: Block, bytes: [u8]) -> ignorable Report f
   claim if fails reason { refusal == reason } else { refusal is none }
   claim if fails { identical(self, old self) }
   claim if succeeds { @contents(block) == (old self).contents(block) + bytes }
-  claim if succeeds { @spares_others(old self, block, block) }
+  claim if succeeds { @has(block) and @spares_others(old self, block, block) }
   claim if succeeds {
     result.work.bytes_copied == bytes_moved((old self).places(block), @places(block), 0)
   }
@@ -250,7 +259,7 @@ pub fn Region.prepend(edit self, block: Block, bytes: [u8]) -> ignorable Report 
   claim if fails reason { refusal == reason } else { refusal is none }
   claim if fails { identical(self, old self) }
   claim if succeeds { @contents(block) == bytes + (old self).contents(block) }
-  claim if succeeds { @spares_others(old self, block, block) }
+  claim if succeeds { @has(block) and @spares_others(old self, block, block) }
   claim if succeeds {
     result.work.bytes_copied == bytes_moved((old self).places(block), @places(block), bytes.size)
   }
@@ -646,7 +655,13 @@ fn Region.carry_out(edit self, plan: Plan, left: Block, right: Block?) -> Report
 
   work = moves.carry_out(edit @memory, plan)
   @blocks.at(left.id) = plan.target
-  if right is some(joined) { _ = @blocks.remove(joined.id) }
+  prove pages_in(@blocks, page_size)
+    == pages_in(old @blocks, page_size)
+      + plan.target.page_total(page_size)
+      - left_span.page_total(page_size)
+  if right is some(joined) { forget(edit @blocks, joined) }
+  prove pages_in(@blocks, page_size)
+    == pages_in(old @blocks, page_size) + moves.added_pages(plan, page_size)
   prove every id: Id<Span> {
     @blocks.get(id)
       == if id == left.id {
@@ -661,4 +676,18 @@ fn Region.carry_out(edit self, plan: Plan, left: Block, right: Block?) -> Report
   proof blocks_after_move(old @blocks, @blocks, plan, left, right, page_size)
   proof others_are_spared(old self, self, left, gone)
   Report { method: plan.method(), work, cost: @costs.of(work) }
+}
+
+fn forget(edit blocks: IdMap<Span>, block: Block) {
+  proved require blocks.has(block.id)
+  claim every id: Id<Span> {
+    blocks.get(id) == if id == block.id { none } else { (old blocks).get(id) }
+  }
+
+  claim every page_size: PageSize {
+    pages_in(blocks, page_size)
+      == pages_in(old blocks, page_size) - (old blocks).at(block.id).page_total(page_size)
+  }
+
+  _ = blocks.remove(block.id)
 }

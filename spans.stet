@@ -132,3 +132,13 @@ pub proof fn offset_of_negation(address: Int, page_size: PageSize) {
   nearby(offset - address, -address, page_size)
   nearby(-address, offset - address, page_size)
 }
+
+// Each page that a span touches has one of its bytes.
+pub spec fn Span.address_in(self, page: Int, page_size: PageSize) -> Int {
+  require @touches(page, page_size)
+  claim @start <= result < @end and page_at(result, page_size) == page by {
+    address_splits(page, 0, page_size)
+  }
+
+  max(@start, page * page_size)
+}

@@ -19,6 +19,15 @@ pub spec fn Region.has_part(self, block: Block, at: Int, size: Int) -> Bool {
   @has(block) and 0 <= at and 0 <= size and at + size <= @span(block).size()
 }
 
+// How many pages the region was made with.
+pub spec fn Region.capacity(self) -> Int { @memory.data_pages.count() - memory.spare_pages }
+
+pub spec fn Region.pages_in_use(self) -> Int { pages_in(@blocks, @memory.page_size) }
+
+spec fn pages_in(blocks: IdMap<Span>, page_size: PageSize) -> Int {
+  blocks.values.sum(span => span.page_total(page_size))
+}
+
 pub spec fn zeros(size: Int) -> [u8] { repeated_byte(0, size) }
 
 // Every block but these has the same addresses and bytes, in the same places. None comes or goes.
@@ -114,6 +123,7 @@ pub spec fn Region.grew_cheapest(
   effort = effort_of(report.work)
   report.cost == price(effort, before.costs)
     and @span(block).size() == front + before.span(block).size() + back
+    and lines_up(before.span(block).start, @span(block).start + front, @page_size())
     and before.is_cheapest_growth(before.span(block), front, @span(block), report.method, effort)
 }
 

@@ -279,3 +279,13 @@ proof fn copies_add_up(
     page_at(address, page_size) == page_at(from + done, page_size)
   }
 }
+
+// A data page that isn't free or parked is in the table.
+pub proof fn page_is_somewhere(memory: Memory, page: u32) {
+  require memory.data_pages.has(page)
+  claim page != unmapped
+    and (memory.table.has(page) or memory.free.has(page) or memory.parked.has(page))
+
+  prove page != unmapped
+  prove memory.table.count_of(page) + memory.free.count_of(page) + memory.parked.count_of(page) == 1
+}

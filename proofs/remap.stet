@@ -338,3 +338,18 @@ proof fn packing_goes_on(
     prove Block { id } == block or after.contents(Block { id }) == before.contents(Block { id })
   }
 }
+
+proof fn byte_is_in_its_entry(region: Region, block: Block, at: Int) {
+  require region.has_part(block, at, 1)
+
+  spec address = region.span(block).start + at
+  claim region.memory.has_address(address)
+    and region.page_holding(block, at) == region.memory.entry_for(address)
+
+  block_is_mapped(region, block)
+  spans.address_splits(
+    region.memory.entry_for(address),
+    offset_at(address, region.page_size()),
+    region.page_size(),
+  )
+}
