@@ -12,7 +12,7 @@
 part proofs/memory
 
 import ./spans {
-  PageSize, Pages, Span, nearby, offset_at, offset_of, page_at, page_of, pages_needed,
+  PageSize, Pages, Span, lines_up, nearby, offset_at, offset_of, page_at, page_of, pages_needed,
 }
 
 const entry_size = 4
@@ -130,8 +130,10 @@ pub fn Memory.translate(self, address: Int) -> Int? {
 // Gives a free page to each of these that has none, and returns how many that was. The pages
 // aren't cleared.
 pub fn Memory.map_missing(edit self, pages: Pages) -> Int {
-  proved require pages.is_empty() or pages.end <= @address_pages
-  claim result == old @free.size - @free.size
+  spec most = (old self).missing_at_most(pages.first, pages.end)
+
+  proved require (pages.is_empty() or pages.end <= @address_pages) and most <= @free.size
+  claim result == old @free.size - @free.size and result <= most
   claim every page: Int {
     if (old self).has_page(page) {
       @entry_at(page) == (old self).entry_at(page)
@@ -143,6 +145,7 @@ pub fn Memory.map_missing(edit self, pages: Pages) -> Int {
   var mapped = 0
   for page in pages.first..pages.end {
     invariant mapped == old @free.size - @free.size
+      and mapped <= (old self).missing_at_most(pages.first, page)
     invariant every other: Int {
       if (old self).has_page(other) {
         @entry_at(other) == (old self).entry_at(other)
@@ -226,10 +229,12 @@ pub fn Memory.unpark(edit self, pages: Pages) {
 pub fn Memory.copy_parked(edit self, source: Span, to: Int) -> Int {
   spec first = source.first_page(old @page_size)
   spec count = source.end_page(old @page_size) - first
+  spec extra = if source.is_empty() or lines_up(source.start, to, old @page_size) { 0 } else { 1 }
 
   proved require count <= @parked.size and to >= 0
   proved require source.is_empty() or page_at(to + source.size() - 1, @page_size) < @address_pages
-  claim result == old @free.size + count - @free.size
+  proved require @free.size >= 1 + extra
+  claim result == old @free.size + count - @free.size and result <= count + extra
   claim @parked == (old @parked)[count..]
   claim @has_mapped(old self, to, source.size())
   claim @has_copied(old self, source.start, to, source.size())
@@ -247,6 +252,7 @@ pub fn Memory.copy_parked(edit self, source: Span, to: Int) -> Int {
     }
 
     invariant mapped == old @free.size + freed - @free.size
+    invariant mapped <= pages_needed(to, done, @page_size) <= freed + extra
     invariant @parked == (old @parked)[freed..]
     invariant @has_mapped(old self, to, done)
     invariant @has_copied(old self, source.start, to, done)
@@ -256,6 +262,9 @@ pub fn Memory.copy_parked(edit self, source: Span, to: Int) -> Int {
     size = min(source.size() - done, @rest_of_page(from))
     proof nearby(from, from + size, @page_size)
     proof nearby(from, from + size - 1, @page_size)
+    proof nearby(to + done - 1, to + done, @page_size)
+    proof spans.offsets_add_a_page_at_most(source.start, to, done + size, @page_size)
+    prove done == 0 or @has_page(page_at(to + done - 1, @page_size))
     spec before = self
     mapped += @copy_top_parked(from, to + done, size)
     proof copies_add_up(old self, before, self, source.start, to, done, size, freed)
@@ -268,9 +277,13 @@ pub fn Memory.copy_parked(edit self, source: Span, to: Int) -> Int {
 
 // Does that for one old page, whose bytes land in at most two new ones.
 fn Memory.copy_top_parked(edit self, from: Int, to: Int, size: Int) -> Int {
+  spec first = page_at(to, old @page_size)
+  spec most = (old self).missing_at_most(first, first + pages_needed(to, size, old @page_size))
+
+  proved require most <= @free.size
   proved require not @parked.is_empty() and 0 < size <= @page_size - offset_at(from, @page_size)
   proved require to >= 0 and page_at(to + size - 1, @page_size) < @address_pages
-  claim result == old @free.size + 1 - @free.size
+  claim result == old @free.size + 1 - @free.size and result <= most
   claim @parked == (old @parked)[1..]
   claim @has_mapped(old self, to, size)
   claim @has_copied(old self, from, to, size)
@@ -466,7 +479,7 @@ fn Memory.rest_of_page(self, address: Int) -> Int {
 
 fn Memory.map_page(edit self, page: Int) {
   require @free_end > @pool_start
-  proved require 0 <= page < @address_pages and not @has_page(page)
+  proved require not @free.is_empty() and 0 <= page < @address_pages and not @has_page(page)
   claim @has_page(page) and @free.size == old @free.size - 1
   claim every other: Int {
     other == page or @entry_at(other) == (old self).entry_at(other)
@@ -599,6 +612,11 @@ pub spec fn places_through(table: [u32], span: Span, page_size: PageSize) -> [In
 pub spec fn place_through(table: [u32], address: Int, page_size: PageSize) -> Int {
   entry = table.get(page_at(address, page_size)) else unmapped
   place_in(entry, offset_at(address, page_size), page_size)
+}
+
+// A copy may go on in a page that it has begun, so the first of these pages may not be missing.
+pub spec fn Memory.missing_at_most(self, first: Int, end: Int) -> Int {
+  if first < end and @has_page(first) { end - first - 1 } else { end - first }
 }
 
 pub spec fn Memory.has_pages(self, pages: Pages) -> Bool {

@@ -2,7 +2,7 @@
 
 part proofs/moves
 
-import ./memory { Memory }
+import ./memory { Memory, spare_pages }
 import ./plans { Move, Plan, Work }
 import ./spans { PageSize, Span, nearby, offset_at, page_at, shift_by_pages }
 import ./ways { effort_of }
@@ -13,7 +13,7 @@ pub fn carry_out(edit memory: Memory, plan: Plan) -> Work {
   spec left = plan.left.source()
   spec right = plan.right.source()
 
-  proved require can_carry_out(memory, plan)
+  proved require can_carry_out(memory, plan) and has_pages_for(memory, plan)
   claim memory.parked.is_empty() and has_only_moved(old memory, memory, plan)
   claim memory.bytes_in(plan.target)[
     front_size(plan)..front_size(plan) + left.size() + right.size()
@@ -30,6 +30,8 @@ pub fn carry_out(edit memory: Memory, plan: Plan) -> Work {
   var work = Work { bytes_copied: plan.bytes_copied(), pages_remapped: remap(edit memory, plan) }
   spec remapped = memory
   proof pages_of_plan(plan, page_size)
+  proof shift_by_pages(plan.left.copied.start, plan.left.shift, page_size)
+  proof shift_by_pages(plan.right.copied.start, plan.right.shift, page_size)
   work.pages_mapped += memory.copy_parked(
     plan.left.copied,
     plan.left.copied.start + plan.left.shift,
@@ -44,6 +46,7 @@ pub fn carry_out(edit memory: Memory, plan: Plan) -> Work {
 
   front = Span { ..plan.target, end: plan.left.source().start + plan.left.shift }
   back = Span { ..plan.target, start: plan.right.source().end + plan.right.shift }
+  proof ends_need_few_pages(plan, front, back, page_size)
   work.pages_mapped += memory.map_missing(front.pages(memory.page_size))
   work.pages_mapped += memory.map_missing(back.pages(memory.page_size))
   prove every page: Int {
@@ -168,6 +171,19 @@ pub spec fn can_carry_out(memory: Memory, plan: Plan) -> Bool {
     and memory.has_span(plan.right.source())
     and every page in plan.target.first_page(page_size)..plan.target.end_page(page_size) {
       page < memory.address_pages and (not memory.has_page(page) or leaves(plan, page, page_size))
+    }
+}
+
+// There are pages for what the plan adds, besides the spare ones. Those are enough for a copy if
+// one of the blocks keeps its offsets, and in a growth that's the left.
+pub spec fn has_pages_for(memory: Memory, plan: Plan) -> Bool {
+  page_size = memory.page_size
+  is_join = plan.target.size() == plan.left.source().size() + plan.right.source().size()
+  memory.free.size >= spare_pages + max(0, added_pages(plan, page_size))
+    and if offset_at(plan.left.shift, page_size) == 0 {
+      is_join or plan.right.source().is_empty()
+    } else {
+      is_join and offset_at(plan.right.shift, page_size) == 0
     }
 }
 

@@ -1,9 +1,11 @@
 // The cost model, and the choice of how to grow or join blocks. Nothing here touches memory.
 
-import ./spans { PageSize, Pages, Span, nearby, offset_at, offset_of, page_at, shift_by_pages }
+import ./spans {
+  PageSize, Pages, Span, lines_up, nearby, offset_at, offset_of, page_at, shift_by_pages,
+}
 import ./ways {
-  Effort, can_join, effort_of, growth_effort, is_no_worse, join_effort, left_copied, lines_up,
-  price, right_copied,
+  Effort, can_join, effort_of, growth_effort, is_no_worse, join_effort, left_copied, price,
+  right_copied,
 }
 
 // The price of each kind of work. By default, the unit is the time that it takes to copy a byte.

@@ -11,10 +11,10 @@ import ./gaps { Gaps }
 import ./memory { Memory }
 import ./moves { are_apart, bytes_moved, front_size }
 import ./plans { Copied, Plan }
-import ./spans { Pages, Span, no_pages, offset_at, offset_of, page_at, page_count, pages_needed }
-import ./ways {
-  Effort, can_join, effort_of, growth_effort, is_no_worse, join_effort, lines_up, price,
+import ./spans {
+  Pages, Span, lines_up, no_pages, offset_at, offset_of, page_at, page_count, pages_needed,
 }
+import ./ways { Effort, can_join, effort_of, growth_effort, is_no_worse, join_effort, price }
 
 // A power of two, up to 1 GiB.
 pub type PageSize = spans.PageSize
@@ -72,7 +72,8 @@ pub unique type Region { memory: Memory, gaps: Gaps, blocks: IdMap<Span>, costs:
   claim every page: Int {
     @memory.has_page(page) == is_in_a_block(page, @blocks, @memory.page_size)
   }
-  claim @memory.mapped_count() == pages_in(@blocks, @memory.page_size) and @memory.parked.is_empty()
+  claim @memory.mapped_count() == pages_in(@blocks, @memory.page_size)
+  claim @memory.parked.is_empty() and @memory.free.size >= memory.spare_pages
   claim every page: Int {
     @gaps.is_free(page) == (0 <= page < @memory.address_pages and not @memory.has_page(page))
   }
@@ -101,7 +102,7 @@ pub fn Region.new(pages: Size, options: Options = Options {}) -> Region fails Re
 pub fn Region.page_size(self) -> PageSize { @memory.page_size }
 
 pub fn Region.free_pages(self) -> Int {
-  claim result == @capacity() - @pages_in_use()
+  claim result == @capacity() - @pages_in_use() and result >= 0
 
   @memory.free_pages()
 }
@@ -323,6 +324,8 @@ pub fn Region.compact(edit self) -> ignorable Work {
       @memory.page_size,
     )
     proof next_block_has_room(self, ids, done, next_page, target)
+    proof spans.shift_by_pages(span.start, start - span.start, @page_size())
+    proof spans.offsets_add_a_page_at_most(span.start, start, span.size(), @page_size())
     plan = plans.for_growth(span, 0, target, @page_size(), @costs)
     spec before = self
     total.add(@carry_out(plan, Block { id }, none).work)
@@ -451,7 +454,10 @@ fn Region.plan_growth(self, span: Span, front: Size, back: Size) -> Plan fails R
     result.takes(span, nothing, front) and result.target.size() == front + span.size() + back
   }
 
-  claim if succeeds { moves.can_carry_out(@memory, result) }
+  claim if succeeds {
+    moves.can_carry_out(@memory, result) and moves.has_pages_for(@memory, result)
+  }
+
   claim if succeeds and result.method() != :copy { result.bytes_copied() == 0 }
 
   size = front + span.size() + back
@@ -472,6 +478,8 @@ fn Region.plan_growth(self, span: Span, front: Size, back: Size) -> Plan fails R
     @find_room(offset, size, own, no_pages) else fail :out_of_addresses
   }
 
+  proof pages_needed_at(start, size, @page_size())
+  proof spans.shift_by_pages(span.start, start + front - span.start, @page_size())
   prove @can_grow_at(span, front, size, start)
   prove every other: Int {
     every is_copied: Bool {
@@ -514,7 +522,9 @@ fn Region.plan_join(self, left_block: Block, right_block: Block) -> Plan fails R
   }
 
   claim if succeeds {
-    moves.can_carry_out(@memory, result) and result.is_sparing(@memory.page_size)
+    moves.can_carry_out(@memory, result)
+      and moves.has_pages_for(@memory, result)
+      and result.is_sparing(@memory.page_size)
   }
 
   left = @span_of(left_block)
@@ -539,6 +549,7 @@ fn Region.plan_join(self, left_block: Block, right_block: Block) -> Plan fails R
 
   plan = plans.for_join(left, right, starts, @page_size(), @costs) else fail :out_of_addresses
   proof offered_starts_suffice(self, left, right, starts, plan)
+  proof cheapest_join_has_pages(self, left, right, plan)
   plan
 }
 
@@ -625,7 +636,8 @@ fn Region.carry_out(edit self, plan: Plan, left: Block, right: Block?) -> Report
   spec left_span = plan.left.source()
   spec right_span = plan.right.source()
 
-  proved require moves.can_carry_out(@memory, plan) and is_plan_for(plan, @blocks, left, right)
+  proved require moves.can_carry_out(@memory, plan) and moves.has_pages_for(@memory, plan)
+  proved require is_plan_for(plan, @blocks, left, right)
   claim result.method == plan.method() and result.work.bytes_copied == plan.bytes_copied()
   claim effort_of(result.work) == plan.effort(@memory.page_size)
     and result.cost == price(effort_of(result.work), @costs)

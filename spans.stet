@@ -69,6 +69,11 @@ pub spec fn offset_at(address: Int, page_size: PageSize) -> Int {
   address - page_at(address, page_size) * page_size
 }
 
+// Whether a byte that goes from one address to the other keeps its offset in its page.
+pub spec fn lines_up(from: Int, to: Int, page_size: PageSize) -> Bool {
+  offset_at(from, page_size) == offset_at(to, page_size)
+}
+
 pub spec fn pages_needed(start: Int, size: Int, page_size: PageSize) -> Int {
   if size == 0 {
     0
@@ -141,4 +146,36 @@ pub spec fn Span.address_in(self, page: Int, page_size: PageSize) -> Int {
   }
 
   max(@start, page * page_size)
+}
+
+pub proof fn pages_of_a_sum(a: Int, b: Int, page_size: PageSize) {
+  spec carry = Int(offset_at(a, page_size) + offset_at(b, page_size) >= page_size)
+  claim page_at(a + b, page_size) == page_at(a, page_size) + page_at(b, page_size) + carry
+}
+
+// The same bytes need as many pages wherever they line up, and at most one more anywhere else.
+pub proof fn offsets_add_a_page_at_most(from: Int, to: Int, size: Int, page_size: PageSize) {
+  spec extra = Int(not lines_up(from, to, page_size))
+  claim pages_needed(to, size, page_size) <= pages_needed(from, size, page_size) + extra
+
+  pages_of_a_sum(from, size - 1, page_size)
+  pages_of_a_sum(to, size - 1, page_size)
+}
+
+// If either of two spans keeps its offsets, they need no more pages together than they did apart.
+pub proof fn a_join_needs_no_pages(left: Span, right: Span, start: Int, page_size: PageSize) {
+  require not left.is_empty() and not right.is_empty()
+  require lines_up(start, left.start, page_size)
+    or lines_up(start + left.size(), right.start, page_size)
+  claim pages_needed(start, left.size() + right.size(), page_size)
+    <= left.page_total(page_size) + right.page_total(page_size)
+
+  spec seam = start + left.size()
+  offsets_add_a_page_at_most(left.start, start, left.size(), page_size)
+  offsets_add_a_page_at_most(right.start, seam, right.size(), page_size)
+  nearby(seam - 1, seam, page_size)
+  pages_of_a_sum(seam, right.size() - 1, page_size)
+  pages_of_a_sum(right.start, right.size() - 1, page_size)
+  pages_of_a_sum(start, left.size() - 1, page_size)
+  pages_of_a_sum(left.start, left.size() - 1, page_size)
 }

@@ -2,7 +2,7 @@
 // claims about the cheapest method compare with these. They share no code with the planner.
 
 import ./plans { Copied, Costs, Work }
-import ./spans { PageSize, Span, offset_at, page_at, pages_needed, shift_by_pages }
+import ./spans { PageSize, Span, lines_up, offset_at, page_at, pages_needed, shift_by_pages }
 
 // A Work whose numbers may be of any size.
 pub spec data Effort { bytes_copied: Int, pages_mapped: Int, pages_remapped: Int }
@@ -30,11 +30,6 @@ pub spec fn is_no_worse(a: Effort, b: Effort, costs: Costs) -> Bool {
   if price(a, costs) != price(b, costs) { return price(a, costs) < price(b, costs) }
   if a.bytes_copied != b.bytes_copied { return a.bytes_copied < b.bytes_copied }
   a.pages_remapped <= b.pages_remapped
-}
-
-// Whether a byte that goes from one address to the other keeps its offset in its page.
-pub spec fn lines_up(from: Int, to: Int, page_size: PageSize) -> Bool {
-  offset_at(from, page_size) == offset_at(to, page_size)
 }
 
 // Growing `block` to the `size` bytes at `start`, with `front` of them new and in front of it.

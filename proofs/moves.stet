@@ -142,6 +142,22 @@ proof fn target_is_covered(plan: Plan, page: Int, page_size: PageSize) {
   spans_add_up(plan.target.start, end, plan.target.end, page, page_size)
 }
 
+// Each added end shares at most one page with what's next to it.
+proof fn ends_need_few_pages(plan: Plan, front: Span, back: Span, page_size: PageSize) {
+  spec block = plan.left.source()
+
+  require is_well_formed(plan, page_size)
+  require front.start == plan.target.start and front.end == block.start + plan.left.shift
+  require back.end == plan.target.end and back.start == plan.right.source().end + plan.right.shift
+
+  claim if offset_at(plan.left.shift, page_size) == 0 and plan.right.source().is_empty() {
+    front.page_total(page_size) + back.page_total(page_size) <= added_pages(plan, page_size) + 2
+  }
+
+  shift_by_pages(block.start, plan.left.shift, page_size)
+  shift_by_pages(block.end - 1, plan.left.shift, page_size)
+}
+
 proof fn moves_fill(plan: Plan, page: Int, page_size: PageSize) {
   require is_well_formed(plan, page_size)
 

@@ -92,6 +92,38 @@ proof fn offered_starts_suffice(
   }
 }
 
+// Copying a block to an empty one's offset could take another page. That's never the best plan,
+// even where it's free of cost, since leaving the block where it is copies fewer bytes.
+proof fn cheapest_join_has_pages(region: Region, left: Span, right: Span, plan: Plan) {
+  spec page_size = region.page_size()
+  spec start = plan.target.start
+  spec effort = plan.effort(page_size)
+
+  require region.memory.has_span(left) and region.memory.has_span(right)
+  require plan.joins(left, right, page_size) and region.can_join_at(left, right, start)
+  require region.is_cheapest_join(left, right, start, effort)
+
+  claim moves.has_pages_for(region.memory, plan)
+
+  ways.stays_lined_up(start, right.start - left.size(), left.size(), page_size)
+  spans.shift_by_pages(left.start, plan.left.shift, page_size)
+  spans.shift_by_pages(right.start, plan.right.shift, page_size)
+  if not left.is_empty() and not right.is_empty() {
+    spans.a_join_needs_no_pages(left, right, start, page_size)
+  } else if moves.added_pages(plan, page_size) > 0 {
+    spec block = if left.is_empty() { right } else { left }
+    spec idle = Effort { bytes_copied: 0, pages_mapped: 0, pages_remapped: 0 }
+    prove region.can_join_at(left, right, block.start)
+      and can_join(left, right, block.start, :nothing, page_size)
+    prove join_effort(left, right, block.start, :nothing, page_size) == idle
+    prove is_no_worse(effort, idle, region.costs)
+    spans.offsets_add_a_page_at_most(block.start, start, block.size(), page_size)
+    unfold plan.is_sound(page_size)
+    prove effort.bytes_copied > 0 and effort.pages_mapped > 0
+    ways.less_is_no_worse(idle, effort, region.costs)
+  }
+}
+
 spec fn is_plan_for(plan: Plan, blocks: IdMap<Span>, left: Block, right: Block?) -> Bool {
   blocks.get(left.id) == plan.left.source()
     and if right is some(joined) {
