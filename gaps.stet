@@ -26,6 +26,7 @@ pub type Gaps { ends: SortedMap<Int, Int>, sizes: SortedMap<(Int, Int), ()> }
   }
 
 pub fn Gaps.new(page_count: Size) -> Gaps {
+  claim never panics
   claim every page: Int { result.is_free(page) == (0 <= page < page_count) }
 
   var gaps = Gaps { ends: SortedMap.new(), sizes: SortedMap.new() }
@@ -35,6 +36,7 @@ pub fn Gaps.new(page_count: Size) -> Gaps {
 
 pub fn Gaps.reserve(edit self, pages: Pages) {
   proved require every page in pages.first..pages.end { @is_free(page) }
+  claim never panics except [sorted.SortedMap.count_one_more]
   claim every page: Int {
     @is_free(page) == ((old self).is_free(page) and not pages.has(page))
   }
@@ -50,6 +52,7 @@ pub fn Gaps.reserve(edit self, pages: Pages) {
 
 pub fn Gaps.release(edit self, pages: Pages) {
   proved require @is_used(pages)
+  claim never panics except [sorted.SortedMap.count_one_more]
   claim every page: Int {
     @is_free(page) == ((old self).is_free(page) or pages.has(page))
   }
@@ -64,7 +67,10 @@ pub fn Gaps.release(edit self, pages: Pages) {
 // The free run that `own` would be part of.
 pub fn Gaps.around(self, own: Pages, other: Pages) -> Pages {
   proved require @can_lend(own, other)
-  claim result.covers(own) and @is_room(result, own, other)
+  claim never panics
+  claim result.covers(own)
+    and @is_room(result, own, other)
+    and (result == own or not own.is_empty())
   claim own.is_empty()
     or not (@is_open(result.first - 1, own, other) or @is_open(result.end, own, other))
 
@@ -80,9 +86,14 @@ pub fn Gaps.around(self, own: Pages, other: Pages) -> Pages {
 // It leaves half as many again on each side where it can, so that a block that keeps growing moves
 // ever more rarely. The smallest run with that much room is used, or failing that the largest.
 pub fn Gaps.find(self, count: Int, own: Pages, other: Pages) -> Int? {
-  proved require @can_lend(own, other) and count >= 0
+  proved require @can_lend(own, other) and 0 <= count <= 2 * spans.far
+  claim never panics
   claim if result is some(first) {
     first >= 0 and every page in first..first + count { @is_open(page, own, other) }
+  }
+
+  claim if result is some(first) {
+    first == 0 or first == own.first or first == other.first or @is_open(first, own, other)
   }
 
   claim every room: Pages {
@@ -106,7 +117,7 @@ pub fn Gaps.find(self, count: Int, own: Pages, other: Pages) -> Int? {
 }
 
 fn Gaps.smallest_with(self, count: Int) -> Pages {
-  claim result.is_empty() or @has(result)
+  claim result == no_pages or @has(result)
 
   var large_enough = @sizes.iter().at_least((count, 0))
   (size, first) = large_enough.next()?.key else return no_pages
@@ -114,7 +125,7 @@ fn Gaps.smallest_with(self, count: Int) -> Pages {
 }
 
 fn Gaps.largest(self) -> Pages {
-  claim result.is_empty() or @has(result)
+  claim result == no_pages or @has(result)
   claim every gap: Pages {
     if @has(gap) { gap.count() <= result.count() }
   }

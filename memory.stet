@@ -18,6 +18,7 @@ import ./spans {
 const entry_size = 4
 const unmapped: u32 = 0
 const max_pages = 1 << 32
+pub const max_addresses = 1 << 48
 
 // A copy frees each old page as soon as it has been read, so it's never more than two pages ahead.
 // Those two are held back, so that it also works when every other page is in use.
@@ -58,9 +59,11 @@ pub unique type Memory {
   claim is_stored(@table, @bytes, 0)
   claim is_stored(@free, @bytes, @pool_start) and is_stored(@parked, @bytes, @parked_start)
   claim agree_from(@pool_end, @data, @bytes)
+  claim @address_pages * @page_size <= max_addresses
 
 // Returns none if an entry couldn't name every page, or an Int every address.
 pub fn Memory.new(page_size: PageSize, pages: Size, address_pages: Size) -> Memory? {
+  claim never panics
   claim if result is some(memory) {
     memory.page_size == page_size
       and memory.address_pages == address_pages
@@ -74,7 +77,9 @@ pub fn Memory.new(page_size: PageSize, pages: Size, address_pages: Size) -> Memo
   pool_start = address_pages * entry_size
   pool_end = pool_start + data_pages * entry_size
   all_pages = pool_end.ceil_div(page_size) + data_pages
-  if all_pages > max_pages or max(all_pages, address_pages) > (1 << 48) / page_size { return none }
+  if all_pages > max_pages or max(all_pages, address_pages) > max_addresses / page_size {
+    return none
+  }
 
   var bytes = List.filled(all_pages * page_size, u8(0))
   spec table = zeros(address_pages)
@@ -116,6 +121,7 @@ pub fn Memory.free_pages(self) -> Int {
 
 // Returns where in the region a virtual address leads, or none if it's unmapped.
 pub fn Memory.translate(self, address: Int) -> Int? {
+  claim never panics
   claim (result is not none) == @has_address(address)
   claim if result is some(place) {
     place == @place_of(address) and @bytes.get(place) == @byte_at(address)
@@ -133,6 +139,7 @@ pub fn Memory.map_missing(edit self, pages: Pages) -> Int {
   spec most = (old self).missing_at_most(pages.first, pages.end)
 
   proved require (pages.is_empty() or pages.end <= @address_pages) and most <= @free.size
+  claim never panics
   claim result == old @free.size - @free.size and result <= most
   claim every page: Int {
     if (old self).has_page(page) {
@@ -165,6 +172,7 @@ pub fn Memory.map_missing(edit self, pages: Pages) -> Int {
 
 pub fn Memory.unmap(edit self, pages: Pages) {
   proved require @has_pages(pages)
+  claim never panics
   claim @free.size == old @free.size + pages.count()
   claim @is_table_without(old self, pages)
 
@@ -183,6 +191,7 @@ pub fn Memory.unmap(edit self, pages: Pages) {
 // Takes these pages out of the table, and puts them on top of the parked ones, first page on top.
 pub fn Memory.park(edit self, pages: Pages) {
   proved require @has_pages(pages)
+  claim never panics
   claim @is_table_without(old self, pages)
   claim @parked.size == old @parked.size + pages.count()
   claim every i in 0..@parked.size {
@@ -210,6 +219,7 @@ pub fn Memory.park(edit self, pages: Pages) {
 pub fn Memory.unpark(edit self, pages: Pages) {
   proved require pages.count() <= @parked.size and pages.end <= @address_pages
   proved require every page in pages.first..pages.end { not @has_page(page) }
+  claim never panics
   claim @parked == (old @parked)[pages.count()..]
   claim every page: Int {
     @entry_at(page)
@@ -234,6 +244,7 @@ pub fn Memory.copy_parked(edit self, source: Span, to: Int) -> Int {
   proved require count <= @parked.size and to >= 0
   proved require source.is_empty() or page_at(to + source.size() - 1, @page_size) < @address_pages
   proved require @free.size >= 1 + extra
+  claim never panics
   claim result == old @free.size + count - @free.size and result <= count + extra
   claim @parked == (old @parked)[count..]
   claim @has_mapped(old self, to, source.size())
@@ -283,6 +294,7 @@ fn Memory.copy_top_parked(edit self, from: Int, to: Int, size: Int) -> Int {
   proved require most <= @free.size
   proved require not @parked.is_empty() and 0 < size <= @page_size - offset_at(from, @page_size)
   proved require to >= 0 and page_at(to + size - 1, @page_size) < @address_pages
+  claim never panics
   claim result == old @free.size + 1 - @free.size and result <= most
   claim @parked == (old @parked)[1..]
   claim @has_mapped(old self, to, size)
@@ -322,6 +334,7 @@ fn Memory.copy_top_parked(edit self, from: Int, to: Int, size: Int) -> Int {
 fn Memory.copy_piece(edit self, offset: Int, to: Int, size: Int) {
   proved require not @parked.is_empty() and 0 <= offset and offset + size <= @page_size
   proved require @is_piece(to, size)
+  claim never panics
   claim every address in to..to + size {
     @byte_at(address) == (old self).byte_in(@parked[0], offset + address - to)
   }
@@ -334,6 +347,7 @@ fn Memory.copy_piece(edit self, offset: Int, to: Int, size: Int) {
   proof piece_is_data(self, to, size)
   spec piece = @bytes[from..from + size]
   prove every i in 0..size { piece[i] == @byte_in(@parked[0], offset + i) }
+  prove at == @place_of(to) and at + size <= @bytes.size
   @bytes.copy_items(from, at, size)
   @data = proof_only(spliced(@data, at, piece))
   proof piece_is_written(old self, @data, to, piece)
@@ -353,6 +367,7 @@ pub fn Memory.each_piece<E>(self, span: Span, visit: fn([u8]) fails E) fails E {
 
 pub fn Memory.read(self, span: Span) -> List<u8> {
   proved require every at in span.start..span.end { @has_address(at) }
+  claim never panics
   claim result == @bytes_in(span)
 
   var bytes = List<u8>()
@@ -386,6 +401,7 @@ fn Memory.piece_at(self, address: Int, end: Int) -> [u8] {
 pub fn Memory.write(edit self, address: Int, bytes: [u8]) {
   require bytes.is_empty() or @is_mapped(address, address + bytes.size - 1)
   proved require every at in address..address + bytes.size { @has_address(at) }
+  claim never panics
   claim every at in address..address + bytes.size { @byte_at(at) == bytes[at - address] }
   claim @keeps_data_except(old self, address, bytes.size)
 
@@ -416,6 +432,7 @@ fn Memory.write_piece(edit self, address: Int, bytes: [u8]) {
 
 pub fn Memory.clear(edit self, span: Span) {
   proved require every at in span.start..span.end { @has_address(at) }
+  claim never panics
   claim every at in span.start..span.end { @byte_at(at) == 0 }
   claim @keeps_data_except(old self, span.start, span.size())
 

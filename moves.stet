@@ -14,6 +14,7 @@ pub fn carry_out(edit memory: Memory, plan: Plan) -> Work {
   spec right = plan.right.source()
 
   proved require can_carry_out(memory, plan) and has_pages_for(memory, plan)
+  claim never panics
   claim memory.parked.is_empty() and has_only_moved(old memory, memory, plan)
   claim memory.bytes_in(plan.target)[
     front_size(plan)..front_size(plan) + left.size() + right.size()
@@ -83,6 +84,7 @@ pub fn carry_out(edit memory: Memory, plan: Plan) -> Work {
 // pages it remapped.
 fn remap(edit memory: Memory, plan: Plan) -> Int {
   proved require can_carry_out(memory, plan)
+  claim never panics
   claim result == plan.effort(memory.page_size).pages_remapped
   claim is_remapped(old memory, memory, plan)
 
@@ -110,6 +112,7 @@ fn remap_kept(edit memory: Memory, plan: Plan) -> Int {
         or plan.right.kept.touches(page, size))
   }
 
+  claim never panics
   claim result == plan.effort(size).pages_remapped and memory.parked == old memory.parked
   claim every page: Int {
     memory.entry_at(page)
@@ -169,8 +172,9 @@ pub spec fn can_carry_out(memory: Memory, plan: Plan) -> Bool {
     and are_apart(plan.left.source(), plan.right.source(), page_size)
     and memory.has_span(plan.left.source())
     and memory.has_span(plan.right.source())
+    and plan.target.end_page(page_size) <= memory.address_pages
     and every page in plan.target.first_page(page_size)..plan.target.end_page(page_size) {
-      page < memory.address_pages and (not memory.has_page(page) or leaves(plan, page, page_size))
+      not memory.has_page(page) or leaves(plan, page, page_size)
     }
 }
 

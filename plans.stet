@@ -1,7 +1,7 @@
 // The cost model, and the choice of how to grow or join blocks. Nothing here touches memory.
 
 import ./spans {
-  PageSize, Pages, Span, lines_up, nearby, offset_at, offset_of, page_at, shift_by_pages,
+  PageSize, Pages, Span, far, lines_up, nearby, offset_at, offset_of, page_at, shift_by_pages,
 }
 import ./ways {
   Effort, can_join, effort_of, growth_effort, is_no_worse, join_effort, left_copied, price,
@@ -170,6 +170,8 @@ pub fn for_growth(
 ) -> Plan {
   require target.size() >= front + block.size()
   proved require lines_up(block.start, target.start + front, page_size)
+  proved require block.end <= far and target.end <= 2 * far
+  claim never panics
   claim result.target == target and result.takes(block, Span { ..block, start: block.end }, front)
   claim result.is_sound(page_size)
   claim result.effort(page_size)
@@ -222,6 +224,10 @@ pub fn for_join(
   page_size: PageSize,
   costs: Costs,
 ) -> Plan? {
+  proved require left.end <= far
+    and right.end <= far
+    and every start in starts { 0 <= start <= far }
+  claim never panics
   claim (result is none) == starts.is_empty()
   claim if result is some(chosen) {
     chosen.is_possible(page_size) and chosen.is_sparing(page_size)

@@ -7,12 +7,13 @@ pub module
 part laws, terms, proofs/remap
 
 import idmap { Id, IdMap }
+import sorted
 import ./gaps { Gaps }
 import ./memory { Memory }
 import ./moves { are_apart, bytes_moved, front_size }
 import ./plans { Copied, Plan }
 import ./spans {
-  Pages, Span, lines_up, no_pages, offset_at, offset_of, page_at, page_count, pages_needed,
+  Pages, Span, far, lines_up, no_pages, offset_at, offset_of, page_at, page_count, pages_needed,
 }
 import ./ways { Effort, can_join, effort_of, growth_effort, is_no_worse, join_effort, price }
 
@@ -74,6 +75,9 @@ pub unique type Region { memory: Memory, gaps: Gaps, blocks: IdMap<Span>, costs:
   }
   claim @memory.mapped_count() == pages_in(@blocks, @memory.page_size)
   claim @memory.parked.is_empty() and @memory.free.size >= memory.spare_pages
+  claim every id: Id<Span> {
+    if @blocks.get(id) is some(span) { span.end_page(@memory.page_size) <= @memory.address_pages }
+  }
   claim every page: Int {
     @gaps.is_free(page) == (0 <= page < @memory.address_pages and not @memory.has_page(page))
   }
@@ -85,6 +89,8 @@ pub unique type Region { memory: Memory, gaps: Gaps, blocks: IdMap<Span>, costs:
 
 // Makes a region with this many pages for blocks. The page table is added to that.
 pub fn Region.new(pages: Size, options: Options = Options {}) -> Region fails Refusal {
+  claim never panics
+  claim terminates
   claim if succeeds {
     result.costs == options.costs and result.page_size() == options.page_size
   }
@@ -117,6 +123,8 @@ pub fn Region.translate(self, address: Int) -> Int? { @memory.translate(address)
 pub fn Region.allocate(edit self, size: Size) -> Block fails Refusal {
   spec refusal = (old self).lack_of_room(0, size)
 
+  claim never panics except [sorted.SortedMap.count_one_more]
+  claim terminates
   claim if fails reason { refusal == reason } else { refusal is none }
   claim if fails { identical(self, old self) }
   claim if succeeds { @has_added(old self, result, size) }
@@ -130,6 +138,8 @@ pub fn Region.allocate(edit self, size: Size) -> Block fails Refusal {
 pub fn Region.allocate_after(edit self, left: Block, size: Size) -> Block fails Refusal {
   spec end = (old self).span(left).end
 
+  claim never panics except [sorted.SortedMap.count_one_more]
+  claim terminates
   claim succeeds
     == ((old self).has(left)
       and (old self).lack_of_room(offset_at(end, old @page_size()), size) is none)
@@ -144,6 +154,8 @@ pub fn Region.allocate_after(edit self, left: Block, size: Size) -> Block fails 
 pub fn Region.allocate_before(edit self, right: Block, size: Size) -> Block fails Refusal {
   spec start = (old self).span(right).start - size
 
+  claim never panics except [sorted.SortedMap.count_one_more]
+  claim terminates
   claim succeeds
     == ((old self).has(right)
       and (old self).lack_of_room(offset_at(start, old @page_size()), size) is none)
@@ -156,6 +168,8 @@ pub fn Region.allocate_before(edit self, right: Block, size: Size) -> Block fail
 
 // Gives a block's pages back. Its handle is refused from then on.
 pub fn Region.free(edit self, block: Block) fails Refusal {
+  claim never panics except [sorted.SortedMap.count_one_more]
+  claim terminates
   claim if fails { identical(self, old self) }
   claim succeeds == (old self).has(block)
   claim if succeeds { not @has(block) and @spares_others(old self, block, block) }
@@ -187,6 +201,8 @@ pub fn Region.address(self, block: Block) -> Int? fails Refusal {
 
 // Returns a copy of `size` bytes, from `at` on.
 pub fn Region.read(self, block: Block, at: Int, size: Int) -> List<u8> fails Refusal {
+  claim never panics
+  claim terminates
   claim succeeds == @has_part(block, at, size)
   claim if succeeds { result == @contents(block)[at..at + size] }
 
@@ -201,6 +217,8 @@ pub fn Region.scan<E>(self, block: Block, at: Int, size: Int, visit: fn([u8]) fa
 
 // Overwrites bytes that the block already has.
 pub fn Region.write(edit self, block: Block, at: Int, bytes: [u8]) fails Refusal {
+  claim never panics
+  claim terminates
   claim if fails { identical(self, old self) }
   claim succeeds == (old self).has_part(block, at, bytes.size)
   claim if succeeds { @has_written(old self, block, at, bytes) }
@@ -215,6 +233,8 @@ pub fn Region.grow(edit self, block: Block, front: Size = 0, back: Size = 0) -> 
     fails Refusal {
   spec refusal = (old self).growth_refusal(block, front, back)
 
+  claim never panics except [sorted.SortedMap.count_one_more]
+  claim terminates
   claim if fails reason { refusal == reason } else { refusal is none }
   claim if fails { identical(self, old self) }
   claim if succeeds {
@@ -238,6 +258,8 @@ pub fn Region.grow(edit self, block: Block, front: Size = 0, back: Size = 0) -> 
 pub fn Region.append(edit self, block: Block, bytes: [u8]) -> ignorable Report fails Refusal {
   spec refusal = (old self).growth_refusal(block, 0, bytes.size)
 
+  claim never panics except [sorted.SortedMap.count_one_more]
+  claim terminates
   claim if fails reason { refusal == reason } else { refusal is none }
   claim if fails { identical(self, old self) }
   claim if succeeds { @contents(block) == (old self).contents(block) + bytes }
@@ -257,6 +279,8 @@ pub fn Region.append(edit self, block: Block, bytes: [u8]) -> ignorable Report f
 pub fn Region.prepend(edit self, block: Block, bytes: [u8]) -> ignorable Report fails Refusal {
   spec refusal = (old self).growth_refusal(block, bytes.size, 0)
 
+  claim never panics except [sorted.SortedMap.count_one_more]
+  claim terminates
   claim if fails reason { refusal == reason } else { refusal is none }
   claim if fails { identical(self, old self) }
   claim if succeeds { @contents(block) == bytes + (old self).contents(block) }
@@ -281,6 +305,8 @@ pub fn Region.prepend(edit self, block: Block, bytes: [u8]) -> ignorable Report 
 pub fn Region.join(edit self, left: Block, right: Block) -> ignorable Report fails Refusal {
   spec refusal = (old self).join_refusal(left, right)
 
+  claim never panics except [sorted.SortedMap.count_one_more]
+  claim terminates
   claim if fails reason { refusal == reason } else { refusal is none }
   claim if fails { identical(self, old self) }
   claim if succeeds {
@@ -306,6 +332,8 @@ pub fn Region.join(edit self, left: Block, right: Block) -> ignorable Report fai
 // work. This is the cure for `out_of_addresses`: with an `address_ratio` of 2 or more, the next
 // call can't fail that way. It's the only call that moves a block which it wasn't given.
 pub fn Region.compact(edit self) -> ignorable Work {
+  claim never panics except [sorted.SortedMap.count_one_more]
+  claim terminates
   claim @holds_the_same(old self)
 
   var total = Work {}, next_page = 0
@@ -313,9 +341,12 @@ pub fn Region.compact(edit self) -> ignorable Work {
   for done, id in ids {
     invariant @holds_the_same(old self) and @memory.page_size == old @memory.page_size
     invariant next_page >= 0 and is_packed(self, ids, done, next_page)
+    invariant next_page <= @memory.address_pages and is_within(total, next_page, @page_size())
 
     span = @blocks.at(id)
     if span.is_empty() { continue }
+    proof block_is_mapped(self, Block { id })
+    proof scaling_keeps_order(next_page, @memory.address_pages, @page_size())
     start = next_page * @page_size() + offset_of(span.start, @page_size())
     target = span.shifted(start - span.start)
     proof spans.address_splits(
@@ -327,6 +358,8 @@ pub fn Region.compact(edit self) -> ignorable Work {
     proof spans.shift_by_pages(span.start, start - span.start, @page_size())
     proof spans.offsets_add_a_page_at_most(span.start, start, span.size(), @page_size())
     plan = plans.for_growth(span, 0, target, @page_size(), @costs)
+    proof span_ends_in_its_pages(target, @page_size())
+    proof spans.offsets_add_a_page_at_most(start, span.start, span.size(), @page_size())
     spec before = self
     total.add(@carry_out(plan, Block { id }, none).work)
     proof packing_goes_on(before, self, ids, done, next_page)
@@ -362,6 +395,7 @@ fn Region.allocate_at_offset(edit self, size: Size, offset: Int) -> Block fails 
   spec refusal = (old self).lack_of_room(offset, size)
 
   proved require 0 <= offset < @page_size()
+  claim never panics except [sorted.SortedMap.count_one_more]
   claim if fails reason { refusal == reason } else { refusal is none }
   claim if succeeds { offset_at(@span(result).start, @page_size()) == offset }
   claim if fails { identical(self, old self) }
@@ -377,7 +411,7 @@ fn Region.allocate_at_offset(edit self, size: Size, offset: Int) -> Block fails 
 }
 
 fn Region.add_empty(edit self, span: Span) -> Block {
-  proved require span.is_empty()
+  proved require span.is_empty() and span.first_page(@page_size()) == 0
   claim not (old self).has(result) and @has(result) and @span(result) == span
   claim @spares_others(old self, result, result)
 
@@ -387,6 +421,7 @@ fn Region.add_empty(edit self, span: Span) -> Block {
 // Both of these are given the block's span, to save looking it up.
 fn Region.fill(edit self, block: Block, span: Span, at: Int, bytes: [u8]) {
   proved require @has_part(block, at, bytes.size) and span == @span(block)
+  claim never panics
   claim @has_written(old self, block, at, bytes)
 
   proof block_is_mapped(self, block)
@@ -396,6 +431,7 @@ fn Region.fill(edit self, block: Block, span: Span, at: Int, bytes: [u8]) {
 
 fn Region.clear(edit self, block: Block, span: Span, at: Int, size: Int) {
   proved require @has_part(block, at, size) and span == @span(block)
+  claim never panics
   claim @has_written(old self, block, at, zeros(size))
 
   proof block_is_mapped(self, block)
@@ -410,6 +446,7 @@ fn Region.enlarge(edit self, block: Block, front: Size, back: Size) -> (Span, Re
 
   spec refusal = (old self).growth_refusal(block, front, back)
 
+  claim never panics except [sorted.SortedMap.count_one_more]
   claim if fails reason { refusal == reason } else { refusal is none }
   claim if fails { identical(self, old self) }
   claim if succeeds {
@@ -440,7 +477,8 @@ fn Region.plan_growth(self, span: Span, front: Size, back: Size) -> Plan fails R
   spec refusal = @refusal_to_grow(span, front, back)
   spec nothing = Span { ..span, start: span.end }
 
-  proved require @memory.has_span(span)
+  proved require @memory.has_span(span) and span.end_page(@page_size()) <= @memory.address_pages
+  claim never panics
   claim if fails reason { refusal == reason } else { refusal is none }
   claim if succeeds {
     @is_cheapest_growth(span, front, result.target, result.method(), result.effort(@page_size()))
@@ -460,6 +498,7 @@ fn Region.plan_growth(self, span: Span, front: Size, back: Size) -> Plan fails R
 
   claim if succeeds and result.method() != :copy { result.bytes_copied() == 0 }
 
+  proof span_is_near(@memory, span)
   size = front + span.size() + back
   own = span.pages(@page_size())
   offset = offset_of(span.start - front, @page_size())
@@ -495,6 +534,7 @@ fn Region.plan_growth(self, span: Span, front: Size, back: Size) -> Plan fails R
     ways.growth_is_alike_anywhere(span, front, start, other, size, is_copied, @page_size(), @costs)
   }
 
+  proof room_is_near(self, start, size, own, no_pages)
   plans.for_growth(span, front, Span { start, end: start + size }, @page_size(), @costs)
 }
 
@@ -503,6 +543,7 @@ fn Region.plan_growth(self, span: Span, front: Size, back: Size) -> Plan fails R
 fn Region.plan_join(self, left_block: Block, right_block: Block) -> Plan fails Refusal {
   spec refusal = @join_refusal(left_block, right_block)
 
+  claim never panics
   claim if fails reason { refusal == reason } else { refusal is none }
   claim if succeeds {
     @is_cheapest_join(
@@ -531,11 +572,11 @@ fn Region.plan_join(self, left_block: Block, right_block: Block) -> Plan fails R
   right = @span_of(right_block)
   if left_block == right_block { fail :same_block }
 
+  proof block_is_mapped(self, left_block)
+  proof block_is_mapped(self, right_block)
   size = left.size() + right.size()
   left_pages = left.pages(@page_size())
   right_pages = right.pages(@page_size())
-  proof block_is_mapped(self, left_block)
-  proof block_is_mapped(self, right_block)
   prove are_apart(left, right, @memory.page_size)
   var starts = List<Int>()
   @add_starts(edit starts, left.start, size, left_pages, right_pages)
@@ -545,6 +586,10 @@ fn Region.plan_join(self, left_block: Block, right_block: Block) -> Plan fails R
     if @can_join_at(left, right, start) {
       any offered in starts { stands_for(offered, start, left, right, @page_size()) }
     }
+  }
+
+  prove every start in starts { start <= far } by {
+    room_is_near(self, start, size, left_pages, right_pages)
   }
 
   plan = plans.for_join(left, right, starts, @page_size(), @costs) else fail :out_of_addresses
@@ -562,7 +607,9 @@ fn Region.add_starts(
   own: Pages,
   other: Pages,
 ) {
-  proved require @can_lend(own, other) and size >= 0
+  proved require @can_lend(own, other) and 0 <= size <= far
+  proved require -far <= start <= far
+  claim never panics
   claim every earlier in old starts { starts.has(earlier) }
   claim if @has_room(start, size, own, other) and reaches_over(start, size, own, @page_size()) {
     starts.has(start)
@@ -587,7 +634,9 @@ fn Region.add_starts(
 
 // Whether a block with the pages `own` could stretch over the `size` bytes at `start`.
 fn Region.fits(self, start: Int, size: Int, own: Pages, other: Pages) -> Bool {
-  proved require @can_lend(own, other) and size >= 0
+  proved require @can_lend(own, other) and 0 <= size <= far
+  proved require start <= far
+  claim never panics
   claim if @has_room(start, size, own, other) and reaches_over(start, size, own, @page_size()) {
     result
   }
@@ -601,7 +650,8 @@ fn Region.fits(self, start: Int, size: Int, own: Pages, other: Pages) -> Bool {
 
 // Returns an address for `size` bytes that's `offset` bytes into a page.
 fn Region.find_room(self, offset: Int, size: Int, own: Pages, other: Pages) -> Int? {
-  proved require @can_lend(own, other) and size >= 0 and 0 <= offset < @memory.page_size
+  proved require @can_lend(own, other) and 0 <= size <= far and 0 <= offset < @memory.page_size
+  claim never panics
   claim every start: Int {
     if offset_at(start, @page_size()) == offset and @has_room(start, size, own, other) {
       result is not none
@@ -623,6 +673,8 @@ fn Region.find_room(self, offset: Int, size: Int, own: Pages, other: Pages) -> I
   }
 
   first = try @gaps.find(page_count(offset, size, @page_size()), own, other)
+  prove first <= @memory.address_pages
+  proof scaling_keeps_order(first, @memory.address_pages, @page_size())
   proof spans.address_splits(first, offset, @memory.page_size)
   proof pages_needed_at(first * @memory.page_size + offset, size, @memory.page_size)
   first * @page_size() + offset
@@ -638,6 +690,7 @@ fn Region.carry_out(edit self, plan: Plan, left: Block, right: Block?) -> Report
 
   proved require moves.can_carry_out(@memory, plan) and moves.has_pages_for(@memory, plan)
   proved require is_plan_for(plan, @blocks, left, right)
+  claim never panics except [sorted.SortedMap.count_one_more]
   claim result.method == plan.method() and result.work.bytes_copied == plan.bytes_copied()
   claim effort_of(result.work) == plan.effort(@memory.page_size)
     and result.cost == price(effort_of(result.work), @costs)

@@ -53,6 +53,9 @@ pub fn page_count(offset: Int, size: Int, page_size: PageSize) -> Int {
 
 // The same arithmetic for claims, by plain division, on numbers of any size.
 
+// Far above any address in a region, and low enough that sums of a few such numbers fit in an Int.
+pub const far = 1 << 58
+
 pub spec fn page_at(address: Int, page_size: PageSize) -> Int {
   opaque
 
@@ -178,4 +181,11 @@ pub proof fn a_join_needs_no_pages(left: Span, right: Span, start: Int, page_siz
   pages_of_a_sum(right.start, right.size() - 1, page_size)
   pages_of_a_sum(start, left.size() - 1, page_size)
   pages_of_a_sum(left.start, left.size() - 1, page_size)
+}
+
+pub proof fn address_is_below(address: Int, pages: Int, page_size: PageSize) {
+  require page_at(address, page_size) <= pages
+  claim address < pages * page_size + page_size
+
+  scaling_keeps_order(page_at(address, page_size), pages, page_size)
 }

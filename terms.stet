@@ -211,6 +211,7 @@ spec fn is_in_a_block(page: Int, blocks: IdMap<Span>, page_size: PageSize) -> Bo
 spec fn Region.can_lend(self, own: Pages, other: Pages) -> Bool {
   @memory.has_pages(own)
     and @memory.has_pages(other)
+    and max(own.end, other.end) <= @memory.address_pages
     and (own.is_empty() or other.is_empty() or own.end <= other.first or other.end <= own.first)
 }
 
@@ -218,9 +219,9 @@ spec fn Region.can_lend(self, own: Pages, other: Pages) -> Bool {
 // have the pages `own` and `other`.
 spec fn Region.has_room(self, start: Int, size: Int, own: Pages, other: Pages) -> Bool {
   first = page_at(start, @memory.page_size)
-  start >= 0 and every page in first..first + pages_needed(start, size, @memory.page_size) {
-    page < @memory.address_pages
-      and (not @memory.has_page(page) or own.has(page) or other.has(page))
+  end = first + pages_needed(start, size, @memory.page_size)
+  start >= 0 and end <= @memory.address_pages and every page in first..end {
+    not @memory.has_page(page) or own.has(page) or other.has(page)
   }
 }
 

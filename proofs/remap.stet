@@ -2,14 +2,35 @@ part of remap
 
 proof fn block_is_mapped(region: Region, block: Block) {
   spec span = region.span(block)
-  claim region.memory.has_span(span)
+  claim region.memory.has_span(span) and span.end <= 2 * memory.max_addresses
+  claim span.end_page(region.page_size()) <= region.memory.address_pages
   claim every address in span.start..span.end { region.memory.has_address(address) }
 
+  spans.address_splits(0, 0, region.page_size())
+  span_is_near(region.memory, span)
   prove every page in span.first_page(region.memory.page_size)..span.end_page(
     region.memory.page_size
   ) {
     is_in_a_block(page, region.blocks, region.memory.page_size)
   }
+}
+
+proof fn span_is_near(space: Memory, span: Span) {
+  require span.end_page(space.page_size) <= space.address_pages
+  claim span.end <= 2 * memory.max_addresses
+
+  spans.address_is_below(max(span.start, span.end - 1), space.address_pages, space.page_size)
+}
+
+proof fn room_is_near(region: Region, start: Int, size: Int, own: Pages, other: Pages) {
+  require size >= 0 and region.has_room(start, size, own, other)
+  claim start + size <= 2 * memory.max_addresses
+
+  spans.address_is_below(
+    max(start, start + size - 1),
+    region.memory.address_pages,
+    region.page_size(),
+  )
 }
 
 proof fn pages_needed_at(start: Int, size: Int, page_size: PageSize) {
@@ -100,6 +121,7 @@ proof fn cheapest_join_has_pages(region: Region, left: Span, right: Span, plan: 
   spec effort = plan.effort(page_size)
 
   require region.memory.has_span(left) and region.memory.has_span(right)
+  require max(left.end_page(page_size), right.end_page(page_size)) <= region.memory.address_pages
   require plan.joins(left, right, page_size) and region.can_join_at(left, right, start)
   require region.is_cheapest_join(left, right, start, effort)
 
@@ -384,4 +406,18 @@ proof fn byte_is_in_its_entry(region: Region, block: Block, at: Int) {
     offset_at(address, region.page_size()),
     region.page_size(),
   )
+}
+
+// The work so far is no more than all the pages below `next_page` could take.
+spec fn is_within(work: Work, next_page: Int, page_size: PageSize) -> Bool {
+  0 <= work.bytes_copied <= next_page * page_size
+    and 0 <= work.pages_mapped <= next_page
+    and 0 <= work.pages_remapped <= next_page
+}
+
+proof fn span_ends_in_its_pages(span: Span, page_size: PageSize) {
+  require not span.is_empty()
+  claim span.end <= span.end_page(page_size) * page_size
+
+  spans.address_is_below(span.end - 1, span.end_page(page_size) - 1, page_size)
 }
