@@ -335,12 +335,16 @@ pub fn Region.compact(edit self) -> ignorable Work {
   claim never panics except [sorted.SortedMap.count_one_more]
   claim terminates
   claim @holds_the_same(old self)
+  claim every page in 1..@memory.address_pages {
+    if @memory.has_page(page) { @memory.has_page(page - 1) }
+  }
 
   var total = Work {}, next_page = 0
   ids = @blocks.ids().sorted_by(id => @blocks.at(id).start)
   for done, id in ids {
     invariant @holds_the_same(old self) and @memory.page_size == old @memory.page_size
     invariant next_page >= 0 and is_packed(self, ids, done, next_page)
+    invariant every page in 0..next_page { @memory.has_page(page) }
     invariant next_page <= @memory.address_pages and is_within(total, next_page, @page_size())
 
     span = @blocks.at(id)
@@ -364,6 +368,10 @@ pub fn Region.compact(edit self) -> ignorable Work {
     total.add(@carry_out(plan, Block { id }, none).work)
     proof packing_goes_on(before, self, ids, done, next_page)
     next_page = target.pages(@page_size()).end
+  }
+
+  prove every page in next_page..@memory.address_pages {
+    not is_in_a_block(page, @blocks, @page_size())
   }
 
   total
@@ -702,6 +710,7 @@ fn Region.carry_out(edit self, plan: Plan, left: Block, right: Block?) -> Report
     @places(left),
     front,
   )
+  claim moves.has_only_moved(old @memory, @memory, plan)
   claim @spares_others(old self, left, gone)
 
   page_size = @page_size()

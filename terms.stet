@@ -58,9 +58,12 @@ pub spec fn Region.has_written(self, before: Region, block: Block, at: Int, byte
     and @spares_others(before, block, block)
 }
 
+// It has the same blocks, with the same bytes at the same offsets in their pages.
 pub spec fn Region.holds_the_same(self, before: Region) -> Bool {
   every block: Block {
-    @has(block) == before.has(block) and @contents(block) == before.contents(block)
+    @has(block) == before.has(block)
+      and @contents(block) == before.contents(block)
+      and lines_up(@span(block).start, before.span(block).start, @page_size())
   }
 }
 

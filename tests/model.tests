@@ -166,6 +166,9 @@ fn World.check_arrays(self) {
   var physical = Set<Int>(), needed = 0
   for array in @arrays {
     expect @region.read(array.block, 0, @region.size(array.block)) == array.bytes
+    var scanned = List<u8>()
+    @region.scan(array.block, 0, array.bytes.size, piece => scanned.extend(piece))
+    expect scanned == array.bytes
     expect array.places.map(place => @region.bytes()[place]) == array.bytes
     expect @observe(array.block, array.bytes, array.address) == array
     for place in array.places { physical.add(place / page_size) }
@@ -307,7 +310,13 @@ fn World.overwrite(edit self) {
   @arrays.push(array)
 }
 
+fn World.blocks_by_address(self) -> List<Block> {
+  placed = @arrays.filter(array => not array.bytes.is_empty())
+  placed.sorted_by(array => array.address).map(array => array.block)
+}
+
 fn World.compact(edit self) {
+  order = @blocks_by_address()
   work = @region.compact()
   var seen = Work {}, pages = List<Int>()
   for i in 0..@arrays.size {
@@ -327,6 +336,12 @@ fn World.compact(edit self) {
   }
 
   expect work == seen and pages.sorted() == List.filled_by(pages.size, page => page)
+  expect @blocks_by_address() == order
+
+  // With two addresses for each byte, there's now room for anything that the pages could hold.
+  if @options.address_ratio >= 2 {
+    expect not @free_addresses(total_pages * @options.page_size).is_empty()
+  }
 }
 
 test "a region agrees with plain lists, and always takes the cheapest way" (seed: u32) {
