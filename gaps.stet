@@ -44,7 +44,6 @@ pub fn Gaps.reserve(edit self, pages: Pages) {
   if pages.is_empty() { return }
   gap = @holding(pages.first) else panic("only free pages are reserved")
   proof gap_is_whole(self, gap)
-  prove pages.end <= gap.end
   @remove(gap)
   @add(Pages { first: gap.first, end: pages.first })
   @add(Pages { first: pages.end, end: gap.end })
@@ -102,7 +101,6 @@ pub fn Gaps.find(self, count: Int, own: Pages, other: Pages) -> Int? {
 
   roomy = 2 * count
   runs = [@smallest_with(roomy), @largest(), @around(own, other), @around(other, own)]
-  prove every run in runs { @is_room(run, own, other) }
   prove every room: Pages {
     if @is_room(room, own, other) {
       room.count() <= max(runs[1].count(), max(runs[2].count(), runs[3].count()))
@@ -169,7 +167,6 @@ fn Gaps.add(edit self, gap: Pages) {
   if gap.is_empty() { return }
   prove every entry in @ends.entries() { entry.value < gap.first or gap.end < entry.key } by {
     gap_is_whole(self, Pages { first: entry.key, end: entry.value })
-    prove not @is_free(max(entry.key, gap.first - 1)) or gap.end < entry.key
   }
 
   _ = @ends.put(gap.first, gap.end)

@@ -12,7 +12,6 @@ pub proof fn addresses_lead_to_contents(region: Region, block: Block, at: Int) {
   claim region.bytes().get(place) == region.contents(block)[at]
 
   block_is_mapped(region, block)
-  prove region.translate(region.span(block).start + at) is not none
 }
 
 // The physical page that holds a block's byte.

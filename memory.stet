@@ -178,7 +178,6 @@ pub fn Memory.unmap(edit self, pages: Pages) {
 
   // Going backward lets the next user have the pages in the same order.
   for page in reverse pages.first..pages.end {
-    invariant @free.size == old @free.size + pages.end - page
     invariant every other: Int {
       @entry_at(other)
         == if page <= other < pages.end { unmapped } else { (old self).entry_at(other) }
@@ -263,19 +262,21 @@ pub fn Memory.copy_parked(edit self, source: Span, to: Int) -> Int {
     }
 
     invariant mapped == old @free.size + freed - @free.size
+
+    // Between pages, it's at most one ahead of those that it has freed.
     invariant mapped <= pages_needed(to, done, @page_size) <= freed + extra
-    invariant @parked == (old @parked)[freed..]
     invariant @has_mapped(old self, to, done)
-    invariant @has_copied(old self, source.start, to, done)
-    invariant @keeps_data_except(old self, to, done)
+
+    // The function's claims hold of the first `done` bytes.
+    invariant @parked == (old @parked)[freed..]
+      and @has_copied(old self, source.start, to, done)
+      and @keeps_data_except(old self, to, done)
 
     from = source.start + done
     size = min(source.size() - done, @rest_of_page(from))
     proof nearby(from, from + size, @page_size)
     proof nearby(from, from + size - 1, @page_size)
-    proof nearby(to + done - 1, to + done, @page_size)
     proof spans.offsets_add_a_page_at_most(source.start, to, done + size, @page_size)
-    prove done == 0 or @has_page(page_at(to + done - 1, @page_size))
     spec before = self
     mapped += @copy_top_parked(from, to + done, size)
     proof copies_add_up(old self, before, self, source.start, to, done, size, freed)
@@ -320,10 +321,6 @@ fn Memory.copy_top_parked(edit self, from: Int, to: Int, size: Int) -> Int {
   @copy_piece(offset, to, first_size)
   if first_size < size {
     @copy_piece(offset + first_size, to + first_size, size - first_size)
-  }
-
-  prove every address in to..to + size {
-    @byte_at(address) == (old self).byte_in(@parked[0], offset + address - to)
   }
 
   @free_top_parked()
@@ -408,9 +405,7 @@ pub fn Memory.write(edit self, address: Int, bytes: [u8]) {
   var done = 0
   while done < bytes.size {
     decreases bytes.size - done
-    invariant 0 <= done <= bytes.size
     invariant every at in address..address + done { @byte_at(at) == bytes[at - address] }
-    invariant @keeps_data_except(old self, address, done)
 
     size = min(bytes.size - done, @rest_of_page(address + done))
     @write_piece(address + done, bytes[done..done + size])
@@ -441,7 +436,6 @@ pub fn Memory.clear(edit self, span: Span) {
     decreases span.end - address
     invariant span.start <= address <= span.end
     invariant every at in span.start..address { @byte_at(at) == 0 }
-    invariant @keeps_data_except(old self, span.start, address - span.start)
 
     size = min(span.end - address, @rest_of_page(address))
     @clear_piece(address, size)

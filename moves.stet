@@ -67,10 +67,7 @@ pub fn carry_out(edit memory: Memory, plan: Plan) -> Work {
     target_is_covered(plan, page, page_size)
   }
 
-  prove has_only_moved(old memory, memory, plan)
   proof pages_add_up(old memory, memory, plan, memory.table.size)
-  prove (old memory).table[..memory.table.size] == (old memory).table
-    and memory.table[..memory.table.size] == memory.table
   proof all_pages_are_below(old memory, plan)
   prove memory.mapped_count() == (old memory).mapped_count() + added_pages(plan, page_size)
   prove memory.free.size == old memory.free.size - added_pages(plan, page_size)

@@ -202,8 +202,6 @@ pub fn for_growth(
   // A copy would map at least as many pages, and do more besides.
   if keeping.left.shift == 0 { return keeping }
   copying = growing(block, front, target, block.start)
-  prove copying.effort(page_size)
-    == growth_effort(block, front, target.start, target.size(), true, page_size)
   if copying.rank(page_size, costs) < keeping.rank(page_size, costs) { copying } else { keeping }
 }
 

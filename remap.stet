@@ -510,7 +510,6 @@ fn Region.plan_growth(self, span: Span, front: Size, back: Size) -> Plan fails R
   size = front + span.size() + back
   own = span.pages(@page_size())
   offset = offset_of(span.start - front, @page_size())
-  proof pages_needed_at(span.start - front, size, @page_size())
   prove every other: Int {
     lines_up(span.start, other + front, @page_size()) == (offset_at(other, @page_size()) == offset)
   } by {
@@ -527,20 +526,6 @@ fn Region.plan_growth(self, span: Span, front: Size, back: Size) -> Plan fails R
 
   proof pages_needed_at(start, size, @page_size())
   proof spans.shift_by_pages(span.start, start + front - span.start, @page_size())
-  prove @can_grow_at(span, front, size, start)
-  prove every other: Int {
-    every is_copied: Bool {
-      if @can_grow_at(span, front, size, other) {
-        is_no_worse(
-          growth_effort(span, front, start, size, is_copied, @page_size()),
-          growth_effort(span, front, other, size, is_copied, @page_size()),
-          @costs,
-        )
-      }
-    }
-  } by {
-    ways.growth_is_alike_anywhere(span, front, start, other, size, is_copied, @page_size(), @costs)
-  }
 
   proof room_is_near(self, start, size, own, no_pages)
   plans.for_growth(span, front, Span { start, end: start + size }, @page_size(), @costs)
@@ -681,8 +666,6 @@ fn Region.find_room(self, offset: Int, size: Int, own: Pages, other: Pages) -> I
   }
 
   first = try @gaps.find(page_count(offset, size, @page_size()), own, other)
-  prove first <= @memory.address_pages
-  proof scaling_keeps_order(first, @memory.address_pages, @page_size())
   proof spans.address_splits(first, offset, @memory.page_size)
   proof pages_needed_at(first * @memory.page_size + offset, size, @memory.page_size)
   first * @page_size() + offset
@@ -729,23 +712,9 @@ fn Region.carry_out(edit self, plan: Plan, left: Block, right: Block?) -> Report
 
   work = moves.carry_out(edit @memory, plan)
   @blocks.at(left.id) = plan.target
-  prove pages_in(@blocks, page_size)
-    == pages_in(old @blocks, page_size)
-      + plan.target.page_total(page_size)
-      - left_span.page_total(page_size)
   if right is some(joined) { forget(edit @blocks, joined) }
   prove pages_in(@blocks, page_size)
     == pages_in(old @blocks, page_size) + moves.added_pages(plan, page_size)
-  prove every id: Id<Span> {
-    @blocks.get(id)
-      == if id == left.id {
-        some(plan.target)
-      } else if id == gone.id {
-        none
-      } else {
-        (old @blocks).get(id)
-      }
-  }
 
   proof blocks_after_move(old @blocks, @blocks, plan, left, right, page_size)
   proof others_are_spared(old self, self, left, gone)

@@ -135,10 +135,6 @@ pub proof fn address_splits(page: Int, offset: Int, page_size: PageSize) {
 pub proof fn offset_of_negation(address: Int, page_size: PageSize) {
   spec offset = offset_at(address, page_size)
   claim offset_at(-address, page_size) == if offset == 0 { 0 } else { page_size - offset }
-
-  address_splits(-page_at(address, page_size), 0, page_size)
-  nearby(offset - address, -address, page_size)
-  nearby(-address, offset - address, page_size)
 }
 
 // Each page that a span touches has one of its bytes.
@@ -174,7 +170,6 @@ pub proof fn a_join_needs_no_pages(left: Span, right: Span, start: Int, page_siz
     <= left.page_total(page_size) + right.page_total(page_size)
 
   spec seam = start + left.size()
-  offsets_add_a_page_at_most(left.start, start, left.size(), page_size)
   offsets_add_a_page_at_most(right.start, seam, right.size(), page_size)
   nearby(seam - 1, seam, page_size)
   pages_of_a_sum(seam, right.size() - 1, page_size)
@@ -186,6 +181,4 @@ pub proof fn a_join_needs_no_pages(left: Span, right: Span, start: Int, page_siz
 pub proof fn address_is_below(address: Int, pages: Int, page_size: PageSize) {
   require page_at(address, page_size) <= pages
   claim address < pages * page_size + page_size
-
-  scaling_keeps_order(page_at(address, page_size), pages, page_size)
 }

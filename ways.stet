@@ -111,10 +111,6 @@ pub proof fn less_is_no_worse(a: Effort, b: Effort, costs: Costs) {
   require a.bytes_copied <= b.bytes_copied and a.pages_mapped <= b.pages_mapped
   require a.pages_remapped <= b.pages_remapped
   claim is_no_worse(a, b, costs)
-
-  scaling_keeps_order(a.bytes_copied, b.bytes_copied, costs.byte_copied)
-  scaling_keeps_order(a.pages_mapped, b.pages_mapped, costs.page_mapped)
-  scaling_keeps_order(a.pages_remapped, b.pages_remapped, costs.page_remapped)
 }
 
 // Bytes that line up go on doing so further along, and are the same number of pages apart.
@@ -131,32 +127,6 @@ pub proof fn stays_lined_up(a: Int, b: Int, distance: Int, page_size: PageSize) 
 
 // A move costs the same wherever it leads, so only an address where a block stays put can be
 // cheaper.
-pub proof fn growth_is_alike_anywhere(
-  block: Span,
-  front: Int,
-  start: Int,
-  other: Int,
-  size: Int,
-  is_copied: Bool,
-  page_size: PageSize,
-  costs: Costs,
-) {
-  require lines_up(start, other, page_size)
-    and (other + front != block.start or block.is_empty() or start == other)
-  claim is_no_worse(
-    growth_effort(block, front, start, size, is_copied, page_size),
-    growth_effort(block, front, other, size, is_copied, page_size),
-    costs,
-  )
-
-  stays_lined_up(start, other, size - 1, page_size)
-  less_is_no_worse(
-    growth_effort(block, front, start, size, is_copied, page_size),
-    growth_effort(block, front, other, size, is_copied, page_size),
-    costs,
-  )
-}
-
 pub proof fn join_is_alike_anywhere(
   left: Span,
   right: Span,
@@ -179,7 +149,6 @@ pub proof fn join_is_alike_anywhere(
   stays_lined_up(start, other, left.size(), page_size)
   stays_lined_up(start, other, left.size() + right.size() - 1, page_size)
   stays_lined_up(start, other, left.size() - left_copied(left, copied, page_size) - 1, page_size)
-  stays_lined_up(start, other, left.size() + right_copied(right, copied, page_size), page_size)
   less_is_no_worse(
     join_effort(left, right, start, copied, page_size),
     join_effort(left, right, other, copied, page_size),

@@ -31,22 +31,13 @@ proof fn room_is_in_a_run(
   claim room.count() <= max(largest.count(), max(around_own.count(), around_other.count()))
 
   if room.is_empty() { return }
-  if max(room.first, own.first) < min(room.end, own.end) {
-    prove not room.has(around_own.first - 1) and not room.has(around_own.end)
-    return
-  }
+  if max(room.first, own.first) < min(room.end, own.end) { return }
 
-  if max(room.first, other.first) < min(room.end, other.end) {
-    prove not room.has(around_other.first - 1) and not room.has(around_other.end)
-    return
-  }
+  if max(room.first, other.first) < min(room.end, other.end) { return }
 
-  prove gaps.is_free(room.first)
   prove every gap: Pages {
     if gaps.has(gap) and gap.has(room.first) {
       room.end <= gap.end and gap.count() <= largest.count()
     }
-  } by {
-    gap_is_whole(gaps, gap)
   }
 }

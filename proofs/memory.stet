@@ -25,15 +25,6 @@ spec fn spliced<T: Exact>(items: [T], at: Int, part: [T]) -> [T] {
   items[..at] + part + items[at + part.size..]
 }
 
-proof fn splice_counts(table: [u32], at: Int, part: [u32], page: u32) {
-  require 0 <= at and at + part.size <= table.size
-  claim spliced(table, at, part).count_of(page)
-    == table.count_of(page) + part.count_of(page) - table[at..at + part.size].count_of(page)
-
-  unfold spliced(table, at, part)
-  prove table == table[..at] + table[at..at + part.size] + table[at + part.size..]
-}
-
 proof fn parking_keeps_pages(
   table: [u32],
   free: [u32],
@@ -50,13 +41,6 @@ proof fn parking_keeps_pages(
 
   spec moved = table[pages.first..pages.end]
   prove not moved.has(unmapped)
-  prove moved.count_of(unmapped) == 0
-  prove every page: u32 {
-    after.count_of(page)
-      == table.count_of(page) + zeros(pages.count()).count_of(page) - moved.count_of(page)
-  } by {
-    splice_counts(table, pages.first, zeros(pages.count()), page)
-  }
 }
 
 proof fn unparking_keeps_pages(
@@ -77,7 +61,6 @@ proof fn unparking_keeps_pages(
 
   spec moved = parked[..pages.count()]
   prove table[pages.first..pages.end] == zeros(pages.count())
-  prove parked == moved + parked[pages.count()..]
   prove every page: u32 {
     parked.count_of(page) == moved.count_of(page) + parked[pages.count()..].count_of(page)
   }
@@ -85,8 +68,6 @@ proof fn unparking_keeps_pages(
   prove every page: u32 {
     after.count_of(page)
       == table.count_of(page) - zeros(pages.count()).count_of(page) + moved.count_of(page)
-  } by {
-    splice_counts(table, pages.first, moved, page)
   }
 }
 
@@ -102,11 +83,6 @@ pub proof fn pages_are_distinct(memory: Memory, page: Int) {
   count_of_positive(memory.table, entry)
   count_of_positive(memory.free, entry)
   count_of_positive(memory.parked, entry)
-  prove memory.table.count_of(entry) + memory.free.count_of(entry) + memory.parked.count_of(entry)
-    == Int(memory.data_pages.has(entry))
-  prove every other in 0..memory.table.size { other == page or memory.table[other] != entry } by {
-    count_of_repeated(memory.table, min(other, page), max(other, page))
-  }
 }
 
 proof fn parked_page_is_data(memory: Memory, offset: Int) {
@@ -121,20 +97,6 @@ proof fn parked_page_is_data(memory: Memory, offset: Int) {
 
   count_of_positive(memory.parked, memory.parked[0])
   prove memory.data_pages.has(memory.parked[0])
-  page_is_data(memory, memory.parked[0])
-}
-
-proof fn page_is_data(memory: Memory, entry: u32) {
-  require memory.data_pages.has(entry)
-
-  spec start = place_in(entry, 0, memory.page_size)
-  claim memory.pool_end <= start and start + memory.page_size <= memory.bytes.size
-  claim every at in start..start + memory.page_size {
-    memory.bytes[at] == memory.byte_in(entry, at - start)
-  }
-
-  scaling_keeps_order(memory.data_pages.first, entry, memory.page_size)
-  scaling_keeps_order(entry, memory.data_pages.end, memory.page_size)
 }
 
 // The places that a piece's addresses lead to are next to each other, in a data page.
@@ -148,15 +110,6 @@ proof fn piece_is_data(memory: Memory, address: Int, size: Int) {
   }
 
   pages_are_distinct(memory, page_at(address, memory.page_size))
-  page_is_data(memory, memory.entry_for(address))
-  prove at
-    == place_in(memory.entry_for(address), 0, memory.page_size)
-      + offset_at(address, memory.page_size)
-  prove every other in address..address + size {
-    memory.byte_at(other) == memory.bytes[at + other - address]
-  } by {
-    nearby(address, other, memory.page_size)
-  }
 }
 
 // Writing inside one physical page changes no other.
@@ -180,8 +133,6 @@ proof fn splice_is_in_page(
     } else {
       byte_of_page(data, other, at, page_size)
     }
-
-  scaling_keeps_order(entry, other, page_size)
 }
 
 // What `memory` holds once `piece` has been written at `address`, so that its data is `data`.
@@ -219,7 +170,6 @@ proof fn piece_is_written(memory: Memory, data: [u8], address: Int, piece: [u8])
         memory.byte_at(other)
       }
   } by {
-    nearby(address, other, page_size)
     splice_is_in_page(
       memory.data,
       written,
@@ -273,11 +223,6 @@ proof fn copies_add_up(
   claim last.keeps_data_except(first, to, done + size)
 
   nearby(to + done - 1, to + done, page_size)
-  prove every address in to..to + done { middle.has_address(address) }
-  prove last.has_copied(first, from, to, done)
-  prove every address in from + done..from + done + size {
-    page_at(address, page_size) == page_at(from + done, page_size)
-  }
 }
 
 // A data page that isn't free or parked is in the table.
@@ -285,7 +230,4 @@ pub proof fn page_is_somewhere(memory: Memory, page: u32) {
   require memory.data_pages.has(page)
   claim page != unmapped
     and (memory.table.has(page) or memory.free.has(page) or memory.parked.has(page))
-
-  prove page != unmapped
-  prove memory.table.count_of(page) + memory.free.count_of(page) + memory.parked.count_of(page) == 1
 }

@@ -82,8 +82,6 @@ proof fn pages_of_move(move: Move, target: Span, page_size: PageSize) {
 
   spec cut = max(move.kept.start, move.copied.start)
   nearby(cut - 1, cut, page_size)
-  nearby(0, move.shift, page_size)
-  spans.address_splits(0, 0, page_size)
   shift_by_pages(move.kept.start, move.shift, page_size)
   shift_by_pages(move.kept.end - 1, move.shift, page_size)
 }
@@ -97,9 +95,7 @@ proof fn pages_of_plan(plan: Plan, page_size: PageSize) {
     or plan.left.kept.end_page(page_size) + page_at(plan.left.shift, page_size)
       <= plan.right.kept.first_page(page_size) + page_at(plan.right.shift, page_size)
 
-  unfold plan.is_sound(page_size)
   pages_of_move(plan.left, plan.target, page_size)
-  pages_of_move(plan.right, plan.target, page_size)
 }
 
 spec fn spans_page(start: Int, end: Int, page: Int, page_size: PageSize) -> Bool {
@@ -138,7 +134,6 @@ proof fn target_is_covered(plan: Plan, page: Int, page_size: PageSize) {
       or is_filled(plan, page, page_size)
       or spans_page(end, plan.target.end, page, page_size))
 
-  spans_add_up(plan.target.start, start, end, page, page_size)
   spans_add_up(plan.target.start, end, plan.target.end, page, page_size)
 }
 
@@ -170,12 +165,9 @@ proof fn moves_fill(plan: Plan, page: Int, page_size: PageSize) {
       or reaches(right.copied, right.shift, page, page_size))
 
   pages_of_plan(plan, page_size)
-  prove lands_on(left, page, page_size) == reaches(left.kept, left.shift, page, page_size)
-  prove lands_on(right, page, page_size) == reaches(right.kept, right.shift, page, page_size)
   spec seam = left.copied.end + left.shift
   spans_add_up(left.kept.start + left.shift, left.kept.end + left.shift, seam, page, page_size)
   spans_add_up(seam, right.kept.start + right.shift, right.kept.end + right.shift, page, page_size)
-  spans_add_up(left.kept.start + left.shift, seam, right.kept.end + right.shift, page, page_size)
 }
 
 // What Memory.copy_parked claims.
@@ -210,7 +202,6 @@ proof fn kept_bytes_arrive(first: Memory, remapped: Memory, move: Move) {
       and offset_at(address, page_size) == offset_at(address - move.shift, page_size)
   } by {
     shift_by_pages(address - move.shift, move.shift, page_size)
-    prove move.kept.touches(page_at(address - move.shift, page_size), page_size)
   }
 }
 
@@ -254,7 +245,6 @@ proof fn copied_bytes_arrive(first: Memory, before: Memory, after: Memory, move:
       and after.entry_for(address) != first.entry_for(address - move.shift)
   } by {
     spec depth = page_at(address - move.shift, page_size) - move.copied.first_page(page_size)
-    prove 0 <= depth < move.copied.page_total(page_size)
     prove before.parked[depth] == first.entry_for(address - move.shift)
   }
 }
@@ -278,16 +268,12 @@ proof fn bytes_arrive(first: Memory, remapped: Memory, middle: Memory, last: Mem
   spec left = plan.left
   spec right = plan.right
   pages_of_plan(plan, page_size)
-  unfold plan.is_sound(page_size)
   kept_bytes_arrive(first, remapped, left)
   kept_bytes_arrive(first, remapped, right)
   copied_bytes_arrive(first, remapped, middle, left)
   copied_bytes_arrive(first, middle, last, right)
-  arrived_bytes_stay(first, remapped, middle, left, left.kept, left.shift, true)
   arrived_bytes_stay(first, remapped, middle, left, right.kept, right.shift, true)
   arrived_bytes_stay(first, middle, last, right, left.kept, left.shift, true)
-  arrived_bytes_stay(first, middle, last, right, right.kept, right.shift, true)
-  arrived_bytes_stay(first, middle, last, right, left.copied, left.shift, false)
   prove every address: Int {
     if first.has_address(address) and not leaves(plan, page_at(address, page_size), page_size) {
       last.entry_for(address) == first.entry_for(address)
@@ -338,11 +324,6 @@ proof fn pages_add_up(before: Memory, after: Memory, plan: Plan, end: Int) {
   if end == 0 { return }
   pages_add_up(before, after, plan, end - 1)
   count_of_last(before.table[..end], 0)
-  count_of_last(after.table[..end], 0)
-  prove Int(after.has_page(end - 1)) - Int(before.has_page(end - 1))
-    == Int(plan.target.touches(end - 1, page_size))
-      - Int(plan.left.source().touches(end - 1, page_size))
-      - Int(plan.right.source().touches(end - 1, page_size))
 }
 
 proof fn all_pages_are_below(memory: Memory, plan: Plan) {
@@ -357,7 +338,6 @@ proof fn all_pages_are_below(memory: Memory, plan: Plan) {
   prove plan.left.source().is_empty() or memory.has_page(plan.left.source().end_page(page_size) - 1)
   prove plan.right.source().is_empty()
     or memory.has_page(plan.right.source().end_page(page_size) - 1)
-  prove plan.target.is_empty() or plan.target.end_page(page_size) - 1 < memory.address_pages
 }
 
 proof fn bytes_are_in_order(before: Memory, after: Memory, plan: Plan) {
@@ -370,14 +350,6 @@ proof fn bytes_are_in_order(before: Memory, after: Memory, plan: Plan) {
 
   claim after.bytes_in(plan.target)[front..front + left.size() + right.size()]
     == before.bytes_in(left) + before.bytes_in(right)
-
-  prove every i in 0..left.size() {
-    after.bytes_in(plan.target)[front + i] == before.bytes_in(left)[i]
-  }
-
-  prove every i in 0..right.size() {
-    after.bytes_in(plan.target)[front + left.size() + i] == before.bytes_in(right)[i]
-  }
 }
 
 proof fn only_kept_bytes_stay(before: Memory, after: Memory, move: Move, address: Int) {
@@ -394,7 +366,6 @@ proof fn only_kept_bytes_stay(before: Memory, after: Memory, move: Move, address
   claim (after.place_of(address + move.shift) == before.place_of(address)) == is_kept
 
   shift_by_pages(address, move.shift, page_size)
-  prove (after.entry_for(address + move.shift) == before.entry_for(address)) == is_kept
   scaling_keeps_order(after.entry_for(address + move.shift), before.entry_for(address), page_size)
 }
 
@@ -413,7 +384,6 @@ proof fn only_copied_bytes_move(before: Memory, after: Memory, plan: Plan) {
 
   spec low = plan.left.kept.size()
   spec high = left.size() + plan.right.copied.size()
-  unfold plan.is_sound(before.page_size)
   prove every i in 0..left.size() { (now[front + i] != was[i]) == (low <= i) } by {
     only_kept_bytes_stay(before, after, plan.left, left.start + i)
   }

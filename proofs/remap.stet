@@ -6,13 +6,7 @@ proof fn block_is_mapped(region: Region, block: Block) {
   claim span.end_page(region.page_size()) <= region.memory.address_pages
   claim every address in span.start..span.end { region.memory.has_address(address) }
 
-  spans.address_splits(0, 0, region.page_size())
   span_is_near(region.memory, span)
-  prove every page in span.first_page(region.memory.page_size)..span.end_page(
-    region.memory.page_size
-  ) {
-    is_in_a_block(page, region.blocks, region.memory.page_size)
-  }
 }
 
 proof fn span_is_near(space: Memory, span: Span) {
@@ -37,7 +31,6 @@ proof fn pages_needed_at(start: Int, size: Int, page_size: PageSize) {
   claim pages_needed(start, size, page_size)
     == pages_needed(offset_at(start, page_size), size, page_size)
 
-  spans.address_splits(0, offset_at(start, page_size), page_size)
   ways.stays_lined_up(start, offset_at(start, page_size), size - 1, page_size)
 }
 
@@ -52,13 +45,9 @@ proof fn room_is_open(region: Region, start: Int, size: Int, own: Pages, other: 
   }
 
   pages_needed_at(start, size, page_size)
-  if size == 0 {
-    prove region.gaps.is_room(no_pages, own, other)
-    return
-  }
+  if size == 0 { return }
 
   spec first = page_at(start, page_size)
-  prove count >= 1 and first + count - 1 < region.memory.address_pages
   prove region.gaps.is_room(Pages { first, end: first + count }, own, other)
 }
 
@@ -105,7 +94,6 @@ proof fn offered_starts_suffice(
   } by {
     if starts.first_where(offered => stands_for(offered, start, left, right, page_size))
         is some(offered) {
-      prove plans.beats(plan, left, right, offered, copied, page_size, region.costs)
       if offered != start {
         ways.join_is_alike_anywhere(left, right, offered, start, copied, page_size, region.costs)
       }
@@ -139,9 +127,6 @@ proof fn cheapest_join_has_pages(region: Region, left: Span, right: Span, plan: 
       and can_join(left, right, block.start, :nothing, page_size)
     prove join_effort(left, right, block.start, :nothing, page_size) == idle
     prove is_no_worse(effort, idle, region.costs)
-    spans.offsets_add_a_page_at_most(block.start, start, block.size(), page_size)
-    unfold plan.is_sound(page_size)
-    prove effort.bytes_copied > 0 and effort.pages_mapped > 0
     ways.less_is_no_worse(idle, effort, region.costs)
   }
 }
@@ -216,12 +201,6 @@ proof fn blocks_after_move(
       and are_apart(span, plan.right.source(), page_size)
     prove if span.touches(page, page_size) { is_in_a_block(page, before, page_size) }
   }
-
-  prove every page: Int {
-    if plan.target.touches(page, page_size) { is_in_a_block(page, after, page_size) }
-  } by {
-    prove after.get(left.id) == plan.target
-  }
 }
 
 proof fn span_is_spared(before: Memory, after: Memory, span: Span) {
@@ -264,7 +243,6 @@ proof fn others_are_spared(before: Region, after: Region, a: Block, b: Block) {
   } by {
     spec span = before.span(other)
     block_is_mapped(before, other)
-    prove after.span(other) == span
     prove are_apart(span, before.span(a), page_size) and are_apart(span, before.span(b), page_size)
     span_is_spared(before.memory, after.memory, span)
   }
@@ -286,9 +264,6 @@ proof fn write_stays_inside(before: Region, after: Region, block: Block, at: Int
 
   block_is_mapped(before, block)
   others_are_spared(before, after, block, block)
-  prove every i, byte in after.contents(block) {
-    byte == if at <= i < at + bytes.size { bytes[i - at] } else { before.contents(block)[i] }
-  }
 }
 
 // The first `done` blocks are below `next_page`, and the rest are from there on, in order.
@@ -325,8 +300,6 @@ proof fn later_blocks_are_higher(region: Region, ids: [Id<Span>], done: Int, nex
   claim every i in done + 1..ids.size {
     later = region.span(Block { id: ids[i] })
     later.is_empty() or span.end_page(page_size) <= later.first_page(page_size)
-  } by {
-    prove are_apart(span, region.span(Block { id: ids[i] }), page_size)
   }
 }
 
@@ -418,6 +391,4 @@ spec fn is_within(work: Work, next_page: Int, page_size: PageSize) -> Bool {
 proof fn span_ends_in_its_pages(span: Span, page_size: PageSize) {
   require not span.is_empty()
   claim span.end <= span.end_page(page_size) * page_size
-
-  spans.address_is_below(span.end - 1, span.end_page(page_size) - 1, page_size)
 }
