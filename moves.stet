@@ -15,6 +15,9 @@ pub fn carry_out(edit memory: Memory, plan: Plan) -> Work {
 
   proved require can_carry_out(memory, plan) and has_pages_for(memory, plan)
   claim never panics
+
+  // So it never keeps a second copy on the heap.
+  claim never allocates
   claim memory.parked.is_empty() and has_only_moved(old memory, memory, plan)
   claim memory.bytes_in(plan.target)[
     front_size(plan)..front_size(plan) + left.size() + right.size()
@@ -50,6 +53,8 @@ pub fn carry_out(edit memory: Memory, plan: Plan) -> Work {
   proof ends_need_few_pages(plan, front, back, page_size)
   work.pages_mapped += memory.map_missing(front.pages(memory.page_size))
   work.pages_mapped += memory.map_missing(back.pages(memory.page_size))
+
+  // Mapping the added ends disturbed nothing, and completed the target.
   prove every page: Int {
     if copied.has_page(page) { memory.entry_at(page) == copied.entry_at(page) }
   }
@@ -67,6 +72,7 @@ pub fn carry_out(edit memory: Memory, plan: Plan) -> Work {
     target_is_covered(plan, page, page_size)
   }
 
+  // So the pages that were taken from the pool, and the bytes that moved, are the plan's.
   proof pages_add_up(old memory, memory, plan, memory.table.size)
   proof all_pages_are_below(old memory, plan)
   prove memory.mapped_count() == (old memory).mapped_count() + added_pages(plan, page_size)
@@ -97,6 +103,7 @@ fn remap(edit memory: Memory, plan: Plan) -> Int {
   remap_kept(edit memory, plan)
 }
 
+// Both blocks' pages are parked before either's return, so that they can even swap places.
 fn remap_kept(edit memory: Memory, plan: Plan) -> Int {
   spec size = old memory.page_size
 

@@ -1,6 +1,9 @@
 // An allocator for huge byte arrays, which grows and joins them by rearranging a simulated page
 // table. Each array, or block, is a contiguous range of virtual addresses on scattered pages of one
 // byte region. A call that fails changes nothing.
+//
+// terms.stet defines the words that the claims use. The one panic that they allow is that of a
+// SortedMap with 2^48 entries.
 
 pub module
 
@@ -73,8 +76,10 @@ pub unique type Region { memory: Memory, gaps: Gaps, blocks: IdMap<Span>, costs:
   claim every page: Int {
     @memory.has_page(page) == is_in_a_block(page, @blocks, @memory.page_size)
   }
-  claim @memory.mapped_count() == pages_in(@blocks, @memory.page_size)
+  // No page is left parked between calls, and the spare ones are free.
   claim @memory.parked.is_empty() and @memory.free.size >= memory.spare_pages
+  claim @memory.mapped_count() == pages_in(@blocks, @memory.page_size)
+  // Even an empty block is inside the address space, and the gaps are just what's unmapped there.
   claim every id: Id<Span> {
     if @blocks.get(id) is some(span) { span.end_page(@memory.page_size) <= @memory.address_pages }
   }
@@ -195,6 +200,12 @@ pub fn Region.size(self, block: Block) -> Size fails Refusal {
 
 // Returns the virtual address of a block's first byte, or none if it's empty.
 pub fn Region.address(self, block: Block) -> Int? fails Refusal {
+  claim if @has(block) {
+    succeeds and (result is none) == @contents(block).is_empty()
+  } else {
+    fails :no_such_block
+  }
+
   span = @span_of(block)
   if span.is_empty() { none } else { span.start }
 }
@@ -335,6 +346,8 @@ pub fn Region.compact(edit self) -> ignorable Work {
   claim never panics except [sorted.SortedMap.count_one_more]
   claim terminates
   claim @holds_the_same(old self)
+
+  // It leaves no unmapped page below a mapped one.
   claim every page in 1..@memory.address_pages {
     if @memory.has_page(page) { @memory.has_page(page - 1) }
   }
@@ -451,7 +464,6 @@ fn Region.clear(edit self, block: Block, span: Span, at: Int, size: Int) {
 fn Region.enlarge(edit self, block: Block, front: Size, back: Size) -> (Span, Report)
     fails Refusal {
   spec size = (old self).contents(block).size
-
   spec refusal = (old self).growth_refusal(block, front, back)
 
   claim never panics except [sorted.SortedMap.count_one_more]
@@ -526,7 +538,6 @@ fn Region.plan_growth(self, span: Span, front: Size, back: Size) -> Plan fails R
 
   proof pages_needed_at(start, size, @page_size())
   proof spans.shift_by_pages(span.start, start + front - span.start, @page_size())
-
   proof room_is_near(self, start, size, own, no_pages)
   plans.for_growth(span, front, Span { start, end: start + size }, @page_size(), @costs)
 }
@@ -721,6 +732,7 @@ fn Region.carry_out(edit self, plan: Plan, left: Block, right: Block?) -> Report
   Report { method: plan.method(), work, cost: @costs.of(work) }
 }
 
+// Removes a block from the list. Its pages have been dealt with already.
 fn forget(edit blocks: IdMap<Span>, block: Block) {
   proved require blocks.has(block.id)
   claim every id: Id<Span> {
