@@ -66,18 +66,41 @@ by copying, and the process peaked at 16.04 GiB. test/huge.stet prints such timi
 
 ## What's proved, and what's tested
 
-Proved, for calls that return:
-- A call that fails leaves the region exactly as it was.
-- A growth that's reported as `extend` or `remap` counts no bytes copied, and such a join counts
-  less than one page.
-- At the addresses that it's offered, the planner picks the cheapest way to grow or join that it
-  knows. Finding those addresses, and the planner's estimate of each way's work, are only tested.
+The claims are on the calls in remap.stet. terms.stet defines their words, ways.stet the costs that
+they compare with, and laws.stet has what's true of every region. Proved, for every size, page size
+and set of prices:
 
-Only tested, by random calls on small regions against plain lists, and by filling a 4.1 GiB region:
-- Every array keeps its bytes, in order.
-- No physical page is in two arrays, and none is lost.
-- No other address would have been cheaper, and a call is refused only if none would do. That's
-  among those where a block keeps its bytes' offsets in their pages, as NOTES.md says.
-- The report matches what happened in the page table, and a copy works in a full region.
+- **Bytes stay in order.** After a growth or a join, the block has just its old bytes and the added
+  ones, in order. A new block is all zeros, `write` changes only its range, and `read` returns the
+  bytes that the page table leads to. No other block's bytes, addresses or pages change, except in
+  `compact`, which keeps every block's bytes and leaves no holes between them.
+- **No page is shared or lost.** Each physical page for data is either free or in exactly one block.
+  No block is on the page table, and `free_pages()` is the region's pages less those of its blocks.
+- **There's never a second copy.** A growth needs only the pages that it adds, and a join needs
+  none, even if it copies. The region's two spare pages are enough for that.
+- **A remap copies less than a page.** A growth's or a join's `bytes_copied` is exactly the number
+  of old bytes that end up somewhere else in the region. Unless the method is `copy`, that's none
+  for a growth, and less than a page for a join.
+- **The cheapest way is taken.** A report has the work of one way to grow or join at the block's new
+  address, and that work's price. No other way, at any address with room, would cost less or win the
+  tie. A growth keeps or copies the whole block. A join copies nothing, one edge, one block or both.
+  The addresses are those where a block keeps its bytes' offsets in their pages, as NOTES.md says.
+- **A refusal changes nothing.** And a call on a region is refused only for a bad handle or range,
+  or if there really aren't enough pages or there's no such address.
+- **No call stops halfway.** `Region.new`, `read` and every call that changes a region end, and
+  don't panic, unless memory runs out or there are 2^48 gaps between blocks.
 
-Indexes and arithmetic that the compiler couldn't prove safe are checked at run time.
+The proofs rely on Stet's own libraries, including some claims that those assume without proof.
+
+Only tested, mostly by random calls on small regions against plain lists and a search of every
+address:
+- What `scan` lends and refuses, and that `Region.new` refuses only a region that's too large.
+- That a report names the right method, and that its counts of pages are what a caller sees change
+  in the page table. They're proved only to be those of the way that was taken.
+- That `compact` keeps the blocks' order, returns the right total, and makes room for the next call.
+- That a block is given room to grow, so that it's seldom moved.
+- That the built code works past 4 GiB. test/huge.stet fills and joins 4.1 GiB, and needs that much
+  memory. test/past_4_gib.stet touches a few bytes of an 8 GiB region.
+
+Speed is only measured. Some indexes and arithmetic are still checked at run time, and so is a
+caller's size, which panics if it's negative.
