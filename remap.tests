@@ -256,6 +256,15 @@ test "compacting makes room when small blocks have split up the addresses" {
   expect region.text_of(blocks[2]) == "2" and region.text_of(blocks[5]) == "5"
 }
 
+test "compacting remaps blocks that pay for its one flush only together" {
+  // Copying a block costs 5, and remapping it 1.
+  var region = small_region(4, address_ratio: 1)
+  blocks = ["aaaa", "bbbb", "cccc", "dddd"].map(text => region.block_of(text))
+  region.free(blocks[0])
+  expect region.compact() == Work { pages_remapped: 3 }
+  expect blocks[1..].map(block => region.text_of(block)) == ["bbbb", "cccc", "dddd"]
+}
+
 test "a refusal says what to do" {
   expect "{Refusal.out_of_addresses}".ends_with("until the region is compacted")
 }
