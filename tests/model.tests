@@ -126,6 +126,24 @@ fn World.cheapest_join(self, left: Array, right: Array) -> Rank? {
   ranks.min()
 }
 
+// Tries every choice of which of the arrays to copy and which to remap, each priced as one call.
+fn World.cheapest_moves(self, arrays: [Array]) -> Rank? {
+  var totals: List<Work> = [Work {}]
+  for array in arrays {
+    pages = @pages_of(array.address, array.bytes.size).size
+    totals = totals.flat_map(total => [
+      Work { ..total, pages_remapped: total.pages_remapped + pages },
+      Work {
+        ..total,
+        bytes_copied: total.bytes_copied + array.bytes.size,
+        pages_mapped: total.pages_mapped + pages,
+      },
+    ])
+  }
+
+  totals.map(total => @rank(total)).min()
+}
+
 // What the region shows
 
 fn World.observe(self, block: Block, bytes: [u8], address_if_empty: Int) -> Array {
@@ -318,7 +336,7 @@ fn World.blocks_by_address(self) -> List<Block> {
 fn World.compact(edit self) {
   order = @blocks_by_address()
   work = @region.compact()
-  var seen = Work {}, pages = List<Int>()
+  var seen = Work {}, pages = List<Int>(), moved = List<Array>()
   for i in 0..@arrays.size {
     before = copy @arrays[i]
     after = @observe(before.block, before.bytes, before.address)
@@ -331,12 +349,14 @@ fn World.compact(edit self) {
       seen.pages_remapped += own.size
     }
 
+    if after.address != before.address { moved.push(before) }
     pages.extend(own)
     @arrays[i] = after
   }
 
   expect work == seen and pages.sorted() == List.filled_by(pages.size, page => page)
   expect @blocks_by_address() == order
+  expect @cheapest_moves(moved) == @rank(work)
 
   // With two addresses for each byte, there's now room for anything that the pages could hold.
   if @options.address_ratio >= 2 {
