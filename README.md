@@ -59,7 +59,8 @@ A call fails with a `Refusal`: `out_of_pages`, `out_of_addresses`, `no_such_bloc
 
 Those prices are the defaults in `Costs`, and the last stands for a TLB flush. The cheapest possible
 method is used. So a tiny block is copied rather than remapped, and **if two blocks don't line up,
-joining them copies one of them,** normally the smaller.
+joining them copies one of them,** normally the smaller. `compact` is priced as one call, so the
+blocks that it moves share one flush.
 
 On one test machine, joining two 8 GiB arrays in a full 16 GiB region took 5 ms by remapping and 1 s
 by copying, and the process peaked at 16.04 GiB. test/huge.stet prints such timings.
@@ -97,7 +98,8 @@ address:
 - What `scan` lends and refuses, and that `Region.new` refuses only a region that's too large.
 - That a report names the right method, and that its counts of pages are what a caller sees change
   in the page table. They're proved only to be those of the way that was taken.
-- That `compact` keeps the blocks' order, returns the right total, and makes room for the next call.
+- That `compact` keeps the blocks' order, takes the cheapest mix of copies and remaps, returns the
+  right total, and makes room for the next call.
 - That a block is given room to grow, so that it's seldom moved.
 - That the built code works past 4 GiB. test/huge.stet fills and joins 4.1 GiB, and needs that much
   memory. test/past_4_gib.stet touches a few bytes of an 8 GiB region.

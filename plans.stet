@@ -214,6 +214,30 @@ fn growing(block: Span, front: Size, target: Span, cut: Int) -> Plan {
   }
 }
 
+// Returns the prices by which to plan each block's move, when one call packs them in this order
+// from page 0 on. The moves share one flush, so it's free to each if their remaps together save its
+// price.
+pub fn costs_for_packing(blocks: [Span], page_size: PageSize, costs: Costs) -> Costs {
+  claim never panics
+
+  without_flush = Costs { ..costs, flush: 0 }
+  var saving: i128 = 0, first_hole = 0
+  for block in blocks {
+    pages = block.pages(page_size)
+    if pages.first == first_hole {
+      first_hole = pages.end  // This block stays where it is.
+      continue
+    }
+
+    copying = Work { bytes_copied: block.size(), pages_mapped: pages.count() }
+    remapping = Work { pages_remapped: pages.count() }
+    saving += max(0, without_flush.of(copying) - without_flush.of(remapping))
+    if saving >= costs.flush { return without_flush }
+  }
+
+  costs
+}
+
 // Returns the cheapest way to have `left` and then `right` at one of the addresses in `starts`.
 pub fn for_join(
   left: Span,

@@ -354,6 +354,7 @@ pub fn Region.compact(edit self) -> ignorable Work {
 
   var total = Work {}, next_page = 0
   ids = @blocks.ids().sorted_by(id => @blocks.at(id).start)
+  costs = plans.costs_for_packing(ids.map(id => @blocks.at(id)), @page_size(), @costs)
   for done, id in ids {
     invariant @holds_the_same(old self) and @memory.page_size == old @memory.page_size
     invariant next_page >= 0 and is_packed(self, ids, done, next_page)
@@ -374,7 +375,7 @@ pub fn Region.compact(edit self) -> ignorable Work {
     proof next_block_has_room(self, ids, done, next_page, target)
     proof spans.shift_by_pages(span.start, start - span.start, @page_size())
     proof spans.offsets_add_a_page_at_most(span.start, start, span.size(), @page_size())
-    plan = plans.for_growth(span, 0, target, @page_size(), @costs)
+    plan = plans.for_growth(span, 0, target, @page_size(), costs)
     proof span_ends_in_its_pages(target, @page_size())
     proof spans.offsets_add_a_page_at_most(start, span.start, span.size(), @page_size())
     spec before = self
