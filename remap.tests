@@ -121,6 +121,15 @@ test "a growth is refused if pages or addresses run out" {
   expect split.size(three[0]) == 1 and split.free_pages() == 1
 }
 
+test "a block slides within its pages if that's the only way to grow" {
+  var region = small_region(2)
+  block = region.block_of("cdefgh")
+  work = Work { bytes_copied: 6, pages_mapped: 2 }
+  expect region.prepend(block, "ab") == Report { method: :copy, work, cost: 8 }
+  expect region.text_of(block) == "abcdefgh"
+  expect region.append(block, "i") fails :out_of_pages
+}
+
 test "a block that keeps growing remaps each page only a few times" {
   var region = small_region(4000), remapped = 0
   blocks = [region.allocate(0), region.allocate(0)]
@@ -202,6 +211,23 @@ test "a join with an empty block moves nothing" {
   (left, right) = each((full, empty), (empty, full))
   expect region.join(left, right) == Report { method: :extend, work: Work {}, cost: 0 }
   expect region.text_of(left) == text and region.address(left) == address
+}
+
+test "both blocks slide if a join has too few addresses to keep either's offsets" {
+  var region = small_region(3, address_ratio: 1)
+  placeholder = region.allocate(1)
+  wall = region.block_of("..")
+  right = region.allocate_after(wall, 1)
+  region.write(right, 0, "d")
+  region.free(placeholder)
+  left = region.allocate_after(wall, 2)
+  region.prepend(left, "a")
+  region.write(left, 1, "bc")
+
+  // The three pages now hold "_abc", "..__" and "__d_".
+  work = Work { bytes_copied: 4, pages_mapped: 1 }
+  expect region.join(left, right) == Report { method: :copy, work, cost: 5 }
+  expect region.text_of(left) == "abcd" and region.text_of(wall) == ".."
 }
 
 test "a join that's refused leaves both blocks" {
