@@ -69,7 +69,16 @@ pub spec fn Region.holds_the_same(self, before: Region) -> Bool {
 
 // Why a growth has to be refused, if it does.
 pub spec fn Region.growth_refusal(self, block: Block, front: Int, back: Int) -> Refusal? {
-  if @has(block) { @refusal_to_grow(@span(block), front, back) } else { :no_such_block }
+  if not @has(block) { return :no_such_block }
+  span = @span(block)
+  @refusal_to_hold(front + span.size() + back, span.pages(@page_size()), no_pages)
+}
+
+// Why `size` bytes fit at no address at all, even in place of the pages `own` and `other`.
+spec fn Region.refusal_to_hold(self, size: Int, own: Pages, other: Pages) -> Refusal? {
+  added = pages_needed(0, size, @page_size()) - own.count() - other.count()
+  if added > @free_pages() { return :out_of_pages }
+  if any start: Int { @has_room(start, size, own, other) } { none } else { :out_of_addresses }
 }
 
 // The same, for a new block that starts `offset` bytes into a page.
@@ -79,6 +88,7 @@ pub spec fn Region.lack_of_room(self, offset: Int, size: Int) -> Refusal? {
   @refusal_to_grow(Span { start: offset, end: offset }, 0, size)
 }
 
+// The same, for a growth in which each byte keeps its offset in its page.
 spec fn Region.refusal_to_grow(self, span: Span, front: Int, back: Int) -> Refusal? {
   size = front + span.size() + back
   added = pages_needed(span.start - front, size, @page_size()) - span.page_total(@page_size())
@@ -90,11 +100,10 @@ spec fn Region.refusal_to_grow(self, span: Span, front: Int, back: Int) -> Refus
 pub spec fn Region.join_refusal(self, left: Block, right: Block) -> Refusal? {
   if not @has(left) or not @has(right) { return :no_such_block }
   if left == right { return :same_block }
-  if any start: Int { @can_join_at(@span(left), @span(right), start) } {
-    none
-  } else {
-    :out_of_addresses
-  }
+  size = @span(left).size() + @span(right).size()
+  own = @span(left).pages(@page_size())
+  other = @span(right).pages(@page_size())
+  if any start: Int { @has_room(start, size, own, other) } { none } else { :out_of_addresses }
 }
 
 // A growth keeps each byte's offset in its page.

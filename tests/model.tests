@@ -61,6 +61,24 @@ fn World.free_addresses(self, size: Int) -> List<Int> {
     .filter(address => not @pages_of(address, size).any(page => taken.has(page)))
 }
 
+// Whether the arrays that are in the list leave enough pages for `size` bytes at this address.
+fn World.has_pages_for(self, address: Int, size: Int) -> Bool {
+  taken = @arrays.sum(array => @pages_of(array.address, array.bytes.size).size)
+  taken + @pages_of(address, size).size <= total_pages
+}
+
+fn World.possible_addresses(self, size: Int) -> List<Int> {
+  @free_addresses(size).filter(address => @has_pages_for(address, size))
+}
+
+// Bytes keep their offsets in their pages if they can. If not, any address will do.
+fn World.allowed_addresses(self, size: Int, keeps_offsets: fn(Int) -> Bool) -> List<Int> {
+  possible = @possible_addresses(size)
+  if possible.any(keeps_offsets) { possible.filter(keeps_offsets) } else { possible }
+}
+
+fn World.lines_up(self, from: Int, to: Int) -> Bool { (to - from) % @options.page_size == 0 }
+
 // `size` bytes that go from one address to another along with their pages.
 data Ride { from: Int, to: Int, size: Int }
 
@@ -71,7 +89,7 @@ fn World.rank_of(self, rides: [Ride], old_size: Int, start: Int, size: Int) -> R
   var filled = Set<Int>()
   for ride in rides {
     for page in @pages_of(ride.to, ride.size) {
-      if (ride.to - ride.from) % @options.page_size != 0 or filled.has(page) { return none }
+      if not @lines_up(ride.from, ride.to) or filled.has(page) { return none }
       filled.add(page)
       work.pages_mapped -= 1
       if ride.to != ride.from { work.pages_remapped += 1 }
@@ -87,8 +105,7 @@ fn World.cheapest_growth(self, array: Array, front: Int, back: Int) -> Rank? {
   old_size = array.bytes.size
   size = front + old_size + back
   var ranks = List<Rank>()
-  for start in @free_addresses(size) {
-    if (start + front - array.address) % @options.page_size != 0 { continue }
+  for start in @allowed_addresses(size, at => @lines_up(array.address, at + front)) {
     for kept in [old_size, 0] {
       ride = Ride { from: array.address, to: start + front, size: kept }
       if @rank_of([ride], old_size, start, size) is some(rank) { ranks.push(rank) }
@@ -104,11 +121,9 @@ fn World.cheapest_join(self, left: Array, right: Array) -> Rank? {
   tail = min(a, (left.address + a) % page_size)
   head = min(b, (page_size - right.address % page_size) % page_size)
   var ranks = List<Rank>()
-  for start in @free_addresses(a + b) {
-    if (start - left.address) % page_size != 0 and (start + a - right.address) % page_size != 0 {
-      continue
-    }
-
+  starts =
+    @allowed_addresses(a + b, at => @lines_up(left.address, at) or @lines_up(right.address, at + a))
+  for start in starts {
     for (left_copied, right_copied) in [(0, 0), (tail, 0), (0, head), (a, 0), (0, b), (a, b)] {
       rides = [
         Ride { from: left.address, to: start, size: a - left_copied },
@@ -220,10 +235,15 @@ fn World.check_refused(edit self, reason: Refusal, call: fn(edit Region) fails R
 
 // Why an array can't grow like this, if it can't.
 fn World.growth_refusal(self, array: Array, front: Int, back: Int) -> Refusal? {
-  had = @pages_of(array.address, array.bytes.size).size
-  needed = @pages_of(array.address - front, front + array.bytes.size + back).size
-  if needed - had > @region.free_pages() { return :out_of_pages }
-  if @cheapest_growth(array, front, back) is none { :out_of_addresses } else { none }
+  size = front + array.bytes.size + back
+  if not @possible_addresses(size).is_empty() { return none }
+  if @has_pages_for(0, size) { :out_of_addresses } else { :out_of_pages }
+}
+
+// The same for a new array, which has to start at this offset in a page.
+fn World.allocation_refusal(self, offset: Int, size: Int) -> Refusal? {
+  if @possible_addresses(size).any(address => @lines_up(offset, address)) { return none }
+  if @has_pages_for(offset, size) { :out_of_addresses } else { :out_of_pages }
 }
 
 fn World.allocate(edit self) {
@@ -236,9 +256,7 @@ fn World.allocate(edit self) {
     else => 0
   }
 
-  nothing = Array { block: @region.allocate(0), bytes: [], address: offset }
-  @region.free(nothing.block)
-  if @growth_refusal(nothing, 0, bytes.size) is some(reason) {
+  if @allocation_refusal(offset, bytes.size) is some(reason) {
     @check_refused(
       reason,
       (edit region) => _ = allocate_by(edit region, side, neighbor, bytes.size),
@@ -297,7 +315,8 @@ fn World.grow(edit self) {
   report = grow_by(edit @region, array.block, growth, front, back)
   expect @cheapest_growth(array, front.size, back.size) == @rank(report.work)
   after = @observe(array.block, front + array.bytes + back, array.address)
-  expect (after.address + front.size - array.address) % @options.page_size == 0
+  allowed = @allowed_addresses(after.bytes.size, at => @lines_up(array.address, at + front.size))
+  expect allowed.has(after.address)
   @check_report(report, [array], front.size, after)
   @arrays.push(after)
 }
@@ -340,7 +359,7 @@ fn World.compact(edit self) {
   for i in 0..@arrays.size {
     before = copy @arrays[i]
     after = @observe(before.block, before.bytes, before.address)
-    expect (after.address - before.address) % @options.page_size == 0
+    expect @lines_up(before.address, after.address)
     own = @pages_of(after.address, after.bytes.size)
     if after.places != before.places {
       seen.bytes_copied += after.bytes.size
