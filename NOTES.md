@@ -6,6 +6,11 @@
   at the top of a page. Such a join copies one of the blocks, a page at a time, and needs no room
   for a second copy. A caller avoids that by allocating one block to fit the other. The alternative
   is a table with partly filled pages in mid-array, where every lookup becomes a search.
+- **Should bytes also slide where that's merely cheaper?** Today they slide only if nothing else
+  fits. A slide can save one page, so putting a byte in front of a 1-byte block that has to move
+  costs 33, where sliding would cost 17. Always taking that saving would follow "the cheapest
+  feasible method" to the letter, but a new block would soon stop lining up with its partner, and
+  their join would copy a whole array.
 - **Must all bookkeeping be in the region?** The spec only puts the page table there. The pool of
   free pages is there too, but the list of blocks and the index of free addresses are on the heap,
   so that the number of blocks has no limit.
@@ -14,14 +19,15 @@
 1. Growing or joining never loses, changes or reorders an array's bytes, or touches another array's.
 2. No physical page belongs to two arrays, and none is lost: each is free or in exactly one array.
 3. An array never needs room for a second copy of itself. A remap copies less than one page.
-4. Of the methods that would work, the cheapest under the stated costs is used.
+4. Of the methods that would work, the cheapest under the stated costs is used, with a slide as the
+   last resort. A growth or a join is refused only if it fits at no address.
 5. A call that fails leaves everything as it was.
 6. The work that's reported is the work that was done.
 
 ## Other rules that a user would notice
-- Growing and compacting keep each byte's offset in its page, so that blocks which line up still do.
-  A growth is thus refused if it would only fit by sliding the block within its pages.
-- A join keeps the offsets of at least one of its blocks. The other's change if they didn't line up.
+- Compacting keeps each byte's offset in its page, so it frees no pages.
+- A block that slides starts at the top of a page, unless it's growing at its front. Then its offset
+  is the largest power of two that fits, so an array of 2-, 4- or 8-byte words stays aligned.
 - A tie in cost goes to the plan that copies fewer bytes, and then to the one that remaps fewer pages.
 - Filling in added bytes and freeing pages aren't counted as work.
 - A block that's placed or moved gets half its length in free addresses on each side, if a gap has

@@ -62,6 +62,11 @@ method is used. So a tiny block is copied rather than remapped, and **if two blo
 joining them copies one of them,** normally the smaller. `compact` is priced as one call, so the
 blocks that it moves share one flush.
 
+So that blocks which line up go on doing so, a growth keeps each byte's offset in its page, and a
+join keeps those of at least one block. That can take one more page than the bytes need. Only if
+there's no room for that page do the bytes *slide*: all of them are copied into as few pages as will
+hold them. **A block that has slid may no longer line up with its partner.**
+
 On one test machine, joining two 8 GiB arrays in a full 16 GiB region took 5 ms by remapping and 1 s
 by copying, and the process peaked at 16.04 GiB. test/huge.stet prints such timings.
 
@@ -85,9 +90,11 @@ and set of prices:
 - **The cheapest way is taken.** A report has the work of one way to grow or join at the block's new
   address, and that work's price. No other way, at any address with room, would cost less or win the
   tie. A growth keeps or copies the whole block. A join copies nothing, one edge, one block or both.
-  The addresses are those where a block keeps its bytes' offsets in their pages, as NOTES.md says.
+  The addresses are those where a block keeps its bytes' offsets in their pages. Bytes slide only if
+  there's no such way, and then into the fewest pages.
 - **A refusal changes nothing.** And a call on a region is refused only for a bad handle or range,
-  or if there really aren't enough pages or there's no such address.
+  or if the result has too few pages or addresses wherever it starts. A new block has to start at the
+  offset in a page that its call asks for.
 - **No call stops halfway.** `Region.new`, `read` and every call that changes a region end, and
   don't panic, unless memory runs out or there are 2^48 gaps between blocks.
 

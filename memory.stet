@@ -245,6 +245,7 @@ pub fn Memory.copy_parked(edit self, source: Span, to: Int) -> Int {
   proved require @free.size >= 1 + extra
   claim never panics
   claim result == old @free.size + count - @free.size and result <= count + extra
+  claim result <= pages_needed(to, source.size(), @page_size)
   claim @parked == (old @parked)[count..]
   claim @has_mapped(old self, to, source.size())
   claim @has_copied(old self, source.start, to, source.size())

@@ -36,6 +36,8 @@ pub fn carry_out(edit memory: Memory, plan: Plan) -> Work {
   proof pages_of_plan(plan, page_size)
   proof shift_by_pages(plan.left.copied.start, plan.left.shift, page_size)
   proof shift_by_pages(plan.right.copied.start, plan.right.shift, page_size)
+  proof spans.fewest_pages(plan.left.copied.start, plan.left.copied.size(), page_size)
+  proof spans.fewest_pages(plan.target.start, plan.left.copied.size(), page_size)
   work.pages_mapped += memory.copy_parked(
     plan.left.copied,
     plan.left.copied.start + plan.left.shift,
@@ -182,17 +184,17 @@ pub spec fn can_carry_out(memory: Memory, plan: Plan) -> Bool {
     }
 }
 
-// There are pages for what the plan adds, besides the spare ones. Those are enough for a copy if
-// one of the blocks keeps its offsets, and in a growth that's the left.
+// There are pages for what the plan adds, besides the spare ones. Those are enough to copy one
+// block anywhere, and two if one keeps its offsets or they go to the top of a page.
 pub spec fn has_pages_for(memory: Memory, plan: Plan) -> Bool {
   page_size = memory.page_size
   is_join = plan.target.size() == plan.left.source().size() + plan.right.source().size()
   memory.free.size >= spare_pages + max(0, added_pages(plan, page_size))
-    and if offset_at(plan.left.shift, page_size) == 0 {
-      is_join or plan.right.source().is_empty()
-    } else {
-      is_join and offset_at(plan.right.shift, page_size) == 0
-    }
+    and (plan.right.source().is_empty()
+      or is_join
+        and (offset_at(plan.left.shift, page_size) == 0
+          or offset_at(plan.right.shift, page_size) == 0
+          or offset_at(plan.target.start, page_size) == 0))
 }
 
 pub spec fn added_pages(plan: Plan, page_size: PageSize) -> Int {

@@ -55,7 +55,7 @@ pub type Method = extend | remap | copy
 pub data Move { kept: Span, copied: Span, shift: Int }
 
 // `target` is the block that results, including any bytes that are added. In a growth, `right` is
-// an empty block at the end of `left`.
+// an empty block.
 pub data Plan { target: Span, left: Move, right: Move }
 
 // What a join copies. An edge is the partial page that a block has at the seam. The two edges have
@@ -211,6 +211,16 @@ fn growing(block: Span, front: Size, target: Span, cut: Int) -> Plan {
     target,
     left: keeping_before(block, cut, shift),
     right: keeping_from(Span { ..block, start: block.end }, block.end, shift),
+  }
+}
+
+// Plans to copy `left` and then `right` to `front` bytes into `target`, at any offset in a page.
+pub fn for_slide(left: Span, right: Span, front: Size, target: Span) -> Plan {
+  seam = target.start + front + left.size()
+  Plan {
+    target,
+    left: keeping_before(left, left.start, seam - left.end),
+    right: keeping_from(right, right.end, seam - right.start),
   }
 }
 

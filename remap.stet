@@ -16,9 +16,12 @@ import ./memory { Memory }
 import ./moves { are_apart, bytes_moved, front_size }
 import ./plans { Copied, Plan }
 import ./spans {
-  Pages, Span, far, lines_up, no_pages, offset_at, offset_of, page_at, page_count, pages_needed,
+  Pages, Span, far, lines_up, no_bytes, no_pages, offset_at, offset_of, page_at, page_count,
+  pages_needed,
 }
-import ./ways { Effort, can_join, effort_of, growth_effort, is_no_worse, join_effort, price }
+import ./ways {
+  Effort, can_join, effort_of, growth_effort, is_no_worse, join_effort, price, slide_effort,
+}
 
 // A power of two, up to 1 GiB.
 pub type PageSize = spans.PageSize
@@ -139,7 +142,8 @@ pub fn Region.allocate(edit self, size: Size) -> Block fails Refusal {
 }
 
 // Makes a block of zeros that lines up with the end of `left`, so that `join(left, block)` can be a
-// remap. That lasts however the new block grows at its back, and `left` at its front.
+// remap. That lasts however the new block grows at its back, and `left` at its front, unless a
+// growth only fits by sliding one of them within its pages.
 pub fn Region.allocate_after(edit self, left: Block, size: Size) -> Block fails Refusal {
   spec end = (old self).span(left).end
 
@@ -311,8 +315,8 @@ pub fn Region.prepend(edit self, block: Block, bytes: [u8]) -> ignorable Report 
 // Puts the bytes of `right` at the end of `left`, and ends `right`. It needs no free pages.
 //
 // Both blocks can keep their pages only if `right` starts at the offset in a page where `left`
-// ends, as `allocate_after` and `allocate_before` arrange. Otherwise one is copied, a page at a
-// time.
+// ends, as `allocate_after` and `allocate_before` arrange. Otherwise one or both are copied, a page
+// at a time.
 pub fn Region.join(edit self, left: Block, right: Block) -> ignorable Report fails Refusal {
   spec refusal = (old self).join_refusal(left, right)
 
@@ -488,7 +492,9 @@ fn Region.enlarge(edit self, block: Block, front: Size, back: Size) -> (Span, Re
 
   span = @span_of(block)
   proof block_is_mapped(self, block)
-  plan = @plan_growth(span, front, back)
+  proof spans.address_splits(0, 0, @page_size())
+  proof spans.fewest_pages(span.start - front, front + span.size() + back, @page_size())
+  plan = @plan_growth(span, front, back) catch _ { @plan_slide(span, no_bytes, front, back) }
   (plan.target, @carry_out(plan, block, none))
 }
 
@@ -551,7 +557,7 @@ fn Region.plan_join(self, left_block: Block, right_block: Block) -> Plan fails R
   claim never panics
   claim if fails reason { refusal == reason } else { refusal is none }
   claim if succeeds {
-    @is_cheapest_join(
+    @is_best_join(
       @span(left_block),
       @span(right_block),
       result.target.start,
@@ -564,7 +570,8 @@ fn Region.plan_join(self, left_block: Block, right_block: Block) -> Plan fails R
   }
 
   claim if succeeds {
-    result.joins(@span(left_block), @span(right_block), @memory.page_size)
+    result.takes(@span(left_block), @span(right_block), 0)
+      and result.target.size() == @span(left_block).size() + @span(right_block).size()
   }
 
   claim if succeeds {
@@ -597,10 +604,71 @@ fn Region.plan_join(self, left_block: Block, right_block: Block) -> Plan fails R
     room_is_near(self, start, size, left_pages, right_pages)
   }
 
-  plan = plans.for_join(left, right, starts, @page_size(), @costs) else fail :out_of_addresses
+  plan = plans.for_join(left, right, starts, @page_size(), @costs) else {
+    proof spans.a_slide_needs_no_pages(left, right, @page_size())
+    return @plan_slide(left, right, 0, 0)
+  }
+
   proof offered_starts_suffice(self, left, right, starts, plan)
   proof cheapest_join_has_pages(self, left, right, plan)
   plan
+}
+
+// The last resort, where there's no room to keep any offsets: a copy to as few pages as possible.
+fn Region.plan_slide(self, left: Span, right: Span, front: Size, back: Size) -> Plan fails Refusal {
+  spec old_size = left.size() + right.size()
+  spec new_size = front + old_size + back
+
+  proved require @memory.has_span(left) and @memory.has_span(right)
+  proved require max(left.end_page(@page_size()), right.end_page(@page_size()))
+    <= @memory.address_pages
+  proved require are_apart(left, right, @page_size()) and (right.is_empty() or front + back == 0)
+
+  spec refusal = @refusal_to_hold(new_size, left.pages(@page_size()), right.pages(@page_size()))
+
+  claim never panics
+  claim if fails reason { refusal == reason } else { refusal is none }
+  claim if succeeds {
+    result.takes(left, right, front) and result.target.size() == new_size
+  }
+
+  claim if succeeds {
+    result.effort(@page_size()) == slide_effort(old_size, new_size, @page_size())
+  }
+
+  claim if succeeds {
+    moves.can_carry_out(@memory, result) and moves.has_pages_for(@memory, result)
+  }
+
+  claim if succeeds and result.method() != :copy { result.bytes_copied() == 0 }
+
+  proof span_is_near(@memory, left)
+  proof span_is_near(@memory, right)
+  size = front + left.size() + right.size() + back
+  own = left.pages(@page_size())
+  other = right.pages(@page_size())
+  if page_count(0, size, @page_size()) - own.count() - other.count() > @free_pages() {
+    fail :out_of_pages
+  }
+
+  // A block that grows at its front keeps most of its pages' slack there, or else every byte that's
+  // put in front would slide it again. It's a power of two, so that no word is split between pages.
+  slack = offset_of(-size, @page_size())
+  offset = if front == 0 or slack == 0 { 0 } else { 1 << (63 - slack.leading_zeros()) }
+  prove every elsewhere: Int {
+    if @has_room(elsewhere, size, own, other) {
+      any slid: Int {
+        offset_at(slid, @page_size()) == offset and @has_room(slid, size, own, other)
+      }
+    }
+  } by {
+    room_allows_a_slide(self, elsewhere, offset, size, own, other)
+  }
+
+  start = @find_room(offset, size, own, other) else fail :out_of_addresses
+  proof spans.fewest_pages(start, size, @page_size())
+  proof room_is_near(self, start, size, own, other)
+  plans.for_slide(left, right, front, Span { start, end: start + size })
 }
 
 // Adds `start` if there's room there, and another address with its offset if there's room anywhere.

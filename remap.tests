@@ -130,6 +130,36 @@ test "a block slides within its pages if that's the only way to grow" {
   expect region.append(block, "i") fails :out_of_pages
 }
 
+test "a block that fills its last page a byte at a time slides only a few times" {
+  (ends, most) = each(("b", 1), ("f", 10), ("fb", 20), ("fbbb", 20), ("fffb", 20))
+  var region = Region.new(2, Options { page_size: 1024 }), slides = 0
+  block = region.allocate(513)
+  region.grow(block, front: 512)
+  for i in 0..1023 {
+    report = if ends[i % ends.size] == 'f' {
+      region.prepend(block, "x")
+    } else {
+      region.append(block, "x")
+    }
+
+    if report.method == :copy { slides += 1 }
+  }
+
+  expect region.size(block) == 2048 and slides <= most
+}
+
+test "an array of words fills its region, and none is ever split between pages" (
+  at_front: [Bool; 32],
+) {
+  word = each(2, 4, 8)
+  var region = Region.new(2, Options { page_size: 16 * word })
+  block = region.allocate(0)
+  for is_front in at_front {
+    if is_front { region.grow(block, front: word) } else { region.grow(block, back: word) }
+    expect (try region.address(block)) % word == 0
+  }
+}
+
 test "a block that keeps growing remaps each page only a few times" {
   var region = small_region(4000), remapped = 0
   blocks = [region.allocate(0), region.allocate(0)]

@@ -8,6 +8,7 @@ pub data Span { start: Int, end: Int } where 0 <= start <= end
 // The virtual pages from `first` up to, but not including, `end`.
 pub data Pages { first: Int, end: Int } where 0 <= first <= end
 
+pub const no_bytes = Span { start: 0, end: 0 }
 pub const no_pages = Pages { first: 0, end: 0 }
 
 pub fn Span.size(self) -> Int { @end - @start }
@@ -161,6 +162,19 @@ pub proof fn offsets_add_a_page_at_most(from: Int, to: Int, size: Int, page_size
   pages_of_a_sum(to, size - 1, page_size)
 }
 
+// Bytes need the fewest pages if they start at the top of one, or only use up the last one's slack.
+pub proof fn fewest_pages(start: Int, size: Int, page_size: PageSize) {
+  claim pages_needed(0, size, page_size) <= pages_needed(start, size, page_size)
+  claim if offset_at(start, page_size) <= offset_at(-size, page_size) {
+    pages_needed(0, size, page_size) == pages_needed(start, size, page_size)
+  }
+
+  pages_of_a_sum(start, size - 1, page_size)
+  address_splits(0, 0, page_size)
+  offset_of_negation(size, page_size)
+  nearby(size - 1, size, page_size)
+}
+
 // If either of two spans keeps its offsets, they need no more pages together than they did apart.
 pub proof fn a_join_needs_no_pages(left: Span, right: Span, start: Int, page_size: PageSize) {
   require not left.is_empty() and not right.is_empty()
@@ -176,6 +190,18 @@ pub proof fn a_join_needs_no_pages(left: Span, right: Span, start: Int, page_siz
   pages_of_a_sum(right.start, right.size() - 1, page_size)
   pages_of_a_sum(start, left.size() - 1, page_size)
   pages_of_a_sum(left.start, left.size() - 1, page_size)
+}
+
+pub proof fn a_slide_needs_no_pages(left: Span, right: Span, page_size: PageSize) {
+  spec size = left.size() + right.size()
+
+  claim pages_needed(0, size, page_size) <= left.page_total(page_size) + right.page_total(page_size)
+
+  fewest_pages(left.start, size, page_size)
+  fewest_pages(right.start, size, page_size)
+  if not left.is_empty() and not right.is_empty() {
+    a_join_needs_no_pages(left, right, left.start, page_size)
+  }
 }
 
 pub proof fn address_is_below(address: Int, pages: Int, page_size: PageSize) {

@@ -106,13 +106,13 @@ pub spec fn Region.join_refusal(self, left: Block, right: Block) -> Refusal? {
   if any start: Int { @has_room(start, size, own, other) } { none } else { :out_of_addresses }
 }
 
-// A growth keeps each byte's offset in its page.
+// There's room at `start`, and each byte would keep its offset in its page.
 spec fn Region.can_grow_at(self, span: Span, front: Int, size: Int, start: Int) -> Bool {
   lines_up(span.start, start + front, @page_size())
     and @has_room(start, size, span.pages(@page_size()), no_pages)
 }
 
-// A join keeps the offsets of at least one of its blocks.
+// There's room at `start`, and at least one of the blocks would keep its offsets.
 spec fn Region.can_join_at(self, left: Span, right: Span, start: Int) -> Bool {
   (lines_up(start, left.start, @page_size())
       or lines_up(start, right.start - left.size(), @page_size()))
@@ -133,10 +133,15 @@ pub spec fn Region.grew_cheapest(
   report: Report,
 ) -> Bool {
   effort = effort_of(report.work)
+  was = before.span(block)
   report.cost == price(effort, before.costs)
-    and @span(block).size() == front + before.span(block).size() + back
-    and lines_up(before.span(block).start, @span(block).start + front, @page_size())
-    and before.is_cheapest_growth(before.span(block), front, @span(block), report.method, effort)
+    and @span(block).size() == front + was.size() + back
+    and if before.refusal_to_grow(was, front, back) is none {
+      lines_up(was.start, @span(block).start + front, @page_size())
+        and before.is_cheapest_growth(was, front, @span(block), report.method, effort)
+    } else {
+      effort == slide_effort(was.size(), @span(block).size(), @page_size())
+    }
 }
 
 // `effort` is that of this method at `target`, and no method at any address would be better.
@@ -174,7 +179,17 @@ pub spec fn Region.joined_cheapest(
 ) -> Bool {
   effort = effort_of(report.work)
   report.cost == price(effort, before.costs)
-    and before.is_cheapest_join(before.span(left), before.span(right), @span(left).start, effort)
+    and before.is_best_join(before.span(left), before.span(right), @span(left).start, effort)
+}
+
+// Both blocks slide only if neither has room to keep its offsets.
+spec fn Region.is_best_join(self, left: Span, right: Span, chosen: Int, effort: Effort) -> Bool {
+  size = left.size() + right.size()
+  if any start: Int { @can_join_at(left, right, start) } {
+    @can_join_at(left, right, chosen) and @is_cheapest_join(left, right, chosen, effort)
+  } else {
+    effort == slide_effort(size, size, @page_size())
+  }
 }
 
 // `effort` is that of some way to join at `chosen`, and no way at any address would be better.

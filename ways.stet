@@ -49,6 +49,15 @@ pub spec fn growth_effort(
   }
 }
 
+// Copying `old_size` bytes into as few pages as could hold `size`.
+pub spec fn slide_effort(old_size: Int, size: Int, page_size: PageSize) -> Effort {
+  Effort {
+    bytes_copied: old_size,
+    pages_mapped: pages_needed(0, size, page_size),
+    pages_remapped: 0,
+  }
+}
+
 // How many bytes a join copies from the end of `left`.
 pub spec fn left_copied(left: Span, copied: Copied, page_size: PageSize) -> Int {
   match copied {

@@ -149,6 +149,13 @@ proof fn ends_need_few_pages(plan: Plan, front: Span, back: Span, page_size: Pag
     front.page_total(page_size) + back.page_total(page_size) <= added_pages(plan, page_size) + 2
   }
 
+  claim if plan.right.source().is_empty() {
+    front.page_total(page_size)
+        + spans.pages_needed(front.end, block.size(), page_size)
+        + back.page_total(page_size)
+      <= plan.target.page_total(page_size) + 2
+  }
+
   shift_by_pages(block.start, plan.left.shift, page_size)
   shift_by_pages(block.end - 1, plan.left.shift, page_size)
 }

@@ -51,6 +51,26 @@ proof fn room_is_open(region: Region, start: Int, size: Int, own: Pages, other: 
   prove region.gaps.is_room(Pages { first, end: first + count }, own, other)
 }
 
+proof fn room_allows_a_slide(
+  region: Region,
+  start: Int,
+  offset: Int,
+  size: Int,
+  own: Pages,
+  other: Pages,
+) {
+  spec page_size = region.page_size()
+  spec slid = page_at(start, page_size) * page_size + offset
+
+  require 0 <= offset <= offset_at(-size, page_size) and region.has_room(start, size, own, other)
+
+  claim offset_at(slid, page_size) == offset and region.has_room(slid, size, own, other)
+
+  spans.address_splits(page_at(start, page_size), offset, page_size)
+  spans.fewest_pages(start, size, page_size)
+  spans.fewest_pages(slid, size, page_size)
+}
+
 // A join at `offered` is as good as one at `start`.
 spec fn stands_for(offered: Int, start: Int, left: Span, right: Span, page_size: PageSize) -> Bool {
   offered == start
