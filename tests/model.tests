@@ -213,6 +213,12 @@ fn World.check_arrays(self) {
   expect mapped.count(place => place is not none) == needed
 }
 
+// Whether no unmapped page is below a mapped one.
+fn World.is_compact(self) -> Bool {
+  in_use = total_pages - @region.free_pages()
+  in_use.all_below(page => @region.translate(page * @options.page_size) is not none)
+}
+
 // The steps
 
 fn World.some_bytes(edit self) -> List<u8> {
@@ -227,6 +233,11 @@ fn World.check_refused(edit self, reason: Refusal, call: fn(edit Region) fails R
   before = copy @region.bytes()
   call(edit @region) catch refusal {
     expect refusal == reason and @region.bytes() == before
+    if refusal == :out_of_addresses and @is_compact() {
+      // Compacting can't help, so the caller has to be told what would.
+      expect @options.address_ratio == 1 and "{refusal}".contains("address_ratio")
+    }
+
     return
   }
 
