@@ -42,7 +42,7 @@ demo/main.stet shows all three methods. Build it with `stet build demo/main.stet
 | `scan(block, at, size, visit)` | Lends bytes to `visit` a page at a time, without copying. |
 | `size(block)`, `address(block)`, `free_pages()`, `page_size()` | A block's address may change when it's grown or joined. Its handle doesn't. |
 | `translate(address)`, `bytes()` | Where a virtual address leads in the region, and the region itself. |
-| `compact()` | Packs all blocks at the lowest addresses. Call it after `out_of_addresses`, and try again. |
+| `compact()` | Packs all blocks at the lowest addresses. Call it after `out_of_addresses`, and try once more. That always makes room, unless `address_ratio` is 1. |
 
 A call fails with a `Refusal`: `out_of_pages`, `out_of_addresses`, `no_such_block`, `same_block`,
 `out_of_bounds` or `region_too_large`.
@@ -106,7 +106,7 @@ address:
 - That a report names the right method, and that its counts of pages are what a caller sees change
   in the page table. They're proved only to be those of the way that was taken.
 - That `compact` keeps the blocks' order, takes the cheapest mix of copies and remaps, returns the
-  right total, and makes room for the next call.
+  right total, and makes room for the next call at an `address_ratio` of 2 or more.
 - That a block is given room to grow, so that it's seldom moved.
 - That the built code works past 4 GiB. test/huge.stet fills and joins 4.1 GiB, and needs that much
   memory. test/past_4_gib.stet touches a few bytes of an 8 GiB region.

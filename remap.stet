@@ -38,7 +38,8 @@ pub data Options {
   costs: Costs = Costs {},
 
   // How many virtual pages there are for each physical one. More of them leave blocks more room to
-  // grow in place, and each takes four bytes of the page table.
+  // grow in place, and each takes four bytes of the page table. With 1, even a compacted region can
+  // be out of addresses.
   address_ratio: AddressRatio = 8,
 }
 
@@ -63,7 +64,8 @@ Refusal is Shown {
       :region_too_large => "a region can't have more than 2^32 pages or 2^48 addresses"
       :out_of_pages => "there aren't enough free pages"
       :out_of_addresses =>
-        "no free range of addresses is long enough, until the region is compacted"
+        "no free range of addresses is long enough; with an address_ratio of 2 or more, "
+          + "that's only until the region is compacted"
       :no_such_block => "the block has been freed, or joined onto another"
       :same_block => "a block can't be joined to itself"
       :out_of_bounds => "the range isn't inside the block"
