@@ -93,8 +93,8 @@ and set of prices:
   The addresses are those where a block keeps its bytes' offsets in their pages. Bytes slide only if
   there's no such way, and then into the fewest pages.
 - **A refusal changes nothing.** And a call on a region is refused only for a bad handle or range,
-  or if the result has too few pages or addresses wherever it starts. A new block has to start at the
-  offset in a page that its call asks for.
+  or if the result has too few pages or addresses wherever it starts, and the refusal says which. A
+  new block has to start at the offset in a page that its call asks for.
 - **No call stops halfway.** `Region.new`, `read` and every call that changes a region end, and
   don't panic, unless memory runs out or there are 2^48 gaps between blocks.
 

@@ -109,6 +109,8 @@ pub fn Region.new(pages: Size, options: Options = Options {}) -> Region fails Re
     result.capacity() == pages and every block: Block { not result.has(block) }
   }
 
+  claim if succeeds { result.memory.address_pages == pages * options.address_ratio }
+
   address_count = pages.checked_mul(options.address_ratio) else fail :region_too_large
   address_pages = Size.of(address_count) else fail :region_too_large
   made = Memory.new(options.page_size, pages, address_pages) else fail :region_too_large
@@ -148,12 +150,11 @@ pub fn Region.allocate(edit self, size: Size) -> Block fails Refusal {
 // growth only fits by sliding one of them within its pages.
 pub fn Region.allocate_after(edit self, left: Block, size: Size) -> Block fails Refusal {
   spec end = (old self).span(left).end
+  spec refusal = (old self).refusal_beside(left, end, size)
 
   claim never panics except [sorted.SortedMap.count_one_more]
   claim terminates
-  claim succeeds
-    == ((old self).has(left)
-      and (old self).lack_of_room(offset_at(end, old @page_size()), size) is none)
+  claim if fails reason { refusal == reason } else { refusal is none }
   claim if succeeds { lines_up(end, @span(result).start, @page_size()) }
   claim if fails { identical(self, old self) }
   claim if succeeds { @has_added(old self, result, size) }
@@ -164,12 +165,11 @@ pub fn Region.allocate_after(edit self, left: Block, size: Size) -> Block fails 
 // The same, for `join(block, right)`. The new block may grow at its front, and `right` at its back.
 pub fn Region.allocate_before(edit self, right: Block, size: Size) -> Block fails Refusal {
   spec start = (old self).span(right).start - size
+  spec refusal = (old self).refusal_beside(right, start, size)
 
   claim never panics except [sorted.SortedMap.count_one_more]
   claim terminates
-  claim succeeds
-    == ((old self).has(right)
-      and (old self).lack_of_room(offset_at(start, old @page_size()), size) is none)
+  claim if fails reason { refusal == reason } else { refusal is none }
   claim if succeeds { lines_up(start, @span(result).start, @page_size()) }
   claim if fails { identical(self, old self) }
   claim if succeeds { @has_added(old self, result, size) }
@@ -182,7 +182,7 @@ pub fn Region.free(edit self, block: Block) fails Refusal {
   claim never panics except [sorted.SortedMap.count_one_more]
   claim terminates
   claim if fails { identical(self, old self) }
-  claim succeeds == (old self).has(block)
+  claim if (old self).has(block) { succeeds } else { fails :no_such_block }
   claim if succeeds { not @has(block) and @spares_others(old self, block, block) }
 
   pages = @span_of(block).pages(@page_size())
@@ -221,6 +221,7 @@ pub fn Region.read(self, block: Block, at: Int, size: Int) -> List<u8> fails Ref
   claim never panics
   claim terminates
   claim succeeds == @has_part(block, at, size)
+  claim if fails reason { reason == @why_no_part(block) }
   claim if succeeds { result == @contents(block)[at..at + size] }
 
   @memory.read(@part_of(block, at, size))
@@ -238,6 +239,7 @@ pub fn Region.write(edit self, block: Block, at: Int, bytes: [u8]) fails Refusal
   claim terminates
   claim if fails { identical(self, old self) }
   claim succeeds == (old self).has_part(block, at, bytes.size)
+  claim if fails reason { reason == (old self).why_no_part(block) }
   claim if succeeds { @has_written(old self, block, at, bytes) }
 
   part = @part_of(block, at, bytes.size)
@@ -405,6 +407,7 @@ fn Region.span_of(self, block: Block) -> Span fails Refusal {
 
 fn Region.part_of(self, block: Block, at: Int, size: Int) -> Span fails Refusal {
   claim succeeds == @has_part(block, at, size)
+  claim if fails reason { reason == @why_no_part(block) }
   claim if succeeds {
     result.start == @span(block).start + at and result.size() == size
   }

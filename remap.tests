@@ -39,6 +39,7 @@ test "a freed block is refused, even once its memory is reused" {
   expect region.allocate(4) != block
   expect region.free(block) fails :no_such_block
   expect region.write(block, 0, "a") fails :no_such_block
+  expect region.scan(block, 0, 1, _ => panic("nothing should be lent")) fails Refusal.no_such_block
 }
 
 test "reads and writes stay inside the block" {
@@ -57,6 +58,21 @@ test "a scan lends one page's bytes at a time, and stops when it's told to" {
   region.scan(block, 1, 8, piece => pieces.push(piece.utf8_lossy()))
   expect pieces == ["bcd", "efgh", "i"]
   expect region.scan(block, 0, 10, _ => fail Seen {}) fails Seen {}
+}
+
+test "a scan lends any range inside its block, and refuses any other" {
+  var region = small_region(3, address_ratio: 1), lent = List<u8>()
+  block = region.block_of("abcdef")
+  _ = region.block_of("next")
+  edges = [Int.min_value(), -1, 0, 1, 3, 4, 6, 7, Int.max_value()]
+  (at, size) = (each(edges), each(edges))
+  if 0 <= at <= 6 and 0 <= size <= 6 - at {
+    region.scan(block, at, size, piece => lent.extend(piece))
+    expect lent.utf8_lossy() == "abcdef"[at..at + size]
+  } else {
+    expect region.scan(block, at, size, piece => lent.extend(piece)) fails Refusal.out_of_bounds
+    expect lent.is_empty()
+  }
 }
 
 test "every page can be used, and an empty block needs none" {

@@ -19,6 +19,10 @@ pub spec fn Region.has_part(self, block: Block, at: Int, size: Int) -> Bool {
   @has(block) and 0 <= at and 0 <= size and at + size <= @span(block).size()
 }
 
+pub spec fn Region.why_no_part(self, block: Block) -> Refusal {
+  if @has(block) { :out_of_bounds } else { :no_such_block }
+}
+
 // How many pages the region was made with.
 pub spec fn Region.capacity(self) -> Int { @memory.data_pages.count() - memory.spare_pages }
 
@@ -81,11 +85,16 @@ spec fn Region.refusal_to_hold(self, size: Int, own: Pages, other: Pages) -> Ref
   if any start: Int { @has_room(start, size, own, other) } { none } else { :out_of_addresses }
 }
 
-// The same, for a new block that starts `offset` bytes into a page.
+// Why a new block that starts `offset` bytes into a page has to be refused, if it does.
 pub spec fn Region.lack_of_room(self, offset: Int, size: Int) -> Refusal? {
   require 0 <= offset < @page_size()
 
   @refusal_to_grow(Span { start: offset, end: offset }, 0, size)
+}
+
+// The same, for one that lines up with the address `start` so as to fit `partner`.
+pub spec fn Region.refusal_beside(self, partner: Block, start: Int, size: Int) -> Refusal? {
+  if @has(partner) { @lack_of_room(offset_at(start, @page_size()), size) } else { :no_such_block }
 }
 
 // The same, for a growth in which each byte keeps its offset in its page.
