@@ -13,7 +13,12 @@
   their join would copy a whole array.
 - **Must all bookkeeping be in the region?** The spec only puts the page table there. The pool of
   free pages is there too, but the list of blocks and the index of free addresses are on the heap,
-  so that the number of blocks has no limit.
+  so that the region's size doesn't limit the number of blocks. They take under 100 bytes a block.
+- **Should a handle be tied to its region?** It isn't, so in another region it's refused, or reads,
+  overwrites or frees some other block. Telling regions apart takes an id from the caller, or the
+  Random port, which every importer would have to grant.
+- **Should an `address_ratio` of 1 be allowed?** It is, and has the smallest page table, but even a
+  compacted region can then be out of addresses. Requiring 2 would make `compact` a sure cure.
 
 ## Rules that must always hold
 1. Growing or joining never loses, changes or reorders an array's bytes, or touches another array's.
@@ -36,5 +41,4 @@
 - A region has two more pages than were asked for, which only a copy in progress uses.
 - A region may have up to 2^32 pages, with its table, and 2^48 bytes of addresses. Asking for more
   memory than the host will give ends the program, like any other allocation.
-- A handle isn't tied to its region. In another region it's refused, or names some other block.
 - A negative size for a new or growing block is the caller's bug, and panics before any change.

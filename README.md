@@ -104,10 +104,13 @@ Only tested, mostly by random calls on small regions against plain lists and a s
 address:
 - What `scan` lends and refuses, and that `Region.new` refuses only a region that's too large.
 - That a report names the right method, and that its counts of pages are what a caller sees change
-  in the page table. They're proved only to be those of the way that was taken.
+  in the page table. The counts are proved only to be those of the way that was taken, and the claims
+  would let any join call itself a `copy`.
 - That `compact` keeps the blocks' order, takes the cheapest mix of copies and remaps, returns the
   right total, and makes room for the next call at an `address_ratio` of 2 or more.
-- That a block is given room to grow, so that it's seldom moved.
+- That a block is given room to grow, so that it's seldom moved and seldom slides, and that a slide
+  keeps words aligned.
+- That a freed handle is never given to a later block. Stet's IdMap promises that.
 - That the built code works past 4 GiB. test/huge.stet fills and joins 4.1 GiB, and needs that much
   memory. test/past_4_gib.stet touches a few bytes of an 8 GiB region.
 
