@@ -229,6 +229,7 @@ pub fn for_slide(left: Span, right: Span, front: Size, target: Span) -> Plan {
 // price.
 pub fn costs_for_packing(blocks: [Span], page_size: PageSize, costs: Costs) -> Costs {
   claim never panics
+  claim result == costs or result == Costs { ..costs, flush: 0 }
 
   without_flush = Costs { ..costs, flush: 0 }
   var saving: i128 = 0, first_hole = 0

@@ -384,18 +384,17 @@ pub fn Region.compact(edit self) -> ignorable Work {
     proof spans.shift_by_pages(span.start, start - span.start, @page_size())
     proof spans.offsets_add_a_page_at_most(span.start, start, span.size(), @page_size())
     plan = plans.for_growth(span, 0, target, @page_size(), costs)
-    proof span_ends_in_its_pages(target, @page_size())
     proof spans.offsets_add_a_page_at_most(start, span.start, span.size(), @page_size())
     spec before = self
-    total.add(@carry_out(plan, Block { id }, none).work)
+    work = @carry_out(plan, Block { id }, none).work
+    proof work_stays_within(total, work, target, @page_size())
+    proof block_is_mapped(self, Block { id })
+    total.add(work)
     proof packing_goes_on(before, self, ids, done, next_page)
     next_page = target.pages(@page_size()).end
   }
 
-  prove every page in next_page..@memory.address_pages {
-    not is_in_a_block(page, @blocks, @page_size())
-  }
-
+  proof nothing_is_left_above(self, ids, next_page)
   total
 }
 

@@ -386,6 +386,29 @@ proof fn packing_goes_on(
   }
 }
 
+proof fn nothing_is_left_above(region: Region, ids: [Id<Span>], next_page: Int) {
+  spec page_size = region.memory.page_size
+
+  require is_packed(region, ids, ids.size, next_page)
+
+  claim every page in next_page..region.memory.address_pages { not region.memory.has_page(page) }
+
+  prove every id: Id<Span> {
+    if region.blocks.get(id) is some(span) {
+      span.is_empty() or span.end_page(page_size) <= next_page
+    }
+  } by {
+    prove ids.has(id)
+    if ids.find(id) is some(at) {
+      prove region.blocks.get(id) == region.span(Block { id: ids[at] })
+    }
+  }
+
+  prove every page in next_page..region.memory.address_pages {
+    not is_in_a_block(page, region.blocks, page_size)
+  }
+}
+
 proof fn byte_is_in_its_entry(region: Region, block: Block, at: Int) {
   require region.has_part(block, at, 1)
 
@@ -408,7 +431,14 @@ spec fn is_within(work: Work, next_page: Int, page_size: PageSize) -> Bool {
     and 0 <= work.pages_remapped <= next_page
 }
 
-proof fn span_ends_in_its_pages(span: Span, page_size: PageSize) {
-  require not span.is_empty()
-  claim span.end <= span.end_page(page_size) * page_size
+proof fn work_stays_within(total: Work, work: Work, target: Span, page_size: PageSize) {
+  require is_within(total, target.first_page(page_size), page_size)
+  require not target.is_empty() and 0 <= work.bytes_copied <= target.size()
+  require 0 <= work.pages_mapped <= target.page_total(page_size)
+  require 0 <= work.pages_remapped <= target.page_total(page_size)
+  claim total.bytes_copied + work.bytes_copied
+    <= target.end
+    <= target.end_page(page_size) * page_size
+  claim total.pages_mapped + work.pages_mapped <= target.end_page(page_size)
+  claim total.pages_remapped + work.pages_remapped <= target.end_page(page_size)
 }
