@@ -79,6 +79,8 @@ pub fn carry_out(edit memory: Memory, plan: Plan) -> Work {
   proof all_pages_are_below(old memory, plan)
   prove memory.mapped_count() == (old memory).mapped_count() + added_pages(plan, page_size)
   prove memory.free.size == old memory.free.size - added_pages(plan, page_size)
+
+  // Each block's bytes have arrived, so together they're in order.
   prove has_moved(old memory, memory, plan.left) and has_moved(old memory, memory, plan.right)
   proof bytes_are_in_order(old memory, memory, plan)
   proof only_copied_bytes_move(old memory, memory, plan)

@@ -170,9 +170,6 @@ pub proof fn fewest_pages(start: Int, size: Int, page_size: PageSize) {
   }
 
   pages_of_a_sum(start, size - 1, page_size)
-  address_splits(0, 0, page_size)
-  offset_of_negation(size, page_size)
-  nearby(size - 1, size, page_size)
 }
 
 // If either of two spans keeps its offsets, they need no more pages together than they did apart.
@@ -184,7 +181,6 @@ pub proof fn a_join_needs_no_pages(left: Span, right: Span, start: Int, page_siz
     <= left.page_total(page_size) + right.page_total(page_size)
 
   spec seam = start + left.size()
-  offsets_add_a_page_at_most(right.start, seam, right.size(), page_size)
   nearby(seam - 1, seam, page_size)
   pages_of_a_sum(seam, right.size() - 1, page_size)
   pages_of_a_sum(right.start, right.size() - 1, page_size)

@@ -61,9 +61,6 @@ proof fn unparking_keeps_pages(
 
   spec moved = parked[..pages.count()]
   prove table[pages.first..pages.end] == zeros(pages.count())
-  prove every page: u32 {
-    parked.count_of(page) == moved.count_of(page) + parked[pages.count()..].count_of(page)
-  }
 
   prove every page: u32 {
     after.count_of(page)
@@ -179,14 +176,6 @@ proof fn piece_is_written(memory: Memory, data: [u8], address: Int, piece: [u8])
       offset_at(other, page_size),
       page_size,
     )
-  }
-
-  prove every entry in memory.parked {
-    every offset in 0..page_size {
-      byte_of_page(data, entry, offset, page_size) == memory.byte_in(entry, offset)
-    }
-  } by {
-    splice_is_in_page(memory.data, written, start, piece, entry, offset, page_size)
   }
 }
 

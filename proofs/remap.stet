@@ -66,9 +66,7 @@ proof fn room_allows_a_slide(
 
   claim offset_at(slid, page_size) == offset and region.has_room(slid, size, own, other)
 
-  spans.address_splits(page_at(start, page_size), offset, page_size)
   spans.fewest_pages(start, size, page_size)
-  spans.fewest_pages(slid, size, page_size)
 }
 
 // A join at `offered` is as good as one at `start`.
@@ -397,15 +395,6 @@ proof fn nothing_is_left_above(region: Region, ids: [Id<Span>], next_page: Int) 
     if region.blocks.get(id) is some(span) {
       span.is_empty() or span.end_page(page_size) <= next_page
     }
-  } by {
-    prove ids.has(id)
-    if ids.find(id) is some(at) {
-      prove region.blocks.get(id) == region.span(Block { id: ids[at] })
-    }
-  }
-
-  prove every page in next_page..region.memory.address_pages {
-    not is_in_a_block(page, region.blocks, page_size)
   }
 }
 
