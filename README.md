@@ -47,6 +47,9 @@ demo/main.stet shows all three methods. Build it with `stet build demo/main.stet
 A call fails with a `Refusal`: `out_of_pages`, `out_of_addresses`, `no_such_block`, `same_block`,
 `out_of_bounds` or `region_too_large`.
 
+**Use a handle only with the region that it came from.** It isn't tied to that region, so in another
+one it can read, overwrite or free the wrong block.
+
 ## The cost model
 
 | Method | What happens | When it's possible |
