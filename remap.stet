@@ -7,7 +7,7 @@
 
 pub module
 
-part laws, terms, proofs/remap
+part laws, shortening, terms, proofs/remap
 
 import idmap { Id, IdMap }
 import sorted
@@ -345,6 +345,13 @@ pub fn Region.join(edit self, left: Block, right: Block) -> ignorable Report fai
   claim if succeeds and result.method != :copy { result.work.bytes_copied < old @page_size() }
 
   @carry_out(@plan_join(left, right), left, right)
+}
+
+// Removes bytes from either end of a block, or both. The rest stay just where they are.
+pub fn Region.trim(edit self, block: Block, front: Int = 0, back: Int = 0) fails Refusal {
+  span = @span_of(block)
+  if front < 0 or back < 0 or front > span.size() - back { fail :out_of_bounds }
+  @shrink(block, front, back)
 }
 
 // Packs every block at the lowest addresses, in the order that they're in, and returns the total

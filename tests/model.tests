@@ -349,6 +349,30 @@ fn World.join(edit self) {
   @arrays.push(after)
 }
 
+// A number from 0 to `most`. It's often one of those two, or a whole number of pages.
+fn World.some_amount(edit self, most: Int) -> Int {
+  amount = @rng.below(most + 1)
+  [0, most, amount - amount % @options.page_size, amount, amount, amount, amount][@rng.below(7)]
+}
+
+// The bytes from `start` up to `end`, where they are now.
+fn Array.part(self, start: Int, end: Int) -> Array {
+  Array {
+    block: @block,
+    bytes: copy @bytes[start..end],
+    address: @address + start,
+    places: copy @places[start..end],
+  }
+}
+
+fn World.trim(edit self) {
+  array = @take_array()
+  front = @some_amount(array.bytes.size / (1 + @rng.below(3)))
+  back = @some_amount((array.bytes.size - front) / (1 + @rng.below(3)))
+  @region.trim(array.block, front, back)
+  @arrays.push(array.part(front, array.bytes.size - back))
+}
+
 fn World.overwrite(edit self) {
   var array = @take_array()
   at = @rng.below(array.bytes.size + 1)
@@ -397,13 +421,14 @@ fn World.compact(edit self) {
 test "a region agrees with plain lists, and always takes the cheapest way" (seed: u32) {
   set_time_limit(120s)
   var world = World.new(seed)
-  for _ in 0..150 {
-    match world.rng.below(13) {
+  for _ in 0..165 {
+    match world.rng.below(14) {
       0..=2 if world.arrays.size >= 1 => world.grow()
       3..=5 if world.arrays.size >= 2 => world.join()
       6..=7 if world.arrays.size >= 1 => world.region.free(world.take_array().block)
       8 if world.arrays.size >= 1 => world.overwrite()
       9 if world.rng.chance(0.3) => world.compact()
+      10 if world.arrays.size >= 1 => world.trim()
       else => world.allocate()
     }
 
