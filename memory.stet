@@ -351,6 +351,15 @@ fn Memory.copy_piece(edit self, offset: Int, to: Int, size: Int) {
   proof piece_is_written(old self, @data, to, piece)
 }
 
+// Copies between two runs of addresses that are each in one mapped page. They may overlap.
+pub fn Memory.copy_mapped(edit self, from: Int, to: Int, size: Int) {
+  source = @locate(from)
+  at = @locate(to)
+  spec piece = @bytes[source..source + size]
+  @bytes.copy_items(source, at, size)
+  @data = proof_only(spliced(@data, at, piece))
+}
+
 // Calls `visit` with the span's bytes in order, one page's worth at a time.
 pub fn Memory.each_piece<E>(self, span: Span, visit: fn([u8]) fails E) fails E {
   var address = span.start

@@ -1,4 +1,4 @@
-// The cost model, and the choice of how to grow or join blocks. Nothing here touches memory.
+// The cost model, and the choice of how to grow, join or split blocks. Nothing here touches memory.
 
 import ./spans {
   PageSize, Pages, Span, far, lines_up, nearby, offset_at, offset_of, page_at, shift_by_pages,
@@ -46,8 +46,8 @@ pub fn Costs.of(self, work: Work) -> i128 {
 }
 
 // With `extend`, no byte changes its address. With `remap`, pages change theirs, and at most the
-// partial page where two blocks meet is copied. With `copy`, a whole block is copied to other
-// pages.
+// partial page at a seam is copied. With `copy`, a whole block is copied, or a whole part of one
+// that's split.
 pub type Method = extend | remap | copy
 
 // How a block gets to addresses that are `shift` higher. Its `kept` bytes travel with their pages,
@@ -154,9 +154,12 @@ fn Plan.is_possible(self, page_size: PageSize) -> Bool {
 }
 
 // Plans are compared by this. A tie in cost goes to the one that copies less, and then remaps less.
-fn Plan.rank(self, page_size: PageSize, costs: Costs) -> (i128, Int, Int) {
-  work = @work(page_size)
+fn rank_of(work: Work, costs: Costs) -> (i128, Int, Int) {
   (costs.of(work), work.bytes_copied, work.pages_remapped)
+}
+
+fn Plan.rank(self, page_size: PageSize, costs: Costs) -> (i128, Int, Int) {
+  rank_of(@work(page_size), costs)
 }
 
 // Plans to put `block` at `front` bytes into `target`, which keeps its bytes' offsets in their
@@ -360,13 +363,13 @@ fn joining(left: Span, right: Span, start: Int, copied: Copied, page_size: PageS
 
   left_cut = match copied {
     :nothing | :right_edge | :right => left.end
-    :left_edge => max(left.start, left.end - offset_of(left.end, page_size))
+    :left_edge => last_edge(left, page_size).start
     :left | :both => left.start
   }
 
   right_cut = match copied {
     :nothing | :left_edge | :left => right.start
-    :right_edge => min(right.end, right.start + offset_of(-right.start, page_size))
+    :right_edge => first_edge(right, page_size).end
     :right | :both => right.end
   }
 
@@ -386,6 +389,118 @@ fn joining(left: Span, right: Span, start: Int, copied: Copied, page_size: PageS
     left: keeping_before(left, left_cut, start - left.start),
     right: keeping_from(right, right_cut, seam - right.start),
   }
+}
+
+// A split in mid-page. The block is first divided at one end of the seam page, so that one part has
+// all of that page, along with the other's edge. Each part then has a growth: one of them moves,
+// and the one that lacks its edge gets a new page for it. Last, the edge is copied there.
+pub data Split { seam: Int, left: Plan, right: Plan }
+
+// The address where the block is first divided.
+pub fn Split.boundary(self) -> Int { @left.left.source().end }
+
+pub fn Split.edge(self) -> Span {
+  Span { start: min(@seam, @boundary()), end: max(@seam, @boundary()) }
+}
+
+pub fn Split.copies_left_edge(self) -> Bool { @boundary() < @seam }
+
+pub fn Split.method(self) -> Method {
+  lacks_edge = if @copies_left_edge() { @left.left } else { @right.left }
+  if lacks_edge.kept.is_empty() { :copy } else { :remap }
+}
+
+fn Split.rank(self, page_size: PageSize, costs: Costs) -> (i128, Int, Int) {
+  var work = Work { bytes_copied: @edge().size() }
+  work.add(@left.work(page_size))
+  work.add(@right.work(page_size))
+  rank_of(work, costs)
+}
+
+// Returns the cheapest way to split `block` at the address `seam`. Each part is given the address
+// that it could go to, if there is one. In a tie, it's the left part that stays.
+pub fn for_split(
+  block: Span,
+  seam: Int,
+  left_to: Int?,
+  right_to: Int?,
+  page_size: PageSize,
+  costs: Costs,
+) -> Split? {
+  var best: Split? = none
+  if right_to is some(to) {
+    best = cheapest_split(block, seam, 0, to - seam, page_size, costs)
+  }
+
+  to = left_to else return best
+  other = cheapest_split(block, seam, to - block.start, 0, page_size, costs)
+  if best is some(found) and found.rank(page_size, costs) <= other.rank(page_size, costs) {
+    return best
+  }
+
+  other
+}
+
+// The part that's shifted is remapped, with either edge copied, or else it's copied whole.
+fn cheapest_split(
+  block: Span,
+  seam: Int,
+  left_shift: Int,
+  right_shift: Int,
+  page_size: PageSize,
+  costs: Costs,
+) -> Split {
+  whole: Copied = if left_shift == 0 { :right } else { :left }
+  var best = splitting(block, seam, left_shift, right_shift, whole, page_size)
+  for edge in [Copied.left_edge, Copied.right_edge] {
+    other = splitting(block, seam, left_shift, right_shift, edge, page_size)
+    if other.rank(page_size, costs) < best.rank(page_size, costs) { best = other }
+  }
+
+  best
+}
+
+fn splitting(
+  block: Span,
+  seam: Int,
+  left_shift: Int,
+  right_shift: Int,
+  copied: Copied,
+  page_size: PageSize,
+) -> Split {
+  (edge, boundary) = if copied is :left_edge | :left {
+    tail = last_edge(Span { ..block, end: seam }, page_size)
+    (tail, tail.start)
+  } else {
+    head = first_edge(Span { ..block, start: seam }, page_size)
+    (head, head.end)
+  }
+
+  Split {
+    seam,
+    left: growing(
+      Span { ..block, end: boundary },
+      0,
+      Span { ..block, end: edge.end }.shifted(left_shift),
+      if copied == :left { block.start } else { boundary },
+    ),
+    right: growing(
+      Span { ..block, start: boundary },
+      boundary - edge.start,
+      Span { ..block, start: edge.start }.shifted(right_shift),
+      if copied == :right { boundary } else { block.end },
+    ),
+  }
+}
+
+// The block's bytes in the page where it ends, unless it ends with that page.
+fn last_edge(block: Span, page_size: PageSize) -> Span {
+  Span { ..block, start: max(block.start, block.end - offset_of(block.end, page_size)) }
+}
+
+// Its bytes in the page where it starts, unless it starts at the top.
+fn first_edge(block: Span, page_size: PageSize) -> Span {
+  Span { ..block, end: min(block.end, block.start + offset_of(-block.start, page_size)) }
 }
 
 // Keeps the block's bytes below the address `cut`, and copies the rest.

@@ -14,7 +14,7 @@ import sorted
 import ./gaps { Gaps }
 import ./memory { Memory }
 import ./moves { are_apart, bytes_moved, front_size }
-import ./plans { Copied, Plan }
+import ./plans { Copied, Plan, Split }
 import ./spans {
   Pages, Span, far, lines_up, no_bytes, no_pages, offset_at, offset_of, page_at, page_count,
   pages_needed,
@@ -30,8 +30,11 @@ pub type Costs = plans.Costs
 pub type Method = plans.Method
 pub type Work = plans.Work
 
-// How a block was grown or joined, what that took, and its price under the region's Costs.
+// How a block was grown, joined, split or cut, what that took, and its price under the region's
+// Costs.
 pub data Report { method: Method, work: Work, cost: i128 }
+
+const nothing_done = Report { method: :extend, work: Work {}, cost: 0 }
 
 pub data Options {
   page_size: PageSize = 4096,
@@ -352,6 +355,18 @@ pub fn Region.trim(edit self, block: Block, front: Int = 0, back: Int = 0) fails
   span = @span_of(block)
   if front < 0 or back < 0 or front > span.size() - back { fail :out_of_bounds }
   @shrink(block, front, back)
+}
+
+// Leaves the first `at` bytes in the block, and returns a new one with the rest. The two line up
+// for a later join. If they'd share a page, one of them has to move, and it takes a free page.
+pub fn Region.split(edit self, block: Block, at: Int) -> (Block, Report) fails Refusal {
+  span = @span_of(block)
+  seam = @part_of(block, at, 0).start
+  if at == 0 or at == span.size() or offset_of(seam, @page_size()) == 0 {
+    return (@divide(block, at), nothing_done)
+  }
+
+  @carry_out_split(@plan_split(span, seam), block)
 }
 
 // Packs every block at the lowest addresses, in the order that they're in, and returns the total

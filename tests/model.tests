@@ -141,6 +141,45 @@ fn World.cheapest_join(self, left: Array, right: Array) -> Rank? {
   ranks.min()
 }
 
+// A way's rank, and whether it moves the earlier bytes, which settles a tie that's still left.
+type Choice = (Rank, Bool)
+
+// For parts that share a page. One stays, and the other may go wherever it keeps its offsets.
+fn World.cheapest_split(self, left: Array, right: Array) -> Choice? {
+  page_size = @options.page_size
+  (a, b) = (left.bytes.size, right.bytes.size)
+  tail = min(a, right.address % page_size)
+  head = min(b, page_size - right.address % page_size)
+  var choices = List<Choice>()
+  for (mover, stayer, moves_left) in [(left, right, true), (right, left, false)] {
+    taken = @pages_of(stayer.address, stayer.bytes.size)
+    has_range = @free_addresses(mover.bytes.size).any(
+      to => @lines_up(mover.address, to)
+        and not @pages_of(to, mover.bytes.size).any(page => taken.has(page))
+    )
+    if not has_range { continue }
+
+    for (left_copied, right_copied) in [
+      (tail, 0),
+      (0, head),
+      if moves_left { (a, 0) } else { (0, b) },
+    ] {
+      left_kept = @pages_of(left.address, a - left_copied).size
+      right_kept = @pages_of(right.address + right_copied, b - right_copied).size
+      needed = taken.size + @pages_of(mover.address, mover.bytes.size).size
+      work = Work {
+        bytes_copied: left_copied + right_copied,
+        pages_mapped: needed - left_kept - right_kept,
+        pages_remapped: if moves_left { left_kept } else { right_kept },
+      }
+
+      choices.push((@rank(work), moves_left))
+    }
+  }
+
+  choices.min()
+}
+
 // Tries every choice of which of the arrays to copy and which to remap, each priced as one call.
 fn World.cheapest_moves(self, arrays: [Array]) -> Rank? {
   var totals: List<Work> = [Work {}]
@@ -169,6 +208,10 @@ fn World.observe(self, block: Block, bytes: [u8], address_if_empty: Int) -> Arra
 
 // Checks a report against what happened to `parts`, which are now in `after`, from `front` on.
 fn World.check_report(self, report: Report, parts: [Array], front: Int, after: Array) {
+  expect report == @seen_report(parts, front, after)
+}
+
+fn World.seen_report(self, parts: [Array], front: Int, after: Array) -> Report {
   var at = front, bytes_copied = 0, kept = Set<Int>(), remapped = Set<Int>(), is_copy = false
   for part in parts {
     copied_before = bytes_copied
@@ -188,8 +231,8 @@ fn World.check_report(self, report: Report, parts: [Array], front: Int, after: A
   pages_mapped = @pages_of(after.address, after.bytes.size).size - kept.size
   work = Work { bytes_copied, pages_mapped, pages_remapped: remapped.size }
   method: Method = if is_copy { :copy } else if remapped.size > 0 { :remap } else { :extend }
-  expect report == Report { method, work, cost: @price(work) }
   if method != :copy { expect bytes_copied < @options.page_size }
+  Report { method, work, cost: @price(work) }
 }
 
 // Each array has its bytes where they last were, and each page is free or has a single use.
@@ -373,6 +416,39 @@ fn World.trim(edit self) {
   @arrays.push(array.part(front, array.bytes.size - back))
 }
 
+fn World.split(edit self) {
+  array = @take_array()
+  at = @some_amount(array.bytes.size)
+  left = array.part(0, at)
+  right = array.part(at, array.bytes.size)
+  var least: Choice? = ((0, 0, 0), false)
+  if 0 < at < array.bytes.size and right.address % @options.page_size != 0 {
+    least = @cheapest_split(left, right)
+    is_full = not @has_pages_for(array.address, array.bytes.size + @options.page_size)
+    if is_full or least is none {
+      reason: Refusal = if is_full { :out_of_pages } else { :out_of_addresses }
+      @check_refused(reason, (edit region) => _ = region.split(array.block, at))
+      @arrays.push(array)
+      return
+    }
+  }
+
+  (rest, report) = @region.split(array.block, at)
+  first = @observe(array.block, left.bytes, left.address)
+  second = @observe(rest, right.bytes, right.address)
+  expect least == (@rank(report.work), first.address != left.address)
+  expect first.address == left.address or second.address == right.address
+  expect @lines_up(left.address, first.address) and @lines_up(right.address, second.address)
+
+  // The work on the two parts adds up, and the method is the more drastic of theirs.
+  (on_left, on_right) = (@seen_report([left], 0, first), @seen_report([right], 0, second))
+  var work = on_left.work
+  work.add(on_right.work)
+  method = Method.all[max(Int(on_left.method), Int(on_right.method))]
+  expect report == Report { method, work, cost: @price(work) }
+  @arrays.extend([first, second])
+}
+
 fn World.overwrite(edit self) {
   var array = @take_array()
   at = @rng.below(array.bytes.size + 1)
@@ -421,14 +497,15 @@ fn World.compact(edit self) {
 test "a region agrees with plain lists, and always takes the cheapest way" (seed: u32) {
   set_time_limit(120s)
   var world = World.new(seed)
-  for _ in 0..165 {
-    match world.rng.below(14) {
+  for _ in 0..190 {
+    match world.rng.below(16) {
       0..=2 if world.arrays.size >= 1 => world.grow()
       3..=5 if world.arrays.size >= 2 => world.join()
       6..=7 if world.arrays.size >= 1 => world.region.free(world.take_array().block)
       8 if world.arrays.size >= 1 => world.overwrite()
       9 if world.rng.chance(0.3) => world.compact()
       10 if world.arrays.size >= 1 => world.trim()
+      11..=12 if world.arrays.size >= 1 => world.split()
       else => world.allocate()
     }
 

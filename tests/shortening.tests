@@ -2,7 +2,7 @@
 // 245 pages.
 
 import random
-import remap { Block, Options, Region }
+import remap { Block, Costs, Method, Options, Region, Report, Work }
 
 const million = 1_000_000
 const full = 245
@@ -26,6 +26,16 @@ fn Scene.new(pages: Size, options: Options = Options {}) -> Scene {
 }
 
 fn bytes_of(region: Region, block: Block) -> List<u8> { region.read(block, 0, region.size(block)) }
+
+fn report(
+  method: Method,
+  bytes_copied: Int,
+  pages_mapped: Int,
+  pages_remapped: Int,
+  cost: Int,
+) -> Report {
+  Report { method, work: Work { bytes_copied, pages_mapped, pages_remapped }, cost }
+}
 
 test "a trim frees pages at once, and what it removed doesn't come back" {
   var a = Scene.new(full)
@@ -63,4 +73,70 @@ test "a trim outside its block is refused, but a dead handle is refused first" {
 
   a.region.free(a.block)
   expect a.region.trim(a.block, front, back) fails :no_such_block
+}
+
+test "a split in mid-page takes one page, and its parts join again by remapping" {
+  var a = Scene.new(roomy)
+  (rest, done) = a.region.split(a.block, 303_000)
+  expect done == report(:remap, 104, 1, 74, 3_352)
+  expect bytes_of(a.region, a.block) == a.bytes[..303_000]
+  expect bytes_of(a.region, rest) == a.bytes[303_000..]
+  expect a.region.address(rest) == a.address + 303_000 and a.region.free_pages() == 778
+
+  expect a.region.join(a.block, rest) == report(:remap, 104, 0, 74, 3_336)
+  expect bytes_of(a.region, a.block) == a.bytes and a.region.free_pages() == 779
+
+  (last, copied) = a.region.split(a.block, 999_900)
+  expect copied == report(:copy, 100, 1, 0, 116)
+  expect bytes_of(a.region, a.block) == a.bytes[..999_900]
+  expect bytes_of(a.region, last) == a.bytes[999_900..]
+}
+
+test "a full region can only be split at a page boundary or an end" {
+  var a = Scene.new(full)
+  before = copy a.region.bytes()
+  expect a.region.split(a.block, 303_000) fails :out_of_pages
+  expect a.region.bytes() == before
+
+  (rest, done) = a.region.split(a.block, 409_600)
+  expect done == report(:extend, 0, 0, 0, 0) and bytes_of(a.region, rest) == a.bytes[409_600..]
+
+  (first, also_done) = a.region.split(a.block, 0)
+  expect also_done == report(:extend, 0, 0, 0, 0) and a.region.size(a.block) == 0
+  expect a.region.address(first) == a.address and bytes_of(a.region, first) == a.bytes[..409_600]
+}
+
+test "a split is refused if neither part has a range to go to" {
+  var region = Region.new(8, Options { address_ratio: 1 })
+  bytes = pattern(24_576)
+  block = region.allocate(bytes.size)
+  region.write(block, 0, bytes)
+  region.compact()
+  _ = region.allocate(4_096)
+  region.compact()
+  before = copy region.bytes()
+  expect region.split(block, 10_000) fails :out_of_addresses
+  expect region.bytes() == before
+
+  (rest, done) = region.split(block, 100)
+  expect done == report(:copy, 100, 1, 0, 116) and region.address(block) == 28_672
+  expect bytes_of(region, block) == bytes[..100] and bytes_of(region, rest) == bytes[100..]
+}
+
+test "a split that's a tie leaves the earlier bytes at their addresses" {
+  var a = Scene.new(roomy, Options { costs: Costs { flush: each(u32(0), u32(1 << 30)) } })
+  a.region.trim(a.block, back: million - 5 * 4096)
+  _ = a.region.split(a.block, 5 * 2048)
+  expect a.region.address(a.block) == a.address
+}
+
+test "a split outside its block is refused, but a dead handle is refused first" {
+  var a = Scene.new(roomy)
+  before = copy a.region.bytes()
+  at = each(1_000_001, -1, Int.max_value(), Int.min_value())
+  expect a.region.split(a.block, at) fails :out_of_bounds
+  expect a.region.bytes() == before and bytes_of(a.region, a.block) == a.bytes
+
+  a.region.free(a.block)
+  expect a.region.split(a.block, at) fails :no_such_block
 }
