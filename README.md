@@ -40,6 +40,7 @@ demo/main.stet shows all three methods. Build it with `stet build demo/main.stet
 | `join(left, right)` | Puts `right` at the end of `left`, ends `right`, and returns a `Report`. It needs no free pages. |
 | `trim(block, front, back)` | Removes bytes from either end, or both. The rest don't move. It needs no free pages or addresses. |
 | `split(block, at)` | Leaves the first `at` bytes in the block, and returns a new block with the rest, and a `Report`. The two line up for a later join. It needs one free page, unless it's at a page boundary or an end. |
+| `cut(block, at, size)` | Removes that range, closes the gap, and returns a `Report`. It needs no free pages or addresses. |
 | `read(block, at, size)`, `write(block, at, bytes)` | Copies bytes out or in. |
 | `scan(block, at, size, visit)` | Lends bytes to `visit` a page at a time, without copying. |
 | `size(block)`, `address(block)`, `free_pages()`, `page_size()` | A block's address may change when it's grown or joined. Its handle doesn't. |

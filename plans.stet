@@ -1,4 +1,4 @@
-// The cost model, and the choice of how to grow, join or split blocks. Nothing here touches memory.
+// The cost model, and the choice of how to grow, join, split or cut. Nothing here touches memory.
 
 import ./spans {
   PageSize, Pages, Span, far, lines_up, nearby, offset_at, offset_of, page_at, shift_by_pages,
@@ -20,7 +20,7 @@ pub data Costs {
 
 // What a call did. Filling in the bytes that it added isn't counted, since every method has to.
 pub data Work {
-  // Bytes that a block already had, and that were copied to other pages.
+  // Bytes that a block already had, and that were copied to other places in the region.
   bytes_copied: Int = 0,
 
   // Free pages that were put to use.
@@ -47,7 +47,7 @@ pub fn Costs.of(self, work: Work) -> i128 {
 
 // With `extend`, no byte changes its address. With `remap`, pages change theirs, and at most the
 // partial page at a seam is copied. With `copy`, a whole block is copied, or a whole part of one
-// that's split.
+// that's split or cut.
 pub type Method = extend | remap | copy
 
 // How a block gets to addresses that are `shift` higher. Its `kept` bytes travel with their pages,
@@ -491,6 +491,46 @@ fn splitting(
       if copied == :right { boundary } else { block.end },
     ),
   }
+}
+
+// A cut is a join of the two sides. But if they share a page, the moving side's `edge` in it is
+// first copied `shift` bytes along that page. It then counts as part of the side that stays.
+pub data Cut { edge: Span, shift: Int, join: Plan }
+
+// Returns the cheapest way to close the gap between two sides of a block, neither of them empty. In
+// a tie, it's the left side that stays.
+pub fn for_cut(left: Span, right: Span, page_size: PageSize, costs: Costs) -> Cut {
+  gap = right.start - left.end
+  down = cheapest_join_at(left, right, left.start, page_size, costs)
+  up = cheapest_join_at(left, right, left.start + gap, page_size, costs)
+  join = if up.rank(page_size, costs) < down.rank(page_size, costs) { up } else { down }
+  if left.pages(page_size).end <= right.pages(page_size).first {
+    return Cut { edge: spans.no_bytes, shift: 0, join }
+  }
+
+  // The gap is less than a page, so the side that moves is copied whole.
+  start = join.target.start
+  if start == left.start {
+    head = first_edge(right, page_size)
+    stays = Span { ..left, end: left.end + head.size() }
+    rest = Span { ..right, start: head.end }
+    Cut { edge: head, shift: -gap, join: joining(stays, rest, start, :right, page_size) }
+  } else {
+    tail = last_edge(left, page_size)
+    stays = Span { ..right, start: right.start - tail.size() }
+    rest = Span { ..left, end: tail.start }
+    Cut { edge: tail, shift: gap, join: joining(rest, stays, start, :left, page_size) }
+  }
+}
+
+fn cheapest_join_at(
+  left: Span,
+  right: Span,
+  start: Int,
+  page_size: PageSize,
+  costs: Costs,
+) -> Plan {
+  for_join(left, right, [start], page_size, costs) else panic("a copy works at any address")
 }
 
 // The block's bytes in the page where it ends, unless it ends with that page.

@@ -14,7 +14,7 @@ import sorted
 import ./gaps { Gaps }
 import ./memory { Memory }
 import ./moves { are_apart, bytes_moved, front_size }
-import ./plans { Copied, Plan, Split }
+import ./plans { Copied, Cut, Plan, Split }
 import ./spans {
   Pages, Span, far, lines_up, no_bytes, no_pages, offset_at, offset_of, page_at, page_count,
   pages_needed,
@@ -367,6 +367,26 @@ pub fn Region.split(edit self, block: Block, at: Int) -> (Block, Report) fails R
   }
 
   @carry_out_split(@plan_split(span, seam), block)
+}
+
+// Removes `size` bytes from `at` on. One side keeps its addresses, and the other comes to meet it,
+// as in a join. That can only be a remap if `size` is a multiple of the page size.
+pub fn Region.cut(edit self, block: Block, at: Int, size: Int) -> ignorable Report fails Refusal {
+  span = @span_of(block)
+  gap = @part_of(block, at, size)
+  if size == 0 or gap.end == span.end {
+    @shrink(block, 0, size)
+    return nothing_done
+  }
+
+  if at == 0 {
+    @shrink(block, size, 0)
+    return nothing_done
+  }
+
+  left = Span { ..span, end: gap.start }
+  right = Span { ..span, start: gap.end }
+  @carry_out_cut(plans.for_cut(left, right, @page_size(), @costs), block)
 }
 
 // Packs every block at the lowest addresses, in the order that they're in, and returns the total

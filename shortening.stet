@@ -79,3 +79,26 @@ fn Region.hand_over_edge(edit self, left: Block, right: Block, size: Int, is_lef
     @shrink(left, 0, size)
   }
 }
+
+fn Region.carry_out_cut(edit self, cut: Cut, block: Block) -> Report {
+  if cut.edge.is_empty() { return @close_gap(cut.join, block) }
+
+  from = cut.edge.start - @blocks.at(block.id).start
+  @copy_edge(block, from, block, from + cut.shift, cut.edge.size())
+  var work = @close_gap(cut.join, block).work
+  work.bytes_copied += cut.edge.size()
+  Report { method: :copy, work, cost: @costs.of(work) }
+}
+
+// Joins a run at the start of a block to one at its end, and drops what's between them. The two
+// have no page in common, so each can be a block of its own for a moment.
+fn Region.close_gap(edit self, join: Plan, block: Block) -> Report {
+  left = join.left.source()
+  right = join.right.source()
+  page_start = right.start - offset_of(right.start, @page_size())
+  boundary = if right.is_empty() { right.start } else { max(left.end, page_start) }
+  rest = @divide(block, boundary - left.start)
+  @shrink(rest, right.start - boundary, 0)
+  @shrink(block, 0, boundary - left.end)
+  @carry_out(join, block, rest)
+}

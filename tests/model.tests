@@ -116,33 +116,42 @@ fn World.cheapest_growth(self, array: Array, front: Int, back: Int) -> Rank? {
 }
 
 fn World.cheapest_join(self, left: Array, right: Array) -> Rank? {
+  (a, b) = (left.bytes.size, right.bytes.size)
+  starts =
+    @allowed_addresses(a + b, at => @lines_up(left.address, at) or @lines_up(right.address, at + a))
+  starts.flat_map(start => @ways_to_join(left, right, start)).min()
+}
+
+fn World.ways_to_join(self, left: Array, right: Array, start: Int) -> List<Rank> {
   page_size = @options.page_size
   (a, b) = (left.bytes.size, right.bytes.size)
   tail = min(a, (left.address + a) % page_size)
   head = min(b, (page_size - right.address % page_size) % page_size)
   var ranks = List<Rank>()
-  starts =
-    @allowed_addresses(a + b, at => @lines_up(left.address, at) or @lines_up(right.address, at + a))
-  for start in starts {
-    for (left_copied, right_copied) in [(0, 0), (tail, 0), (0, head), (a, 0), (0, b), (a, b)] {
-      rides = [
-        Ride { from: left.address, to: start, size: a - left_copied },
-        Ride {
-          from: right.address + right_copied,
-          to: start + a + right_copied,
-          size: b - right_copied,
-        },
-      ]
+  for (left_copied, right_copied) in [(0, 0), (tail, 0), (0, head), (a, 0), (0, b), (a, b)] {
+    rides = [
+      Ride { from: left.address, to: start, size: a - left_copied },
+      Ride {
+        from: right.address + right_copied,
+        to: start + a + right_copied,
+        size: b - right_copied,
+      },
+    ]
 
-      if @rank_of(rides, a + b, start, a + b) is some(rank) { ranks.push(rank) }
-    }
+    if @rank_of(rides, a + b, start, a + b) is some(rank) { ranks.push(rank) }
   }
 
-  ranks.min()
+  ranks
 }
 
 // A way's rank, and whether it moves the earlier bytes, which settles a tie that's still left.
 type Choice = (Rank, Bool)
+
+fn World.cheapest_cut(self, left: Array, right: Array) -> Choice? {
+  left_stays = @ways_to_join(left, right, left.address)
+  right_stays = @ways_to_join(left, right, right.address - left.bytes.size)
+  (left_stays.map(rank => (rank, false)) + right_stays.map(rank => (rank, true))).min()
+}
 
 // For parts that share a page. One stays, and the other may go wherever it keeps its offsets.
 fn World.cheapest_split(self, left: Array, right: Array) -> Choice? {
@@ -449,6 +458,25 @@ fn World.split(edit self) {
   @arrays.extend([first, second])
 }
 
+fn World.cut(edit self) {
+  array = @take_array()
+  size = @some_amount(array.bytes.size / (1 + @rng.below(3)))
+  at = @some_amount(array.bytes.size - size)
+  left = array.part(0, at)
+  right = array.part(at + size, array.bytes.size)
+  report = @region.cut(array.block, at, size)
+  after = @observe(array.block, left.bytes + right.bytes, array.address)
+  if size == 0 or left.bytes.is_empty() or right.bytes.is_empty() {
+    expect report == Report { method: :extend, work: Work {}, cost: 0 }
+  } else {
+    expect @cheapest_cut(left, right) == (@rank(report.work), after.address != left.address)
+  }
+
+  expect after.address == left.address or after.address + at == right.address
+  @check_report(report, [left, right], 0, after)
+  @arrays.push(after)
+}
+
 fn World.overwrite(edit self) {
   var array = @take_array()
   at = @rng.below(array.bytes.size + 1)
@@ -497,8 +525,8 @@ fn World.compact(edit self) {
 test "a region agrees with plain lists, and always takes the cheapest way" (seed: u32) {
   set_time_limit(120s)
   var world = World.new(seed)
-  for _ in 0..190 {
-    match world.rng.below(16) {
+  for _ in 0..210 {
+    match world.rng.below(18) {
       0..=2 if world.arrays.size >= 1 => world.grow()
       3..=5 if world.arrays.size >= 2 => world.join()
       6..=7 if world.arrays.size >= 1 => world.region.free(world.take_array().block)
@@ -506,9 +534,32 @@ test "a region agrees with plain lists, and always takes the cheapest way" (seed
       9 if world.rng.chance(0.3) => world.compact()
       10 if world.arrays.size >= 1 => world.trim()
       11..=12 if world.arrays.size >= 1 => world.split()
+      13..=14 if world.arrays.size >= 1 => world.cut()
       else => world.allocate()
     }
 
     world.check_arrays()
+  }
+}
+
+// Those calls leave most arrays short, and only a long one has sides that are worth remapping.
+test "a long array is split and cut by the cheapest way" (seed: u32) {
+  set_time_limit(120s)
+  var seeds = random.new(seed)
+  for _ in 0..30 {
+    var world = World.new(u32(seeds.below(1 << 32)))
+    bytes = world.rng.bytes((6 + world.rng.below(5)) * world.options.page_size)
+    block = world.region.allocate(bytes.size)
+    world.region.write(block, 0, bytes)
+    world.arrays.push(world.observe(block, bytes, 0))
+    for _ in 0..3 {
+      match world.rng.below(5) {
+        0 => world.trim()
+        1..=2 => world.split()
+        else => world.cut()
+      }
+
+      world.check_arrays()
+    }
   }
 }

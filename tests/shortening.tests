@@ -140,3 +140,53 @@ test "a split outside its block is refused, but a dead handle is refused first" 
   a.region.free(a.block)
   expect a.region.split(a.block, at) fails :no_such_block
 }
+
+test "a cut of whole pages remaps a side, with no free page or address" {
+  var a = Scene.new(full, Options { address_ratio: 1 })
+  expect a.region.cut(a.block, 303_000, 40_960) == report(:remap, 104, 0, 74, 3_336)
+  expect bytes_of(a.region, a.block) == a.bytes[..303_000] + a.bytes[343_960..]
+  expect a.region.address(a.block) == a.address + 40_960 and a.region.free_pages() == 10
+}
+
+test "any other cut copies the cheaper side, and the later one in a tie" {
+  (at, size, done, shift, free_pages) = each(
+    (900_000, 2_880, report(:copy, 97_120, 24, 0, 97_504), 0, 1),
+    (1_000, 2_880, report(:copy, 1_000, 0, 0, 1_000), 2_880, 0),
+    (100, 999_800, report(:copy, 100, 0, 0, 100), 0, 244),
+  )
+
+  var a = Scene.new(full)
+  expect a.region.cut(a.block, at, size) == done
+  expect bytes_of(a.region, a.block) == a.bytes[..at] + a.bytes[at + size..]
+  expect a.region.address(a.block) == a.address + shift and a.region.free_pages() == free_pages
+}
+
+test "a cut at an end is a trim, and a cut of nothing changes nothing" {
+  (at, size, shift) = each((0, 10_000, 10_000), (990_000, 10_000, 0), (0, 0, 0), (303_000, 0, 0))
+  var a = Scene.new(full)
+  expect a.region.cut(a.block, at, size) == report(:extend, 0, 0, 0, 0)
+  expect bytes_of(a.region, a.block) == a.bytes[..at] + a.bytes[at + size..]
+  expect a.region.address(a.block) == a.address + shift
+}
+
+test "a cut of a whole block keeps its handle, and the offset of its front" {
+  var a = Scene.new(full)
+  a.region.trim(a.block, front: 100)
+  expect a.region.cut(a.block, 0, 999_900) == report(:extend, 0, 0, 0, 0)
+  expect a.region.size(a.block) == 0 and a.region.free_pages() == 245
+  a.region.append(a.block, "x")
+  expect (try a.region.address(a.block)) % 4096 == 100
+}
+
+test "a cut outside its block is refused, but a dead handle is refused first" {
+  var a = Scene.new(roomy)
+  before = copy a.region.bytes()
+  most = Int.max_value()
+  (at, size) =
+    each((999_999, 2), (5, -1), (-1, 1), (1_000_001, 0), (most, most), (1, Int.min_value()))
+  expect a.region.cut(a.block, at, size) fails :out_of_bounds
+  expect a.region.bytes() == before and bytes_of(a.region, a.block) == a.bytes
+
+  a.region.free(a.block)
+  expect a.region.cut(a.block, at, size) fails :no_such_block
+}
