@@ -1,5 +1,5 @@
-// Fills a large region with exposures, grows and joins them, and checks every byte. It prints how
-// long each part took. The region's size in MiB may be given as an argument.
+// Fills a large region with exposures, grows, joins and shortens them, and checks every byte. It
+// prints how long each part took. The region's size in MiB may be given as an argument.
 
 import remap { Block, Region, Report }
 
@@ -16,12 +16,12 @@ fn fill_exposure(edit exposure: [u8], number: Int) {
   for at in 0..exposure_size by 8 { exposure.store_le64(at, u64(number * exposure_size + at)) }
 }
 
-fn check_exposures(region: Region, block: Block, count: Int) {
-  if region.size(block) != count * exposure_size { panic("the array has the wrong size") }
+fn check_exposures(region: Region, block: Block, numbers: [Int]) {
+  if region.size(block) != numbers.size * exposure_size { panic("the array has the wrong size") }
   var exposure = List.filled(exposure_size, u8(0))
-  for number in 0..count {
+  for i, number in numbers {
     fill_exposure(edit exposure, number)
-    if region.read(block, number * exposure_size, exposure_size) != exposure {
+    if region.read(block, i * exposure_size, exposure_size) != exposure {
       panic("exposure {number} was damaged")
     }
   }
@@ -61,9 +61,65 @@ fn fill_and_join(edit region: Region, count: Int, skew: Size) -> Report {
 
   report = timed("join them", () => region.join(left, right))
   Console.print("  {report}")
-  timed("check every byte", () => check_exposures(region, left, count))
+  timed("check every byte", () => check_exposures(region, left, List.filled_by(count, i => i)))
   timed("free the array", () => region.free(left))
   report
+}
+
+// Fills the region with one array, and takes it apart.
+fn fill_and_shorten(edit region: Region, count: Int) {
+  block = region.allocate(0)
+  observe(edit region, block, 0, 0, count)
+  var numbers = List.filled_by(count, i => i)
+
+  // One split is near the end, which is past 4 GiB, and the other moves half of the array.
+  for first in [count - 2, count / 2] {
+    (rest, report) =
+      timed("split at exposure {first}", () => region.split(block, first * exposure_size))
+    Console.print("  {report}")
+    check_exposures(region, rest, numbers[first..])
+    if region.join(block, rest).work.bytes_copied >= 4096 { panic("the parts should line up") }
+  }
+
+  for spoiled in [count - 3, count / 2] {
+    report = timed(
+      "cut out exposure {spoiled}",
+      () => region.cut(block, spoiled * exposure_size, exposure_size),
+    )
+    Console.print("  {report}")
+    _ = numbers.remove(spoiled)
+  }
+
+  // These would take minutes if a call so much as visited the pages that stay.
+  timed("{3 * 100_000} small cuts, splits and trims", () => {
+    for _ in 0..100_000 {
+      size = region.size(block)
+      region.cut(block, 8, 8)
+      (last, _) = region.split(block, size - 16)
+      region.free(last)
+      region.trim(block, 8, 8)
+    }
+  })
+
+  region.trim(block, exposure_size - 16 * 100_000, exposure_size - 16 * 100_000)
+  numbers = copy numbers[1..numbers.size - 1]
+  check_exposures(region, block, numbers)
+
+  // This many exposures are a whole number of pages.
+  run = 512
+  if numbers.size > run {
+    at = (numbers.size - run) / 2
+    report = timed(
+      "cut out {run} exposures",
+      () => region.cut(block, at * exposure_size, run * exposure_size),
+    )
+    Console.print("  {report}")
+    if report.work.bytes_copied >= 4096 { panic("it should remap") }
+    numbers.remove_range(at, at + run)
+    check_exposures(region, block, numbers)
+  }
+
+  timed("trim it to nothing", () => region.trim(block, front: region.size(block)))
 }
 
 // Times the calls whose cost is mostly bookkeeping, with many blocks in the region.
@@ -100,6 +156,7 @@ fn main() {
   copied = fill_and_join(edit region, count, 1)
   if copied.work.bytes_copied != count / 2 * exposure_size { panic("it should copy the smaller") }
 
+  fill_and_shorten(edit region, count)
   many_small_calls(edit region)
   if region.free_pages() != pages { panic("pages were lost") }
 }

@@ -20,7 +20,8 @@ fn check_text(region: Region, block: Block, text: Str) {
   }
 }
 
-// Puts a block on each of five pages, and then grows and joins the two that are highest.
+// Puts a block on each of five pages, and then grows and joins the two that are highest. Last,
+// it cuts, splits and trims the result.
 fn fill_and_join(costs: Costs) {
   var region = Region.new(5, Options { page_size: gib, costs })
   blocks = List.filled_by(5, _ => region.allocate(0))
@@ -37,6 +38,12 @@ fn fill_and_join(costs: Costs) {
   check_text(region, blocks[4], "the last block 4block 3")
   for i in 1..3 { check_text(region, blocks[i], "block {i}") }
   check(region.free_pages() == 1, "pages were lost")
+
+  region.cut(blocks[4], 3, 5)
+  (rest, _) = region.split(blocks[4], 11)
+  region.trim(rest, front: 1, back: 2)
+  check_text(region, blocks[4], "the block 4")
+  check_text(region, rest, "lock")
 }
 
 fn main() {
