@@ -7,7 +7,7 @@
 
 pub module
 
-part laws, shortening, terms, proofs/remap
+part laws, shortening, terms, proofs/remap, proofs/shortening
 
 import idmap { Id, IdMap }
 import sorted
@@ -352,6 +352,16 @@ pub fn Region.join(edit self, left: Block, right: Block) -> ignorable Report fai
 
 // Removes bytes from either end of a block, or both. The rest stay just where they are.
 pub fn Region.trim(edit self, block: Block, front: Int = 0, back: Int = 0) fails Refusal {
+  spec size = (old self).contents(block).size
+
+  claim never panics except [sorted.SortedMap.count_one_more]
+  claim terminates
+  claim succeeds == ((old self).has(block) and 0 <= front and 0 <= back and front + back <= size)
+  claim if fails reason { reason == (old self).why_no_part(block) }
+  claim if fails { identical(self, old self) }
+  claim if succeeds { @has_in_place(block, old self, block, front, size - back) }
+  claim if succeeds { @spares_others(old self, block, block) }
+
   span = @span_of(block)
   if front < 0 or back < 0 or front > span.size() - back { fail :out_of_bounds }
   @shrink(block, front, back)

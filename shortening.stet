@@ -4,16 +4,28 @@ part of remap
 
 // Drops bytes from a block's ends, and frees the pages that held nothing else.
 fn Region.shrink(edit self, block: Block, front: Int, back: Int) {
+  spec size = (old self).span(block).size()
+
+  proved require @has(block) and 0 <= front and 0 <= back and front + back <= size
+  claim never panics except [sorted.SortedMap.count_one_more]
+  claim @has_in_place(block, old self, block, front, size - back)
+  claim @spares_others(old self, block, block)
+
+  proof block_is_mapped(self, block)
   span = @blocks.at(block.id)
   kept = Span { start: span.start + front, end: span.end - back }
   had = span.pages(@page_size())
   needs = if kept.is_empty() { Pages { ..had, first: had.end } } else { kept.pages(@page_size()) }
-  for pages in [Pages { ..had, first: needs.end }, Pages { ..had, end: needs.first }] {
-    @memory.unmap(pages)
-    @gaps.release(pages)
-  }
-
+  below = Pages { ..had, end: needs.first }
+  above = Pages { ..had, first: needs.end }
+  @memory.unmap(above)
+  @memory.unmap(below)
+  @gaps.release(above)
+  @gaps.release(below)
   @blocks.at(block.id) = kept
+  proof blocks_after_shrink(old @blocks, @blocks, block.id, kept, @memory.page_size)
+  proof others_are_spared(old self, self, block, block)
+  proof part_is_spared(old @memory, @memory, span, kept)
 }
 
 // Gives the bytes from `at` on to a new block, where they lie. The two parts mustn't share a page.

@@ -62,6 +62,23 @@ pub spec fn Region.has_written(self, before: Region, block: Block, at: Int, byte
     and @spares_others(before, block, block)
 }
 
+// `part` has just the bytes `from..to` that `block` had, at the same addresses and places.
+pub spec fn Region.has_in_place(
+  self,
+  part: Block,
+  before: Region,
+  block: Block,
+  from: Int,
+  to: Int,
+) -> Bool {
+  0 <= from <= to <= before.span(block).size()
+    and @has(part)
+    and @span(part).start == before.span(block).start + from
+    and @span(part).end == before.span(block).start + to
+    and @contents(part) == before.contents(block)[from..to]
+    and @places(part) == before.places(block)[from..to]
+}
+
 // It has the same blocks, with the same bytes at the same offsets in their pages.
 pub spec fn Region.holds_the_same(self, before: Region) -> Bool {
   every block: Block {
