@@ -353,11 +353,24 @@ fn Memory.copy_piece(edit self, offset: Int, to: Int, size: Int) {
 
 // Copies between two runs of addresses that are each in one mapped page. They may overlap.
 pub fn Memory.copy_mapped(edit self, from: Int, to: Int, size: Int) {
+  proved require @is_piece(from, size) and @is_piece(to, size)
+  claim never panics
+  claim every address in to..to + size {
+    @byte_at(address) == (old self).byte_at(address - to + from)
+  }
+
+  claim @keeps_data_except(old self, to, size)
+
   source = @locate(from)
   at = @locate(to)
+  proof piece_is_data(self, from, size)
+  proof piece_is_data(self, to, size)
   spec piece = @bytes[source..source + size]
+  prove every i in 0..size { piece[i] == @byte_at(from + i) }
+  prove at == @place_of(to) and at + size <= @bytes.size
   @bytes.copy_items(source, at, size)
   @data = proof_only(spliced(@data, at, piece))
+  proof piece_is_written(old self, @data, to, piece)
 }
 
 // Calls `visit` with the span's bytes in order, one page's worth at a time.

@@ -27,6 +27,13 @@ pub fn carry_out(edit memory: Memory, plan: Plan) -> Work {
     memory.places_in(plan.target),
     front_size(plan),
   )
+  claim is_moved_run(
+    (old memory).places_in(left) + (old memory).places_in(right),
+    memory.places_in(plan.target),
+    front_size(plan),
+    plan.left.kept.size(),
+    plan.left.kept.size() + plan.bytes_copied(),
+  )
   claim effort_of(result) == plan.effort(page_size)
   claim memory.free.size == old memory.free.size - added_pages(plan, page_size)
 
@@ -236,4 +243,14 @@ pub spec fn bytes_moved(before: [Int], after: [Int], front: Int) -> Int {
   opaque
 
   range_list(0, before.size).count(i => after.get(front + i) != before.get(i))
+}
+
+// Those bytes are just the ones from `low` up to `high`.
+pub spec fn is_moved_run(before: [Int], after: [Int], front: Int, low: Int, high: Int) -> Bool {
+  opaque
+
+  0 <= low <= high <= before.size
+    and 0 <= front
+    and front + before.size <= after.size
+    and every i in 0..before.size { (after[front + i] != before[i]) == (low <= i < high) }
 }

@@ -20,7 +20,8 @@ import ./spans {
   pages_needed,
 }
 import ./ways {
-  Effort, can_join, effort_of, growth_effort, is_no_worse, join_effort, price, slide_effort,
+  Effort, can_join, can_split, effort_of, growth_effort, is_no_worse, is_preferred, join_effort,
+  no_effort, price, slide_effort, split_effort,
 }
 
 // A power of two, up to 1 GiB.
@@ -370,13 +371,39 @@ pub fn Region.trim(edit self, block: Block, front: Int = 0, back: Int = 0) fails
 // Leaves the first `at` bytes in the block, and returns a new one with the rest. The two line up
 // for a later join. If they'd share a page, one of them has to move, and it takes a free page.
 pub fn Region.split(edit self, block: Block, at: Int) -> (Block, Report) fails Refusal {
+  spec refusal = (old self).split_refusal(block, at)
+
+  claim never panics except [sorted.SortedMap.count_one_more]
+  claim terminates
+  claim if fails reason { refusal == reason } else { refusal is none }
+  claim if fails { identical(self, old self) }
+  claim if succeeds { @has_split(old self, block, at, result.0) }
+  claim if succeeds {
+    lines_up(@span(block).end, @span(result.0).start, @page_size())
+  }
+
+  claim if succeeds {
+    @free_pages() == (old self).free_pages() - Int((old self).is_mid_page(block, at))
+  }
+
+  claim if succeeds {
+    result.1.work.bytes_copied
+      == bytes_moved((old self).places(block), @places(block) + @places(result.0), 0)
+  }
+
+  claim if succeeds { @split_cheapest(old self, block, at, result.0, result.1) }
+  claim if succeeds and result.1.method != :copy { result.1.work.bytes_copied < old @page_size() }
+
   span = @span_of(block)
   seam = @part_of(block, at, 0).start
   if at == 0 or at == span.size() or offset_of(seam, @page_size()) == 0 {
-    return (@divide(block, at), nothing_done)
+    rest = @divide(block, at)
+    proof moves.run_is_counted((old self).places(block), @places(block) + @places(rest), 0, 0, 0)
+    return (rest, nothing_done)
   }
 
-  @carry_out_split(@plan_split(span, seam), block)
+  proof block_is_mapped(self, block)
+  @carry_out_split(@plan_split(Span { ..span, end: seam }, Span { ..span, start: seam }), block)
 }
 
 // Removes `size` bytes from `at` on. One side keeps its addresses, and the other comes to meet it,
@@ -829,7 +856,15 @@ fn Region.carry_out(edit self, plan: Plan, left: Block, right: Block?) -> Report
     @places(left),
     front,
   )
+  claim moves.is_moved_run(
+    (old self).places(left) + (old @memory).places_in(right_span),
+    @places(left),
+    front,
+    plan.left.kept.size(),
+    plan.left.kept.size() + plan.bytes_copied(),
+  )
   claim moves.has_only_moved(old @memory, @memory, plan)
+  claim @memory.free.size == old @memory.free.size - moves.added_pages(plan, @memory.page_size)
   claim @spares_others(old self, left, gone)
 
   page_size = @page_size()

@@ -10,6 +10,10 @@ fn Region.shrink(edit self, block: Block, front: Int, back: Int) {
   claim never panics except [sorted.SortedMap.count_one_more]
   claim @has_in_place(block, old self, block, front, size - back)
   claim @spares_others(old self, block, block)
+  claim @memory.free.size
+    == old @memory.free.size
+      + (old self).span(block).page_total(@page_size())
+      - @span(block).page_total(@page_size())
 
   proof block_is_mapped(self, block)
   span = @blocks.at(block.id)
@@ -28,60 +32,201 @@ fn Region.shrink(edit self, block: Block, front: Int, back: Int) {
   proof part_is_spared(old @memory, @memory, span, kept)
 }
 
-// Gives the bytes from `at` on to a new block, where they lie. The two parts mustn't share a page.
+// Gives the bytes from `at` on to a new block, where they lie.
 fn Region.divide(edit self, block: Block, at: Int) -> Block {
+  proved require @has_part(block, at, 0) and not @is_mid_page(block, at)
+  claim never panics
+  claim not (old self).has(result) and @spares_others(old self, block, result)
+  claim @has_in_place(block, old self, block, 0, at)
+  claim @has_in_place(result, old self, block, at, (old self).span(block).size())
+
+  proof block_is_mapped(self, block)
   span = @blocks.at(block.id)
-  @blocks.at(block.id) = Span { ..span, end: span.start + at }
-  Block { id: @blocks.add(Span { ..span, start: span.start + at }) }
+  left = Span { ..span, end: span.start + at }
+  right = Span { ..span, start: span.start + at }
+  @blocks.at(block.id) = left
+  rest = Block { id: @blocks.add(right) }
+  proof blocks_after_divide(old @blocks, @blocks, block.id, rest.id, left, right, @memory.page_size)
+  proof part_is_spared(@memory, @memory, span, left)
+  proof part_is_spared(@memory, @memory, span, right)
+  rest
 }
 
-// Copies `size` bytes of one block over some of another's, or its own. Each run is in one page.
+// Copies `size` bytes of one block over some of another's, or its own.
 fn Region.copy_edge(edit self, source: Block, from: Int, target: Block, to: Int, size: Int) {
+  proved require @is_in_one_page(source, from, size) and @is_in_one_page(target, to, size)
+
+  spec bytes = (old self).contents(source)[from..from + size]
+
+  claim never panics
+  claim @has_written(old self, target, to, bytes)
+
+  proof block_is_mapped(self, source)
+  proof block_is_mapped(self, target)
   @memory.copy_mapped(@blocks.at(source.id).start + from, @blocks.at(target.id).start + to, size)
+  proof write_stays_inside(old self, self, target, to, bytes)
 }
 
-// For a seam in mid-page, with bytes on both sides of it.
-fn Region.plan_split(self, span: Span, seam: Int) -> Split fails Refusal {
+// For a block's two parts, if they meet in mid-page.
+fn Region.plan_split(self, left: Span, right: Span) -> Split fails Refusal {
+  spec page_size = @memory.page_size
+
+  proved require plans.share_a_page(left, right, page_size)
+  proved require @memory.has_span(left) and @memory.has_span(right)
+  proved require right.end_page(page_size) <= @memory.address_pages
+  claim never panics
+  claim if @free_pages() == 0 {
+    fails :out_of_pages
+  } else if @can_leave(left, right) or @can_leave(right, left) {
+    succeeds
+  } else {
+    fails :out_of_addresses
+  }
+
+  claim if succeeds {
+    result.splits(left, right, page_size) and @has_room_for(result, left, right)
+  }
+
+  claim if succeeds {
+    @is_cheapest_split(left, right, result.moves_left(), result.method(), result.effort(page_size))
+  }
+
   if @free_pages() == 0 { fail :out_of_pages }
 
   // Whichever part stays has the seam page's address, so the other can only reuse its other pages.
-  pages = span.pages(@page_size())
-  seam_page = spans.page_of(seam, @page_size())
-  left_to = @room_for(Span { ..span, end: seam }, Pages { ..pages, end: seam_page })
-  right_to = @room_for(Span { ..span, start: seam }, Pages { ..pages, first: seam_page + 1 })
-  plans.for_split(span, seam, left_to, right_to, @page_size(), @costs) else fail :out_of_addresses
+  seam_page = spans.page_of(right.start, @page_size())
+  proof spans.nearby(right.start, right.start - 1, page_size)
+  left_to = @room_for(left, proof_only(right), Pages { ..left.pages(@page_size()), end: seam_page })
+  right_to =
+    @room_for(right, proof_only(left), Pages { ..right.pages(@page_size()), first: seam_page + 1 })
+  plans.for_split(left, right, left_to, right_to, @page_size(), @costs) else fail :out_of_addresses
 }
 
-// Returns an address where `part` would keep its offsets, and be in the way of nothing but `own`.
-fn Region.room_for(self, part: Span, own: Pages) -> Int? {
-  @find_room(offset_of(part.start, @page_size()), part.size(), own, no_pages)
+// Returns an address that `part` could go to. `own` is the pages that it doesn't share with
+// `other`.
+fn Region.room_for(self, part: Span, other: ProofOnly<Span>, own: Pages) -> Int? {
+  spec page_size = @memory.page_size
+
+  proved require @can_lend(own, no_pages) and @memory.has_span(part) and 0 < part.size() <= far
+  proved require not are_apart(part, other, page_size)
+  proved require every page: Int {
+    own.has(page) == (part.touches(page, page_size) and not other.touches(page, page_size))
+  }
+
+  claim never panics
+  claim (result is not none) == @can_leave(part, other)
+  claim if result is some(to) {
+    @can_leave_for(part, other, to) and plans.is_elsewhere(part, to, page_size)
+  }
+
+  prove every start: Int {
+    @can_leave_for(part, other, start)
+      == (offset_at(start, page_size) == offset_at(part.start, page_size)
+        and @has_room(start, part.size(), own, no_pages))
+  }
+
+  to = try @find_room(offset_of(part.start, @page_size()), part.size(), own, no_pages)
+  proof room_is_near(self, to, part.size(), own, no_pages)
+  proof spans.shift_by_pages(part.start, to - part.start, page_size)
+  prove @memory.has_page(max(part.first_page(page_size), other.first_page(page_size)))
+  to
 }
 
 fn Region.carry_out_split(edit self, split: Split, block: Block) -> (Block, Report) {
+  spec page_size = old @memory.page_size
+  spec at = split.seam - (old self).span(block).start
+
+  proved require @has(block) and @is_mid_page(block, at) and @free_pages() > 0
+
+  spec left = (old self).parts(block, at).0
+  spec right = (old self).parts(block, at).1
+
+  proved require split.is_sound(left, right, page_size) and @has_room_for(split, left, right)
+  claim never panics except [sorted.SortedMap.count_one_more]
+  claim @has_split(old self, block, at, result.0)
+  claim @span(block).start == left.start + split.left.left.shift
+    and @span(result.0).start == right.start + split.right.left.shift
+  claim lines_up(@span(block).end, @span(result.0).start, page_size)
+  claim (split.left.left.shift == 0) != (split.right.left.shift == 0)
+  claim @memory.free.size == old @memory.free.size - 1
+  claim result.1.method == split.method() and effort_of(result.1.work) == split.effort(page_size)
+  claim result.1.cost == price(effort_of(result.1.work), @costs)
+  claim result.1.work.bytes_copied
+    == bytes_moved((old self).places(block), @places(block) + @places(result.0), 0)
+
+  proof block_is_mapped(self, block)
+  proof pages_of_split(split, left, right, page_size)
   rest = @divide(block, split.left.left.source().size())
-  var work = @part_ways(split, block, rest)
-  @hand_over_edge(block, rest, split.edge().size(), split.copies_left_edge())
-  work.bytes_copied += split.edge().size()
+  spec divided = self
+  proof split_has_room(old self, split, left, right)
+
+  // The part that moves goes first, since the other may need the seam page's address.
+  var work = if split.moves_left() {
+    @carry_out_both(split.left, block, split.right, rest)
+  } else {
+    @carry_out_both(split.right, rest, split.left, block)
+  }
+
+  spec grown = self
+  size = split.edge().size()
+  @hand_over_edge(block, rest, size, split.copies_left_edge())
+  proof split_keeps_bytes(old self, divided, grown, self, split, block, rest)
+  proof split_moves_a_run(old self, divided, grown, self, split, block, rest)
+  work.bytes_copied += size
   (rest, Report { method: split.method(), work, cost: @costs.of(work) })
 }
 
-// The part that moves goes first, since the other may need the seam page's address.
-fn Region.part_ways(edit self, split: Split, left: Block, right: Block) -> Work {
-  var work = Work {}
-  if split.left.left.shift != 0 {
-    work.add(@carry_out(split.left, left, none).work)
-    work.add(@carry_out(split.right, right, none).work)
-  } else {
-    work.add(@carry_out(split.right, right, none).work)
-    work.add(@carry_out(split.left, left, none).work)
-  }
+// Carries out two blocks' growths, one after the other, and returns the total work.
+fn Region.carry_out_both(edit self, first: Plan, a: Block, second: Plan, b: Block) -> Work {
+  spec page_size = old @memory.page_size
 
+  proved require a != b
+    and is_plan_for(first, @blocks, a, none)
+    and is_plan_for(second, @blocks, b, none)
+  proved require can_follow(@memory, first, second)
+  claim never panics except [sorted.SortedMap.count_one_more]
+  claim @has_followed(old self, first, a) and @has_followed(old self, second, b)
+  claim @spares_others(old self, a, b)
+  claim @memory.free.size
+    == old @memory.free.size
+      - moves.added_pages(first, page_size)
+      - moves.added_pages(second, page_size)
+  claim result.bytes_copied
+    == first.effort(page_size).bytes_copied + second.effort(page_size).bytes_copied
+  claim result.pages_mapped
+    == first.effort(page_size).pages_mapped + second.effort(page_size).pages_mapped
+  claim result.pages_remapped
+    == first.effort(page_size).pages_remapped + second.effort(page_size).pages_remapped
+
+  proof block_is_mapped(self, a)
+  proof block_is_mapped(self, b)
+  var work = @carry_out(first, a, none).work
+  prove @has_followed(old self, first, a)
+  spec middle = self
+  proof block_is_mapped(self, a)
+  proof block_is_mapped(self, b)
+  more = @carry_out(second, b, none).work
+  prove @has_followed(middle, second, b)
+  proof block_is_mapped(self, b)
+  work.add(more)
   work
 }
 
 // One block has an edge of `size` bytes that's the other's, and the other has a place for it. Those
 // are the last bytes of `left` and the first of `right`.
 fn Region.hand_over_edge(edit self, left: Block, right: Block, size: Int, is_left_edge: Bool) {
+  proved require left != right and @is_in_one_page(right, 0, size)
+  proved require @is_in_one_page(left, @span(left).size() - size, size)
+  claim never panics except [sorted.SortedMap.count_one_more]
+  claim @has_handed_over(old self, left, right, size, is_left_edge)
+  claim @spares_others(old self, left, right)
+  claim @memory.free.size
+    == old @memory.free.size
+      + (old self).span(left).page_total(@page_size())
+      - @span(left).page_total(@page_size())
+      + (old self).span(right).page_total(@page_size())
+      - @span(right).page_total(@page_size())
+
   at = @blocks.at(left.id).size() - size
   if is_left_edge {
     @copy_edge(right, 0, left, at, size)

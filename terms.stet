@@ -240,6 +240,103 @@ spec fn Region.is_cheapest_join(
     }
 }
 
+// The block's first `at` bytes, and the rest.
+spec fn Region.parts(self, block: Block, at: Int) -> (Span, Span) {
+  require @has_part(block, at, 0)
+
+  span = @span(block)
+  (Span { ..span, end: span.start + at }, Span { ..span, start: span.start + at })
+}
+
+// The bytes on either side of `at` are in one page.
+pub spec fn Region.is_mid_page(self, block: Block, at: Int) -> Bool {
+  0 < at < @span(block).size() and offset_at(@span(block).start + at, @page_size()) != 0
+}
+
+pub spec fn Region.split_refusal(self, block: Block, at: Int) -> Refusal? {
+  if not @has_part(block, at, 0) { return @why_no_part(block) }
+  if not @is_mid_page(block, at) { return none }
+  if @free_pages() == 0 { return :out_of_pages }
+  (left, right) = @parts(block, at)
+  if @can_leave(left, right) or @can_leave(right, left) { none } else { :out_of_addresses }
+}
+
+// There's somewhere that `part` could go and keep its offsets, while `other` stays where it is.
+spec fn Region.can_leave(self, part: Span, other: Span) -> Bool {
+  any start: Int { @can_leave_for(part, other, start) }
+}
+
+spec fn Region.can_leave_for(self, part: Span, other: Span, start: Int) -> Bool {
+  opaque
+
+  page_size = @memory.page_size
+  first = page_at(start, page_size)
+  end = first + pages_needed(start, part.size(), page_size)
+  lines_up(part.start, start, page_size)
+    and start >= 0
+    and end <= @memory.address_pages
+    and every page in first..end {
+      not @memory.has_page(page)
+        or part.touches(page, page_size) and not other.touches(page, page_size)
+    }
+}
+
+// `block` has its first `at` bytes, and `rest` is a new block with the others.
+pub spec fn Region.has_split(self, before: Region, block: Block, at: Int, rest: Block) -> Bool {
+  before.has_part(block, at, 0)
+    and not before.has(rest)
+    and @has(block)
+    and @has(rest)
+    and @contents(block) == before.contents(block)[..at]
+    and @contents(rest) == before.contents(block)[at..]
+    and @spares_others(before, block, rest)
+}
+
+// Nothing moved, unless the split was in mid-page. Then just one part did, by the best way.
+pub spec fn Region.split_cheapest(
+  self,
+  before: Region,
+  block: Block,
+  at: Int,
+  rest: Block,
+  report: Report,
+) -> Bool {
+  if not before.has_part(block, at, 0) { return false }
+  (left, right) = before.parts(block, at)
+  effort = effort_of(report.work)
+  moved_left = @span(block) != left
+  moved_right = @span(rest) != right
+  report.cost == price(effort, before.costs)
+    and if before.is_mid_page(block, at) {
+      moved_left != moved_right
+        and before.is_cheapest_split(left, right, moved_left, report.method, effort)
+    } else {
+      not moved_left and not moved_right and report.method == :extend and effort == no_effort()
+    }
+}
+
+// `effort` is that of some way to move that part, and no way to move either would be better.
+spec fn Region.is_cheapest_split(
+  self,
+  left: Span,
+  right: Span,
+  moved_left: Bool,
+  method: Method,
+  effort: Effort,
+) -> Bool {
+  opaque
+
+  ways.is_split(left, right, moved_left, method, effort, @page_size()) and every moves_left: Bool {
+    has_range = if moves_left { @can_leave(left, right) } else { @can_leave(right, left) }
+    every copied: Copied {
+      if has_range and can_split(moves_left, copied) {
+        other = split_effort(left, right, moves_left, copied, @page_size())
+        is_preferred(effort, moved_left, other, moves_left, @costs)
+      }
+    }
+  }
+}
+
 spec fn blocks_are_apart(blocks: IdMap<Span>, page_size: PageSize) -> Bool {
   opaque
 

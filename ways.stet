@@ -1,7 +1,7 @@
-// The ways to grow or join blocks, and what each would cost, as README.md describes them. The
-// claims about the cheapest method compare with these. They share no code with the planner.
+// The ways to grow, join or split blocks, and what each would cost, as README.md describes them.
+// The claims about the cheapest method compare with these. They share no code with the planner.
 
-import ./plans { Copied, Costs, Work }
+import ./plans { Copied, Costs, Method, Work }
 import ./spans { PageSize, Span, lines_up, offset_at, page_at, pages_needed, shift_by_pages }
 
 // A Work whose numbers may be of any size.
@@ -13,6 +13,10 @@ pub spec fn effort_of(work: Work) -> Effort {
     pages_mapped: work.pages_mapped,
     pages_remapped: work.pages_remapped,
   }
+}
+
+pub spec fn no_effort() -> Effort {
+  Effort { bytes_copied: 0, pages_mapped: 0, pages_remapped: 0 }
 }
 
 pub spec fn price(effort: Effort, costs: Costs) -> Int {
@@ -30,6 +34,21 @@ pub spec fn is_no_worse(a: Effort, b: Effort, costs: Costs) -> Bool {
   if price(a, costs) != price(b, costs) { return price(a, costs) < price(b, costs) }
   if a.bytes_copied != b.bytes_copied { return a.bytes_copied < b.bytes_copied }
   a.pages_remapped <= b.pages_remapped
+}
+
+// In a split or a cut, a tie that's still left goes to a way that doesn't move the left bytes.
+pub spec fn is_preferred(
+  a: Effort,
+  a_moves_left: Bool,
+  b: Effort,
+  b_moves_left: Bool,
+  costs: Costs,
+) -> Bool {
+  if a_moves_left and not b_moves_left {
+    not is_no_worse(b, a, costs)
+  } else {
+    is_no_worse(a, b, costs)
+  }
 }
 
 // Growing `block` to the `size` bytes at `start`, with `front` of them new and in front of it.
@@ -114,6 +133,60 @@ pub spec fn join_effort(
     pages_remapped: (if start == left.start { 0 } else { left_pages })
       + if start + left.size() == right.start { 0 } else { right_pages },
   }
+}
+
+// A split in mid-page copies one part's edge, or the whole of the part that moves.
+pub spec fn can_split(moves_left: Bool, copied: Copied) -> Bool {
+  match copied {
+    :left_edge | :right_edge => true
+    :left => moves_left
+    :right => not moves_left
+    :nothing | :both => false
+  }
+}
+
+pub spec fn split_effort(
+  left: Span,
+  right: Span,
+  moves_left: Bool,
+  copied: Copied,
+  page_size: PageSize,
+) -> Effort {
+  tail = left_copied(left, copied, page_size)
+  head = right_copied(right, copied, page_size)
+  left_pages = pages_needed(left.start, left.size() - tail, page_size)
+  right_pages = pages_needed(right.start + head, right.size() - head, page_size)
+  Effort {
+    bytes_copied: tail + head,
+    pages_mapped: left.page_total(page_size)
+      + right.page_total(page_size)
+      - left_pages
+      - right_pages,
+    pages_remapped: if moves_left { left_pages } else { right_pages },
+  }
+}
+
+// Some way to split, with that part moving, has this method and effort.
+pub spec fn is_split(
+  left: Span,
+  right: Span,
+  moves_left: Bool,
+  method: Method,
+  effort: Effort,
+  page_size: PageSize,
+) -> Bool {
+  any copied: Copied {
+    can_split(moves_left, copied)
+      and effort == split_effort(left, right, moves_left, copied, page_size)
+      and method == method_of(left, right, copied, page_size)
+  }
+}
+
+// What a split or a cut that moves a part is called.
+pub spec fn method_of(left: Span, right: Span, copied: Copied, page_size: PageSize) -> Method {
+  is_whole = left_copied(left, copied, page_size) == left.size()
+    or right_copied(right, copied, page_size) == right.size()
+  if is_whole { :copy } else { :remap }
 }
 
 pub proof fn less_is_no_worse(a: Effort, b: Effort, costs: Costs) {

@@ -388,6 +388,7 @@ proof fn only_copied_bytes_move(before: Memory, after: Memory, plan: Plan) {
   require has_moved(before, after, plan.left) and has_moved(before, after, plan.right)
 
   claim bytes_moved(was, now, front) == plan.left.copied.size() + plan.right.copied.size()
+  claim is_moved_run(was, now, front, plan.left.kept.size(), left.size() + plan.right.copied.size())
 
   spec low = plan.left.kept.size()
   spec high = left.size() + plan.right.copied.size()
@@ -398,6 +399,13 @@ proof fn only_copied_bytes_move(before: Memory, after: Memory, plan: Plan) {
   prove every i in left.size()..was.size { (now[front + i] != was[i]) == (i < high) } by {
     only_kept_bytes_stay(before, after, plan.right, right.start + i - left.size())
   }
+
+  a_run_has_moved(was, now, front, low, high, was.size)
+}
+
+pub proof fn run_is_counted(was: [Int], now: [Int], front: Int, low: Int, high: Int) {
+  require is_moved_run(was, now, front, low, high)
+  claim bytes_moved(was, now, front) == high - low
 
   a_run_has_moved(was, now, front, low, high, was.size)
 }

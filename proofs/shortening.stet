@@ -39,3 +39,265 @@ proof fn part_is_spared(before: Memory, after: Memory, span: Span, part: Span) {
 
   span_is_spared(before, after, part)
 }
+
+proof fn blocks_after_divide(
+  before: IdMap<Span>,
+  after: IdMap<Span>,
+  kept: Id<Span>,
+  added: Id<Span>,
+  left: Span,
+  right: Span,
+  page_size: PageSize,
+) {
+  require blocks_are_apart(before, page_size) and before.has(kept) and not before.has(added)
+
+  spec span = before.at(kept)
+
+  require left.start == span.start and left.end == right.start and right.end == span.end
+  require left.is_empty() or right.is_empty() or offset_at(right.start, page_size) == 0
+  require every id: Id<Span> {
+    after.get(id)
+      == if id == kept { some(left) } else if id == added { some(right) } else { before.get(id) }
+  }
+
+  claim blocks_are_apart(after, page_size)
+  claim every page: Int {
+    is_in_a_block(page, after, page_size) == is_in_a_block(page, before, page_size)
+  }
+
+  claim left.page_total(page_size) + right.page_total(page_size) == span.page_total(page_size)
+
+  spans.nearby(right.start - 1, right.start, page_size)
+  prove are_apart(left, right, page_size)
+  prove every page: Int {
+    span.touches(page, page_size)
+      == (left.touches(page, page_size) or right.touches(page, page_size))
+  }
+}
+
+spec fn Region.is_in_one_page(self, block: Block, at: Int, size: Int) -> Bool {
+  @has_part(block, at, size)
+    and 0 < size <= @page_size() - offset_at(@span(block).start + at, @page_size())
+}
+
+// The part that the split moves has room where it's going.
+spec fn Region.has_room_for(self, split: Split, left: Span, right: Span) -> Bool {
+  if split.moves_left() {
+    @can_leave_for(left, right, split.left.target.start)
+  } else {
+    @can_leave_for(right, left, right.start + split.right.left.shift)
+  }
+}
+
+// One growth can be carried out, and then the other.
+spec fn can_follow(space: Memory, first: Plan, second: Plan) -> Bool {
+  page_size = space.page_size
+  moves.can_carry_out(space, first)
+    and moves.is_well_formed(second, page_size)
+    and first.right.source().is_empty()
+    and second.right.source().is_empty()
+    and space.free.size
+      >= memory.spare_pages
+        + max(0, moves.added_pages(first, page_size))
+        + max(0, moves.added_pages(second, page_size))
+    and second.target.end_page(page_size) <= space.address_pages
+    and every page in second.target.first_page(page_size)..second.target.end_page(page_size) {
+      not first.target.touches(page, page_size)
+        and (moves.leaves(first, page, page_size) or moves.leaves(second, page, page_size))
+    }
+}
+
+// The block has grown as the plan says.
+spec fn Region.has_followed(self, before: Region, plan: Plan, block: Block) -> Bool {
+  front = front_size(plan)
+  size = before.span(block).size()
+  @has(block)
+    and @span(block) == plan.target
+    and 0 <= front <= plan.target.size() - size
+    and @contents(block)[front..front + size] == before.contents(block)
+    and moves.is_moved_run(before.places(block), @places(block), front, plan.left.kept.size(), size)
+}
+
+spec fn Region.has_handed_over(
+  self,
+  before: Region,
+  left: Block,
+  right: Block,
+  size: Int,
+  is_left_edge: Bool,
+) -> Bool {
+  at = before.span(left).size() - size
+  if is_left_edge {
+    @has_in_place(right, before, right, size, before.span(right).size())
+      and @has(left)
+      and @span(left) == before.span(left)
+      and @places(left) == before.places(left)
+      and 0 <= at
+      and @contents(left) == before.contents(left)[..at] + before.contents(right)[..size]
+  } else {
+    @has_in_place(left, before, left, 0, at)
+      and @has(right)
+      and @span(right) == before.span(right)
+      and @places(right) == before.places(right)
+      and size <= before.span(right).size()
+      and @contents(right) == before.contents(left)[at..] + before.contents(right)[size..]
+  }
+}
+
+// The pages of a plan's target are those of `part`, shifted.
+spec fn is_shifted(plan: Plan, part: Span, page_size: PageSize) -> Bool {
+  shift = plan.left.shift
+  plan.target.first_page(page_size) == part.first_page(page_size) + page_at(shift, page_size)
+    and plan.target.end_page(page_size) == part.end_page(page_size) + page_at(shift, page_size)
+    and plan.target.first_page(page_size) == page_at(part.start + shift, page_size)
+    and plan.target.end_page(page_size) == page_at(part.end + shift - 1, page_size) + 1
+    and (shift != 0 or page_at(shift, page_size) == 0)
+}
+
+proof fn pages_of_split(split: Split, left: Span, right: Span, page_size: PageSize) {
+  require plans.share_a_page(left, right, page_size) and split.is_sound(left, right, page_size)
+
+  spec seam_page = page_at(split.seam, page_size)
+  spec boundary_page = seam_page + Int(not split.copies_left_edge())
+  spec edge = split.edge()
+
+  claim left.end_page(page_size) == seam_page + 1
+  claim is_shifted(split.left, left, page_size) and is_shifted(split.right, right, page_size)
+  claim every page: Int {
+    split.left.left.source().touches(page, page_size)
+      == (left.first_page(page_size) <= page < boundary_page)
+  }
+
+  claim every page: Int {
+    split.right.left.source().touches(page, page_size)
+      == (boundary_page <= page < right.end_page(page_size))
+  }
+
+  claim moves.added_pages(split.left, page_size) == Int(split.copies_left_edge())
+  claim moves.added_pages(split.right, page_size) == Int(not split.copies_left_edge())
+  claim every shift in [split.left.left.shift, split.right.left.shift] {
+    offset_at(edge.start + shift, page_size) + edge.size() <= page_size
+      and lines_up(split.seam, split.seam + shift, page_size)
+  }
+
+  spans.address_splits(0, 0, page_size)
+  spans.nearby(split.seam, split.seam - 1, page_size)
+  spans.nearby(split.boundary() - 1, split.boundary(), page_size)
+  spans.nearby(edge.start, edge.end - 1, page_size)
+  spans.shift_by_pages(left.start, split.left.left.shift, page_size)
+  spans.shift_by_pages(left.end - 1, split.left.left.shift, page_size)
+  spans.shift_by_pages(split.seam, split.left.left.shift, page_size)
+  spans.shift_by_pages(edge.start, split.left.left.shift, page_size)
+  spans.shift_by_pages(edge.end - 1, split.left.left.shift, page_size)
+  spans.shift_by_pages(split.seam, split.right.left.shift, page_size)
+  spans.shift_by_pages(edge.start, split.right.left.shift, page_size)
+  spans.shift_by_pages(right.end - 1, split.right.left.shift, page_size)
+}
+
+proof fn split_has_room(region: Region, split: Split, left: Span, right: Span) {
+  spec page_size = region.memory.page_size
+
+  require plans.share_a_page(left, right, page_size) and split.is_sound(left, right, page_size)
+  require region.memory.has_span(left) and region.memory.has_span(right)
+  require right.end_page(page_size) <= region.memory.address_pages
+  require region.has_room_for(split, left, right) and region.free_pages() > 0
+
+  claim if split.moves_left() {
+    can_follow(region.memory, split.left, split.right)
+  } else {
+    can_follow(region.memory, split.right, split.left)
+  }
+
+  pages_of_split(split, left, right, page_size)
+}
+
+// The block was divided, both parts grew, and the edge was handed over.
+spec fn is_split_by(
+  first: Region,
+  divided: Region,
+  grown: Region,
+  last: Region,
+  split: Split,
+  block: Block,
+  rest: Block,
+) -> Bool {
+  span = first.span(block)
+  at = split.seam - span.start
+  first.has_part(block, at, 0)
+    and block != rest
+    and split.is_sound(first.parts(block, at).0, first.parts(block, at).1, first.page_size())
+    and divided.has_in_place(block, first, block, 0, split.boundary() - span.start)
+    and divided.has_in_place(rest, first, block, split.boundary() - span.start, span.size())
+    and grown.has_followed(divided, split.left, block)
+    and grown.has_followed(divided, split.right, rest)
+    and last.has_handed_over(
+      grown,
+      block,
+      rest,
+      (split.seam - split.boundary()).abs(),
+      split.copies_left_edge(),
+    )
+}
+
+proof fn split_keeps_bytes(
+  first: Region,
+  divided: Region,
+  grown: Region,
+  last: Region,
+  split: Split,
+  block: Block,
+  rest: Block,
+) {
+  spec at = split.seam - first.span(block).start
+
+  require is_split_by(first, divided, grown, last, split, block, rest)
+
+  claim last.contents(block) == first.contents(block)[..at]
+  claim last.contents(rest) == first.contents(block)[at..]
+}
+
+// The bytes that are copied are the edge, and perhaps the rest of its part.
+proof fn split_moves_a_run(
+  first: Region,
+  divided: Region,
+  grown: Region,
+  last: Region,
+  split: Split,
+  block: Block,
+  rest: Block,
+) {
+  spec was = first.places(block)
+  spec now = last.places(block) + last.places(rest)
+
+  require is_split_by(first, divided, grown, last, split, block, rest)
+
+  claim bytes_moved(was, now, 0) == split.effort(first.page_size()).bytes_copied
+
+  spec start = first.span(block).start
+  spec edge_at = split.edge().start - start
+  spec size = split.edge().size()
+  spec low = edge_at - split.left.left.copied.size()
+  spec high = edge_at + size + split.right.left.copied.size()
+  prove now.size == was.size
+  prove every i in 0..edge_at { (now[i] != was[i]) == (low <= i) } by {
+    prove now[i] == grown.places(block)[i] and was[i] == divided.places(block)[i]
+  }
+
+  prove every i in edge_at..edge_at + size { now[i] != was[i] } by {
+    places_are_distinct(grown, block, i, rest, i - edge_at)
+  }
+
+  prove every i in edge_at + size..was.size { (now[i] != was[i]) == (i < high) } by {
+    prove now[i] == grown.places(rest)[i - edge_at]
+    prove was[i] == divided.places(rest)[i + start - split.boundary()]
+  }
+
+  moves.run_is_counted(was, now, 0, low, high)
+}
+
+proof fn places_are_distinct(region: Region, a: Block, in_a: Int, b: Block, in_b: Int) {
+  require region.has_part(a, in_a, 1) and region.has_part(b, in_b, 1) and a != b
+  claim region.places(a)[in_a] != region.places(b)[in_b]
+
+  no_page_is_in_two_blocks(region, a, in_a, b, in_b)
+}
