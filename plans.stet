@@ -4,8 +4,8 @@ import ./spans {
   PageSize, Pages, Span, far, lines_up, nearby, offset_at, offset_of, page_at, shift_by_pages,
 }
 import ./ways {
-  Effort, can_join, can_split, effort_of, growth_effort, is_no_worse, is_preferred, join_effort,
-  left_copied, method_of, price, right_copied, split_effort,
+  Effort, can_join, can_split, effort_of, growth_effort, is_cheapest_cut, is_no_worse, is_preferred,
+  join_effort, left_copied, method_of, price, right_copied, split_effort,
 }
 
 // The price of each kind of work. By default, the unit is the time that it takes to copy a byte.
@@ -325,7 +325,23 @@ pub spec fn Plan.joins(self, left: Span, right: Span, page_size: PageSize) -> Bo
     and @is_sound(page_size)
     and any copied: Copied {
       @effort(page_size) == join_effort(left, right, @target.start, copied, page_size)
+        and @copies(left, right, copied, page_size)
     }
+}
+
+// That way to join would work, and the plan copies just what it does.
+pub spec fn Plan.copies(
+  self,
+  left: Span,
+  right: Span,
+  copied: Copied,
+  page_size: PageSize,
+) -> Bool {
+  opaque
+
+  can_join(left, right, @target.start, copied, page_size)
+    and @left.copied.size() == left_copied(left, copied, page_size)
+    and @right.copied.size() == right_copied(right, copied, page_size)
 }
 
 // If that way to join would work, there's a plan and it's no worse.
@@ -360,6 +376,7 @@ fn joining(left: Span, right: Span, start: Int, copied: Copied, page_size: PageS
   claim result.effort(page_size) == join_effort(left, right, start, copied, page_size)
   claim result.is_sound(page_size) == can_join(left, right, start, copied, page_size)
   claim result.is_possible(page_size) == result.is_sound(page_size)
+  claim result.is_possible(page_size) == result.copies(left, right, copied, page_size)
 
   left_cut = match copied {
     :nothing | :right_edge | :right => left.end
@@ -646,30 +663,55 @@ pub spec fn Split.beats(
 // first copied `shift` bytes along that page. It then counts as part of the side that stays.
 pub data Cut { edge: Span, shift: Int, join: Plan }
 
-// Returns the cheapest way to close the gap between two sides of a block, neither of them empty. In
-// a tie, it's the left side that stays.
+pub fn Cut.method(self) -> Method {
+  if @edge.is_empty() { @join.method() } else { :copy }
+}
+
+// Returns the cheapest way to close the gap between two sides of a block. In a tie, it's the left
+// side that stays.
 pub fn for_cut(left: Span, right: Span, page_size: PageSize, costs: Costs) -> Cut {
-  gap = right.start - left.end
+  proved require are_sides(left, right)
+  claim never panics
+  claim result.is_sound(left, right, page_size)
+  claim result.method() == :copy or result.effort(page_size).bytes_copied < page_size
+  claim is_cheapest_cut(
+    left,
+    right,
+    result.join.target.start != left.start,
+    result.method(),
+    result.effort(page_size),
+    page_size,
+    costs,
+  )
+
   down = cheapest_join_at(left, right, left.start, page_size, costs)
-  up = cheapest_join_at(left, right, left.start + gap, page_size, costs)
-  join = if up.rank(page_size, costs) < down.rank(page_size, costs) { up } else { down }
+  up = cheapest_join_at(left, right, right.start - left.size(), page_size, costs)
+  moves_left = up.rank(page_size, costs) < down.rank(page_size, costs)
+  join = if moves_left { up } else { down }
+  prove moves_left == not is_no_worse(down.effort(page_size), up.effort(page_size), costs)
+  prove is_cheapest_cut(
+    left,
+    right,
+    moves_left,
+    join.method(),
+    join.effort(page_size),
+    page_size,
+    costs,
+  )
   if left.pages(page_size).end <= right.pages(page_size).first {
     return Cut { edge: spans.no_bytes, shift: 0, join }
   }
 
-  // The gap is less than a page, so the side that moves is copied whole.
-  start = join.target.start
-  if start == left.start {
-    head = first_edge(right, page_size)
-    stays = Span { ..left, end: left.end + head.size() }
-    rest = Span { ..right, start: head.end }
-    Cut { edge: head, shift: -gap, join: joining(stays, rest, start, :right, page_size) }
-  } else {
-    tail = last_edge(left, page_size)
-    stays = Span { ..right, start: right.start - tail.size() }
-    rest = Span { ..left, end: tail.start }
-    Cut { edge: tail, shift: gap, join: joining(rest, stays, start, :left, page_size) }
-  }
+  proof ways.a_short_cut_copies(
+    left,
+    right,
+    moves_left,
+    join.method(),
+    join.effort(page_size),
+    page_size,
+    costs,
+  )
+  cutting_in_a_page(left, right, moves_left, page_size)
 }
 
 fn cheapest_join_at(
@@ -679,7 +721,100 @@ fn cheapest_join_at(
   page_size: PageSize,
   costs: Costs,
 ) -> Plan {
+  proved require are_sides(left, right) and 0 <= start <= far
+  claim never panics
+  claim result.joins(left, right, page_size) and result.target.start == start
+  claim result.is_sparing(page_size)
+  claim every copied: Copied { beats(result, left, right, start, copied, page_size, costs) }
+
   for_join(left, right, [start], page_size, costs) else panic("a copy works at any address")
+}
+
+// The gap is less than a page, so the side that moves is copied whole.
+fn cutting_in_a_page(left: Span, right: Span, moves_left: Bool, page_size: PageSize) -> Cut {
+  spec start = ways.start_after_cut(left, right, moves_left)
+  spec whole = if moves_left { Copied.left } else { Copied.right }
+
+  proved require are_sides(left, right)
+  proved require page_at(left.end - 1, page_size) == page_at(right.start, page_size)
+  claim never panics
+  claim result.is_sound(left, right, page_size) and result.join.target.start == start
+  claim result.method() == :copy
+  claim result.effort(page_size) == join_effort(left, right, start, whole, page_size)
+
+  gap = right.start - left.end
+  proof nearby(left.end - 1, left.end, page_size)
+  proof nearby(left.end, right.start, page_size)
+  if moves_left {
+    tail = last_edge(left, page_size)
+    proof nearby(left.end, tail.start, page_size)
+    proof nearby(left.end, tail.start - 1, page_size)
+    stays = Span { ..right, start: right.start - tail.size() }
+    rest = Span { ..left, end: tail.start }
+    Cut { edge: tail, shift: gap, join: joining(rest, stays, left.start + gap, :left, page_size) }
+  } else {
+    head = first_edge(right, page_size)
+    proof spans.offset_of_negation(right.start, page_size)
+    proof nearby(right.start, head.end, page_size)
+    proof nearby(right.start, head.end - 1, page_size)
+    stays = Span { ..left, end: left.end + head.size() }
+    rest = Span { ..right, start: head.end }
+    Cut { edge: head, shift: -gap, join: joining(stays, rest, left.start, :right, page_size) }
+  }
+}
+
+// Neither is empty, and there's a gap between them.
+pub spec fn are_sides(left: Span, right: Span) -> Bool {
+  left.start < left.end < right.start < right.end <= far
+}
+
+pub spec fn Cut.effort(self, page_size: PageSize) -> Effort {
+  effort = @join.effort(page_size)
+  Effort { ..effort, bytes_copied: effort.bytes_copied + @edge.size() }
+}
+
+// Its join is of the two sides, once any edge has crossed the gap within one page.
+pub spec fn Cut.is_sound(self, left: Span, right: Span, page_size: PageSize) -> Bool {
+  opaque
+
+  gap = right.start - left.end
+  first = @join.left.source()
+  second = @join.right.source()
+  @join.closes_gap(page_size)
+    and first.start == left.start
+    and second.start == first.end + gap
+    and second.end == right.end
+    and if @edge.is_empty() {
+      first.end == left.end
+    } else if @shift > 0 {
+      @shift == gap
+        and @edge.start == first.end
+        and @edge.end == left.end
+        and @join.left.kept.is_empty()
+        and @join.right.copied.is_empty()
+        and page_at(first.end, page_size) == page_at(right.start, page_size)
+    } else {
+      @shift == -gap
+        and @edge.start == right.start
+        and @edge.end == second.start
+        and @join.left.copied.is_empty()
+        and @join.right.kept.is_empty()
+        and page_at(left.end, page_size) == page_at(second.start - 1, page_size)
+    }
+}
+
+// It joins two runs that are in order and have no page in common. One of them has bytes that stay.
+pub spec fn Plan.closes_gap(self, page_size: PageSize) -> Bool {
+  left = @left.source()
+  right = @right.source()
+  @takes(left, right, 0)
+    and @target.size() == left.size() + right.size()
+    and @is_sound(page_size)
+    and left.end < right.start
+    and (left.is_empty()
+      or right.is_empty()
+      or left.end_page(page_size) <= right.first_page(page_size))
+    and (@left.shift == 0 and not left.is_empty() or @right.shift == 0 and not right.is_empty())
 }
 
 // The block's bytes in the page where it ends, unless it ends with that page.

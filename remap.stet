@@ -409,21 +409,36 @@ pub fn Region.split(edit self, block: Block, at: Int) -> (Block, Report) fails R
 // Removes `size` bytes from `at` on. One side keeps its addresses, and the other comes to meet it,
 // as in a join. That can only be a remap if `size` is a multiple of the page size.
 pub fn Region.cut(edit self, block: Block, at: Int, size: Int) -> ignorable Report fails Refusal {
+  claim never panics except [sorted.SortedMap.count_one_more]
+  claim terminates
+  claim succeeds == (old self).has_part(block, at, size)
+  claim if fails reason { reason == (old self).why_no_part(block) }
+  claim if fails { identical(self, old self) }
+  claim if succeeds { @has_cut(old self, block, at, size) }
+  claim if succeeds {
+    result.work.bytes_copied
+      == bytes_moved(without((old self).places(block), at, size), @places(block), 0)
+  }
+
+  claim if succeeds { @cut_cheapest(old self, block, at, size, result) }
+  claim if succeeds and result.method != :copy { result.work.bytes_copied < old @page_size() }
+
   span = @span_of(block)
   gap = @part_of(block, at, size)
-  if size == 0 or gap.end == span.end {
-    @shrink(block, 0, size)
-    return nothing_done
-  }
-
-  if at == 0 {
-    @shrink(block, size, 0)
-    return nothing_done
-  }
-
   left = Span { ..span, end: gap.start }
   right = Span { ..span, start: gap.end }
-  @carry_out_cut(plans.for_cut(left, right, @page_size(), @costs), block)
+  if size == 0 or right.is_empty() {
+    @shrink(block, 0, size)
+  } else if left.is_empty() {
+    @shrink(block, size, 0)
+  } else {
+    proof block_is_mapped(self, block)
+    cut = plans.for_cut(left, right, @page_size(), @costs)
+    return @carry_out_cut(cut, block, proof_only(at), proof_only(size))
+  }
+
+  proof moves.run_is_counted(without((old self).places(block), at, size), @places(block), 0, 0, 0)
+  nothing_done
 }
 
 // Packs every block at the lowest addresses, in the order that they're in, and returns the total

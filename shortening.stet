@@ -14,6 +14,11 @@ fn Region.shrink(edit self, block: Block, front: Int, back: Int) {
     == old @memory.free.size
       + (old self).span(block).page_total(@page_size())
       - @span(block).page_total(@page_size())
+  claim every page: Int {
+    @memory.has_page(page)
+      == (@span(block).touches(page, @page_size())
+        or (old @memory).has_page(page) and not (old self).span(block).touches(page, @page_size()))
+  }
 
   proof block_is_mapped(self, block)
   span = @blocks.at(block.id)
@@ -237,25 +242,58 @@ fn Region.hand_over_edge(edit self, left: Block, right: Block, size: Int, is_lef
   }
 }
 
-fn Region.carry_out_cut(edit self, cut: Cut, block: Block) -> Report {
-  if cut.edge.is_empty() { return @close_gap(cut.join, block) }
+fn Region.carry_out_cut(
+  edit self,
+  cut: Cut,
+  block: Block,
+  at: ProofOnly<Int>,
+  size: ProofOnly<Int>,
+) -> Report {
+  proved require @has_part(block, at, size)
+  proved require cut.is_sound(@parts(block, at).0, @parts(block, at + size).1, @page_size())
+  claim never panics except [sorted.SortedMap.count_one_more]
+  claim @has_cut(old self, block, at, size) and @span(block) == cut.join.target
+  claim result.method == cut.method() and effort_of(result.work) == cut.effort(@page_size())
+  claim result.cost == price(effort_of(result.work), @costs)
+  claim result.work.bytes_copied
+    == bytes_moved(without((old self).places(block), at, size), @places(block), 0)
 
-  from = cut.edge.start - @blocks.at(block.id).start
-  @copy_edge(block, from, block, from + cut.shift, cut.edge.size())
-  var work = @close_gap(cut.join, block).work
+  if not cut.edge.is_empty() {
+    from = cut.edge.start - @blocks.at(block.id).start
+    proof spans.nearby(cut.edge.start, cut.edge.end - 1, @page_size())
+    proof spans.nearby(cut.edge.start + cut.shift, cut.edge.end + cut.shift - 1, @page_size())
+    @copy_edge(block, from, block, from + cut.shift, cut.edge.size())
+  }
+
+  spec crossed = self
+  var work = @close_gap(cut.join, block)
+  proof cut_keeps_bytes(old self, crossed, self, cut, block, at, size)
+  proof cut_moves_a_run(old self, crossed, self, cut, block, at, size)
   work.bytes_copied += cut.edge.size()
-  Report { method: :copy, work, cost: @costs.of(work) }
+  Report { method: cut.method(), work, cost: @costs.of(work) }
 }
 
 // Joins a run at the start of a block to one at its end, and drops what's between them. The two
 // have no page in common, so each can be a block of its own for a moment.
-fn Region.close_gap(edit self, join: Plan, block: Block) -> Report {
+fn Region.close_gap(edit self, join: Plan, block: Block) -> Work {
+  proved require @has(block) and join.closes_gap(@page_size())
+  proved require join.left.source().start == @span(block).start
+  proved require join.right.source().end == @span(block).end
+  claim never panics except [sorted.SortedMap.count_one_more]
+  claim @has_closed_gap(old self, join, block) and @span(block) == join.target
+  claim effort_of(result) == join.effort(@page_size())
+
   left = join.left.source()
   right = join.right.source()
   page_start = right.start - offset_of(right.start, @page_size())
+  proof spans.nearby(right.start, page_start, @page_size())
   boundary = if right.is_empty() { right.start } else { max(left.end, page_start) }
   rest = @divide(block, boundary - left.start)
   @shrink(rest, right.start - boundary, 0)
   @shrink(block, 0, boundary - left.end)
-  @carry_out(join, block, rest)
+  prove @has_in_place(block, old self, block, 0, left.size())
+  prove @has_in_place(rest, old self, block, right.start - left.start, right.end - left.start)
+  proof block_is_mapped(old self, block)
+  proof cut_has_room(@memory, join, (old self).span(block))
+  @carry_out(join, block, rest).work
 }

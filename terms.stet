@@ -337,6 +337,54 @@ spec fn Region.is_cheapest_split(
   }
 }
 
+// What's left of a list once the `size` items from `at` on are taken out.
+pub spec fn without<T: Exact>(items: [T], at: Int, size: Int) -> [T] {
+  require 0 <= at <= at + size <= items.size
+
+  items[..at] + items[at + size..]
+}
+
+pub spec fn Region.has_cut(self, before: Region, block: Block, at: Int, size: Int) -> Bool {
+  before.has_part(block, at, size)
+    and @has(block)
+    and @contents(block) == without(before.contents(block), at, size)
+    and @spares_others(before, block, block)
+}
+
+// Nothing moved, unless there was a gap between two sides. Then just one did, by the best way.
+pub spec fn Region.cut_cheapest(
+  self,
+  before: Region,
+  block: Block,
+  at: Int,
+  size: Int,
+  report: Report,
+) -> Bool {
+  if not before.has_part(block, at, size) { return false }
+  left = before.parts(block, at).0
+  right = before.parts(block, at + size).1
+  effort = effort_of(report.work)
+  moved_left = @span(block).start != left.start
+  report.cost == price(effort, before.costs)
+    and if size == 0 or left.is_empty() or right.is_empty() {
+      @span(block).start
+          == (if left.is_empty() and not right.is_empty() { right.start } else { left.start })
+        and report.method == :extend
+        and effort == no_effort()
+    } else {
+      @span(block).start == ways.start_after_cut(left, right, moved_left)
+        and ways.is_cheapest_cut(
+          left,
+          right,
+          moved_left,
+          report.method,
+          effort,
+          @page_size(),
+          before.costs,
+        )
+    }
+}
+
 spec fn blocks_are_apart(blocks: IdMap<Span>, page_size: PageSize) -> Bool {
   opaque
 

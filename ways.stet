@@ -1,5 +1,5 @@
-// The ways to grow, join or split blocks, and what each would cost, as README.md describes them.
-// The claims about the cheapest method compare with these. They share no code with the planner.
+// The ways to grow, join, split or cut blocks, and what each would cost, as README.md has them. The
+// claims about the cheapest method compare with these. They share no code with the planner.
 
 import ./plans { Copied, Costs, Method, Work }
 import ./spans { PageSize, Span, lines_up, offset_at, page_at, pages_needed, shift_by_pages }
@@ -187,6 +187,69 @@ pub spec fn method_of(left: Span, right: Span, copied: Copied, page_size: PageSi
   is_whole = left_copied(left, copied, page_size) == left.size()
     or right_copied(right, copied, page_size) == right.size()
   if is_whole { :copy } else { :remap }
+}
+
+// Where a block starts once one side of a cut has come to meet the other.
+pub spec fn start_after_cut(left: Span, right: Span, moves_left: Bool) -> Int {
+  if moves_left { right.start - left.size() } else { left.start }
+}
+
+// Some way to join the two sides, with that one moving, has this method and effort. No way to move
+// either would be better.
+pub spec fn is_cheapest_cut(
+  left: Span,
+  right: Span,
+  moved_left: Bool,
+  method: Method,
+  effort: Effort,
+  page_size: PageSize,
+  costs: Costs,
+) -> Bool {
+  opaque
+
+  chosen = start_after_cut(left, right, moved_left)
+  (any copied: Copied {
+    can_join(left, right, chosen, copied, page_size)
+      and effort == join_effort(left, right, chosen, copied, page_size)
+      and method == method_of(left, right, copied, page_size)
+  })
+    and every moves_left: Bool {
+      start = start_after_cut(left, right, moves_left)
+      every copied: Copied {
+        if can_join(left, right, start, copied, page_size) {
+          other = join_effort(left, right, start, copied, page_size)
+          is_preferred(effort, moved_left, other, moves_left, costs)
+        }
+      }
+    }
+}
+
+// Sides that share a page can't line up, so the best that the moving one can do is to be copied.
+pub proof fn a_short_cut_copies(
+  left: Span,
+  right: Span,
+  moved_left: Bool,
+  method: Method,
+  effort: Effort,
+  page_size: PageSize,
+  costs: Costs,
+) {
+  spec start = start_after_cut(left, right, moved_left)
+  spec whole = if moved_left { Copied.left } else { Copied.right }
+
+  require not left.is_empty() and not right.is_empty() and left.end < right.start
+  require page_at(left.end - 1, page_size) == page_at(right.start, page_size)
+  require is_cheapest_cut(left, right, moved_left, method, effort, page_size, costs)
+
+  claim method == :copy and effort == join_effort(left, right, start, whole, page_size)
+
+  spans.nearby(left.end, right.start, page_size)
+  stays_lined_up(left.start, start, left.size(), page_size)
+  spec copying = join_effort(left, right, start, whole, page_size)
+  prove not lines_up(left.end, right.start, page_size)
+  prove can_join(left, right, start, whole, page_size)
+  prove is_no_worse(effort, copying, costs)
+  less_is_no_worse(copying, join_effort(left, right, start, :both, page_size), costs)
 }
 
 pub proof fn less_is_no_worse(a: Effort, b: Effort, costs: Costs) {

@@ -301,3 +301,128 @@ proof fn places_are_distinct(region: Region, a: Block, in_a: Int, b: Block, in_b
 
   no_page_is_in_two_blocks(region, a, in_a, b, in_b)
 }
+
+// The sides of a cut meet inside the block's old pages, and need no more than they have.
+proof fn cut_has_room(space: Memory, join: Plan, span: Span) {
+  spec page_size = space.page_size
+  spec left = join.left.source()
+  spec right = join.right.source()
+
+  require join.closes_gap(page_size) and left.start == span.start and right.end == span.end
+  require space.parked.is_empty() and space.free.size >= memory.spare_pages
+  require span.end_page(page_size) <= space.address_pages
+  require every page in span.first_page(page_size)..span.end_page(page_size) {
+    space.has_page(page) == moves.leaves(join, page, page_size)
+  }
+
+  claim moves.can_carry_out(space, join) and moves.has_pages_for(space, join)
+
+  spans.address_splits(0, 0, page_size)
+  if not left.is_empty() and not right.is_empty() {
+    spans.a_join_needs_no_pages(left, right, join.target.start, page_size)
+  }
+}
+
+// The block has just the plan's two runs, and only the bytes that it copies have changed places.
+spec fn Region.has_closed_gap(self, before: Region, join: Plan, block: Block) -> Bool {
+  at = join.left.source().size()
+  size = join.right.source().start - join.left.source().end
+  low = join.left.kept.size()
+  @has_cut(before, block, at, size)
+    and moves.is_moved_run(
+      without(before.places(block), at, size),
+      @places(block),
+      0,
+      low,
+      low + join.bytes_copied(),
+    )
+}
+
+// Any edge crossed the gap, and then the gap was closed.
+spec fn is_cut_by(
+  first: Region,
+  crossed: Region,
+  last: Region,
+  cut: Cut,
+  block: Block,
+  at: Int,
+  size: Int,
+) -> Bool {
+  from = cut.edge.start - first.span(block).start
+  first.has_part(block, at, size)
+    and cut.is_sound(first.parts(block, at).0, first.parts(block, at + size).1, first.page_size())
+    and last.has_closed_gap(crossed, cut.join, block)
+    and if cut.edge.is_empty() {
+      identical(crossed, first)
+    } else {
+      first.has_part(block, from, cut.edge.size())
+        and crossed.has_written(
+          first,
+          block,
+          from + cut.shift,
+          first.contents(block)[from..from + cut.edge.size()],
+        )
+    }
+}
+
+proof fn cut_keeps_bytes(
+  first: Region,
+  crossed: Region,
+  last: Region,
+  cut: Cut,
+  block: Block,
+  at: Int,
+  size: Int,
+) {
+  require is_cut_by(first, crossed, last, cut, block, at, size)
+  claim last.has_cut(first, block, at, size)
+}
+
+// The bytes that are copied are those of the join, and any edge next to them.
+proof fn cut_moves_a_run(
+  first: Region,
+  crossed: Region,
+  last: Region,
+  cut: Cut,
+  block: Block,
+  at: Int,
+  size: Int,
+) {
+  require is_cut_by(first, crossed, last, cut, block, at, size)
+
+  spec was = without(first.places(block), at, size)
+  spec now = last.places(block)
+
+  claim bytes_moved(was, now, 0) == cut.effort(first.page_size()).bytes_copied
+
+  spec seam = cut.join.left.source().size()
+  spec low = min(at, cut.join.left.kept.size())
+  spec high = low + cut.join.bytes_copied() + cut.edge.size()
+  spec middle = without(crossed.places(block), seam, size)
+  prove now.size == was.size
+  prove every i in 0..min(at, seam) { (now[i] != was[i]) == (low <= i < high) } by {
+    prove was[i] == middle[i]
+  }
+
+  prove every i in min(at, seam)..max(at, seam) { now[i] != was[i] } by {
+    prove now[i] == middle[i]
+    places_in_a_page_are_distinct(first, block, i, i + size)
+  }
+
+  prove every i in max(at, seam)..was.size { (now[i] != was[i]) == (low <= i < high) } by {
+    prove was[i] == middle[i]
+  }
+
+  moves.run_is_counted(was, now, 0, low, high)
+}
+
+proof fn places_in_a_page_are_distinct(region: Region, block: Block, a: Int, b: Int) {
+  spec start = region.span(block).start
+
+  require region.has_part(block, a, 1) and region.has_part(block, b, 1) and a != b
+  require page_at(start + a, region.page_size()) == page_at(start + b, region.page_size())
+
+  claim region.places(block)[a] != region.places(block)[b]
+
+  spans.nearby(start + a, start + b, region.page_size())
+}
