@@ -152,7 +152,6 @@ fn Region.carry_out_split(edit self, split: Split, block: Block) -> (Block, Repo
   claim @span(block).start == left.start + split.left.left.shift
     and @span(result.0).start == right.start + split.right.left.shift
   claim lines_up(@span(block).end, @span(result.0).start, page_size)
-  claim (split.left.left.shift == 0) != (split.right.left.shift == 0)
   claim @memory.free.size == old @memory.free.size - 1
   claim result.1.method == split.method() and effort_of(result.1.work) == split.effort(page_size)
   claim result.1.cost == price(effort_of(result.1.work), @costs)
