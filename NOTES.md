@@ -20,7 +20,6 @@ None.
 - A block that slides starts at the top of a page, unless it's growing at its front. Then its offset
   is the largest power of two that fits, so an array of 2-, 4- or 8-byte words stays aligned.
 - A tie in cost goes to the plan that copies fewer bytes, and then to the one that remaps fewer pages.
-  In a split or a cut, one that's still left keeps the earlier bytes at their addresses.
 - Filling in added bytes and freeing pages aren't counted as work.
 - A block that's placed or moved gets half its length in free addresses on each side, if a gap has
   that. The room isn't reserved, and later blocks may take it.

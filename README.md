@@ -1,9 +1,9 @@
 # remap
 
-A large-block allocator that grows and joins huge byte arrays by rearranging a simulated page table,
-so that an array never needs room for a second copy of itself. Each array, or *block*, is a
-contiguous range of virtual addresses on scattered pages of one byte region, which also holds the
-page table.
+A large-block allocator that grows, joins, trims, splits and cuts huge byte arrays by rearranging a
+simulated page table, so that an array never needs room for a second copy of itself. Each array, or
+*block*, is a contiguous range of virtual addresses on scattered pages of one byte region, which
+also holds the page table.
 
 Add it to a program with `stet add DIR sky/remap`, where DIR is this folder.
 
@@ -43,7 +43,7 @@ demo/main.stet shows all three methods. Build it with `stet build demo/main.stet
 | `cut(block, at, size)` | Removes that range, closes the gap, and returns a `Report`. It needs no free pages or addresses. |
 | `read(block, at, size)`, `write(block, at, bytes)` | Copies bytes out or in. |
 | `scan(block, at, size, visit)` | Lends bytes to `visit` a page at a time, without copying. |
-| `size(block)`, `address(block)`, `free_pages()`, `page_size()` | A block's address may change when it's grown or joined. Its handle doesn't. |
+| `size(block)`, `address(block)`, `free_pages()`, `page_size()` | A block's address may change when it's grown, joined, split or cut. Its handle doesn't, even if the block is emptied. |
 | `translate(address)`, `bytes()` | Where a virtual address leads in the region, and the region itself. |
 | `compact()` | Packs all blocks at the lowest addresses. Call it after `out_of_addresses`, and try once more. That always makes room, unless `address_ratio` is 1. |
 
@@ -54,6 +54,8 @@ A call fails with a `Refusal`: `out_of_pages`, `out_of_addresses`, `no_such_bloc
 one it can read, overwrite or free the wrong block.
 
 ## The cost model
+
+A growth or a join uses one of three methods:
 
 | Method | What happens | When it's possible |
 |-|-|-|
@@ -73,8 +75,21 @@ join keeps those of at least one block. That can take one more page than the byt
 there's no room for that page do the bytes *slide*: all of them are copied into as few pages as will
 hold them. **A block that has slid may no longer line up with its partner.**
 
+A split or a cut has the same prices. Its method is `copy` if a whole part or side is copied, else
+`remap` if a page is remapped, else `extend`. A tie goes to the way that copies fewer bytes, then to
+the one that remaps fewer pages, and then to the one that keeps the earlier bytes' addresses.
+
+- **A split** at a page boundary or an end moves nothing. Anywhere else, one part keeps its
+  addresses and the other goes to a free range, which may include its own pages. It's copied whole,
+  or else remapped while one part's edge of the seam page is copied. It never slides.
+- **A cut** at an end is a trim. Anywhere else, one side keeps its addresses and the other comes to
+  meet it, as in a join. **Unless the cut's size is a multiple of the page size, that side is
+  copied.**
+
 On one test machine, joining two 8 GiB arrays in a full 16 GiB region took 5 ms by remapping and 1 s
-by copying, and the process peaked at 16.04 GiB. test/huge.stet prints such timings.
+by copying. Splitting a 16 GiB array in half took 14 ms, and a cut in its middle took 3 ms by
+remapping and 0.75 s by copying. The process peaked at 16.05 GiB. test/huge.stet prints such
+timings.
 
 ## What's proved, and what's tested
 
@@ -83,24 +98,33 @@ they compare with, and laws.stet has what's true of every region. Proved, for ev
 and set of prices:
 
 - **Bytes stay in order.** After a growth or a join, the block has just its old bytes and the added
-  ones, in order. A new block is all zeros, `write` changes only its range, and `read` returns the
-  bytes that the page table leads to. No other block's bytes, addresses or pages change, except in
-  `compact`, which keeps every block's bytes and leaves no holes between them.
+  ones, in order. After a trim or a cut, it has just those that were kept, and a split's two blocks
+  have the first bytes and the rest. A trim leaves each kept byte at its address and its place in
+  the region. A new block is all zeros, and so is what `grow` adds, so removed bytes don't come
+  back. `write` changes only its range, and `read` returns the bytes that the page table leads to.
+  No other block's bytes, addresses or pages change, except in `compact`, which keeps every block's
+  bytes and leaves no holes between them.
 - **No page is shared or lost.** Each physical page for data is either free or in exactly one block.
   No block is on the page table, and `free_pages()` is the region's pages less those of its blocks.
 - **There's never a second copy.** A growth needs only the pages that it adds, and a join needs
   none, even if it copies. The region's two spare pages are enough for that.
-- **A remap copies less than a page.** A growth's or a join's `bytes_copied` is exactly the number
-  of old bytes that end up somewhere else in the region. Unless the method is `copy`, that's none
-  for a growth, and less than a page for a join.
+- **Shortening always works.** A trim or a cut is refused only for a bad handle or range. A split
+  takes exactly one free page in mid-page, and none elsewhere, and its two parts line up.
+- **A remap copies less than a page.** A report's `bytes_copied` is exactly the number of old bytes
+  that end up somewhere else in the region. Unless the method is `copy`, that's none for a growth,
+  and less than a page for a join, a split or a cut.
 - **The cheapest way is taken.** A report has the work of one way to grow or join at the block's new
   address, and that work's price. No other way, at any address with room, would cost less or win the
   tie. A growth keeps or copies the whole block. A join copies nothing, one edge, one block or both.
   The addresses are those where a block keeps its bytes' offsets in their pages. Bytes slide only if
   there's no such way, and then into the fewest pages.
+- **So it is in a split or a cut.** At most one part or side changes its address. The report has the
+  method, the work and the price of one way to move it, and no way to move either would cost less or
+  win the tie. Where nothing has to move, it's `extend` and no work.
 - **A refusal changes nothing.** And a call on a region is refused only for a bad handle or range,
   or if the result has too few pages or addresses wherever it starts, and the refusal says which. A
-  new block has to start at the offset in a page that its call asks for.
+  new block has to start at the offset in a page that its call asks for. In a split, one part has to
+  stay where it is, and the other has to keep its offsets.
 - **No call stops halfway.** `Region.new`, `read` and every call that changes a region end, and
   don't panic, unless memory runs out or there are 2^48 gaps between blocks.
 
@@ -109,16 +133,19 @@ The proofs rely on Stet's own libraries, including some claims that those assume
 Only tested, mostly by random calls on small regions against plain lists and a search of every
 address:
 - What `scan` lends and refuses, and that `Region.new` refuses only a region that's too large.
-- That a report names the right method, and that its counts of pages are what a caller sees change
-  in the page table. The counts are proved only to be those of the way that was taken, and the claims
-  would let any join call itself a `copy`.
+- That a report's counts of pages are what a caller sees change in the page table. They're proved
+  only to be those of a way to get to the new addresses.
+- That a growth's or a join's report names the right method. The claims would let any join call
+  itself a `copy`.
 - That `compact` keeps the blocks' order, takes the cheapest mix of copies and remaps, returns the
   right total, and makes room for the next call at an `address_ratio` of 2 or more.
 - That a block is given room to grow, so that it's seldom moved and seldom slides, and that a slide
   keeps words aligned.
 - That a freed handle is never given to a later block. Stet's IdMap promises that.
-- That the built code works past 4 GiB. test/huge.stet fills and joins 4.1 GiB, and needs that much
-  memory. test/past_4_gib.stet touches a few bytes of an 8 GiB region.
+- That the built code works past 4 GiB. test/huge.stet fills, joins, splits, cuts and trims 4.1 GiB,
+  and needs that much memory. test/past_4_gib.stet touches a few bytes of an 8 GiB region.
+- That a window of exposures can be trimmed and appended to a hundred times with no byte copied, in
+  test/window.stet.
 
 Speed is only measured. Some indexes and arithmetic are still checked at run time, and so is a
 caller's size, which panics if it's negative.

@@ -1,6 +1,6 @@
-// An allocator for huge byte arrays, which grows and joins them by rearranging a simulated page
-// table. Each array, or block, is a contiguous range of virtual addresses on scattered pages of one
-// byte region. A call that fails changes nothing.
+// An allocator for huge byte arrays, which grows, joins and shortens them by rearranging a
+// simulated page table. Each array, or block, is a contiguous range of virtual addresses on
+// scattered pages of one byte region. A call that fails changes nothing.
 //
 // terms.stet defines the words that the claims use. The one panic that they allow is that of a
 // SortedMap with 2^48 entries.
