@@ -87,8 +87,10 @@ pub fn carry_out(edit memory: Memory, plan: Plan) -> Work {
   prove memory.mapped_count() == (old memory).mapped_count() + added_pages(plan, page_size)
   prove memory.free.size == old memory.free.size - added_pages(plan, page_size)
 
-  // Each block's bytes have arrived, so together they're in order.
+  // Each block's bytes have arrived.
   prove has_moved(old memory, memory, plan.left) and has_moved(old memory, memory, plan.right)
+
+  // So together they're in order.
   proof bytes_are_in_order(old memory, memory, plan)
   proof only_copied_bytes_move(old memory, memory, plan)
   work

@@ -743,7 +743,6 @@ fn cutting_in_a_page(left: Span, right: Span, moves_left: Bool, page_size: PageS
   claim result.effort(page_size) == join_effort(left, right, start, whole, page_size)
 
   gap = right.start - left.end
-  proof nearby(left.end - 1, left.end, page_size)
   proof nearby(left.end, right.start, page_size)
   if moves_left {
     tail = last_edge(left, page_size)

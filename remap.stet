@@ -398,7 +398,6 @@ pub fn Region.split(edit self, block: Block, at: Int) -> (Block, Report) fails R
   seam = @part_of(block, at, 0).start
   if at == 0 or at == span.size() or offset_of(seam, @page_size()) == 0 {
     rest = @divide(block, at)
-    proof moves.run_is_counted((old self).places(block), @places(block) + @places(rest), 0, 0, 0)
     return (rest, nothing_done)
   }
 
@@ -437,7 +436,6 @@ pub fn Region.cut(edit self, block: Block, at: Int, size: Int) -> ignorable Repo
     return @carry_out_cut(cut, block, proof_only(at), proof_only(size))
   }
 
-  proof moves.run_is_counted(without((old self).places(block), at, size), @places(block), 0, 0, 0)
   nothing_done
 }
 

@@ -52,7 +52,6 @@ fn Region.divide(edit self, block: Block, at: Int) -> Block {
   @blocks.at(block.id) = left
   rest = Block { id: @blocks.add(right) }
   proof blocks_after_divide(old @blocks, @blocks, block.id, rest.id, left, right, @memory.page_size)
-  proof part_is_spared(@memory, @memory, span, left)
   proof part_is_spared(@memory, @memory, span, right)
   rest
 }
@@ -131,7 +130,6 @@ fn Region.room_for(self, part: Span, other: ProofOnly<Span>, own: Pages) -> Int?
   }
 
   to = try @find_room(offset_of(part.start, @page_size()), part.size(), own, no_pages)
-  proof room_is_near(self, to, part.size(), own, no_pages)
   proof spans.shift_by_pages(part.start, to - part.start, page_size)
   prove @memory.has_page(max(part.first_page(page_size), other.first_page(page_size)))
   to
@@ -206,12 +204,8 @@ fn Region.carry_out_both(edit self, first: Plan, a: Block, second: Plan, b: Bloc
   proof block_is_mapped(self, b)
   var work = @carry_out(first, a, none).work
   prove @has_followed(old self, first, a)
-  spec middle = self
-  proof block_is_mapped(self, a)
   proof block_is_mapped(self, b)
   more = @carry_out(second, b, none).work
-  prove @has_followed(middle, second, b)
-  proof block_is_mapped(self, b)
   work.add(more)
   work
 }

@@ -246,6 +246,8 @@ pub proof fn a_short_cut_copies(
   spans.nearby(left.end, right.start, page_size)
   stays_lined_up(left.start, start, left.size(), page_size)
   spec copying = join_effort(left, right, start, whole, page_size)
+
+  // So every way copies the side that moves, and any other copies more.
   prove not lines_up(left.end, right.start, page_size)
   prove can_join(left, right, start, whole, page_size)
   prove is_no_worse(effort, copying, costs)

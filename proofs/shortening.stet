@@ -180,7 +180,6 @@ proof fn pages_of_split(split: Split, left: Span, right: Span, page_size: PageSi
       and lines_up(split.seam, split.seam + shift, page_size)
   }
 
-  spans.address_splits(0, 0, page_size)
   spans.nearby(split.seam, split.seam - 1, page_size)
   spans.nearby(split.boundary() - 1, split.boundary(), page_size)
   spans.nearby(edge.start, edge.end - 1, page_size)
@@ -317,7 +316,6 @@ proof fn cut_has_room(space: Memory, join: Plan, span: Span) {
 
   claim moves.can_carry_out(space, join) and moves.has_pages_for(space, join)
 
-  spans.address_splits(0, 0, page_size)
   if not left.is_empty() and not right.is_empty() {
     spans.a_join_needs_no_pages(left, right, join.target.start, page_size)
   }
@@ -423,6 +421,4 @@ proof fn places_in_a_page_are_distinct(region: Region, block: Block, a: Int, b: 
   require page_at(start + a, region.page_size()) == page_at(start + b, region.page_size())
 
   claim region.places(block)[a] != region.places(block)[b]
-
-  spans.nearby(start + a, start + b, region.page_size())
 }
