@@ -123,6 +123,23 @@ test "a split is refused if neither part has a range to go to" {
   expect bytes_of(region, block) == bytes[..100] and bytes_of(region, rest) == bytes[100..]
 }
 
+test "compacting makes room for a split, at an address_ratio of 2" {
+  var region = Region.new(32, Options { address_ratio: 2 })
+  bytes = pattern(24_576)
+  block = region.allocate(bytes.size)
+  region.write(block, 0, bytes)
+  region.compact()
+  _ = region.allocate(4_096)
+
+  // This leaves no three free pages in a row, and either part needs at least that.
+  for _ in 0..19 { region.trim(region.allocate(8_192), front: 4_096) }
+  expect region.split(block, 10_000) fails :out_of_addresses
+
+  region.compact()
+  (rest, _) = region.split(block, 10_000)
+  expect bytes_of(region, block) == bytes[..10_000] and bytes_of(region, rest) == bytes[10_000..]
+}
+
 test "a split that's a tie leaves the earlier bytes at their addresses" {
   var a = Scene.new(roomy, Options { costs: Costs { flush: each(u32(0), u32(1 << 30)) } })
   a.region.trim(a.block, back: million - 5 * 4096)
