@@ -5,14 +5,17 @@ None.
 
 ## Rules that must always hold
 1. No call loses, changes or reorders the bytes that an array keeps, or touches another array's.
-   Bytes that were removed never show up again in any block.
+   Bytes that were removed never show up again in any block. After a roll, an array has the bytes
+   that weren't dropped and then the new ones.
 2. No physical page belongs to two arrays, and none is lost: each is free or in exactly one array.
-3. An array never needs room for a second copy of itself. A remap copies less than one page.
+3. An array never needs room for a second copy of itself, nor a roll for the dropped bytes and the
+   new ones at once. A remap copies less than one page.
 4. Of the methods that would work, the cheapest under the stated costs is used, with a slide as the
-   last resort. A growth or a join is refused only if it fits at no address.
+   last resort. A growth, a roll or a join is refused for room only if it fits at no address.
 5. A trim or a cut inside a block always works, even with no free page or address. A split needs one
    page at most, and its two parts line up for a join.
-6. A call that fails leaves everything as it was.
+6. A call that fails leaves everything as it was. So a roll that's refused for room drops nothing,
+   though a trim and then a refused append would have.
 7. The work that's reported is the work that was done.
 
 ## Other rules that a user would notice
