@@ -39,11 +39,12 @@ demo/main.stet shows all three methods. Build it with `stet build demo/main.stet
 | `grow(block, front, back)` | The same, with zeros at either end. |
 | `join(left, right)` | Puts `right` at the end of `left`, ends `right`, and returns a `Report`. It needs no free pages. |
 | `trim(block, front, back)` | Removes bytes from either end, or both. The rest don't move. It needs no free pages or addresses. |
+| `roll(block, drop, bytes)` | Trims `drop` bytes from the front, appends `bytes`, and returns the append's `Report`. The new bytes can use the pages and addresses that the dropped ones give up. If they still don't fit, nothing is dropped. |
 | `split(block, at)` | Leaves the first `at` bytes in the block, and returns a new block with the rest, and a `Report`. The two line up for a later join. It needs one free page, unless it's at a page boundary or an end. |
 | `cut(block, at, size)` | Removes that range, closes the gap, and returns a `Report`. It needs no free pages or addresses. |
 | `read(block, at, size)`, `write(block, at, bytes)` | Copies bytes out or in. |
 | `scan(block, at, size, visit)` | Lends bytes to `visit` a page at a time, without copying. |
-| `size(block)`, `address(block)`, `free_pages()`, `page_size()` | A block's address may change when it's grown, joined, split or cut. Its handle doesn't, even if the block is emptied. |
+| `size(block)`, `address(block)`, `free_pages()`, `page_size()` | A block's address may change when it's grown, rolled, joined, split or cut. Its handle doesn't, even if the block is emptied. |
 | `translate(address)`, `bytes()` | Where a virtual address leads in the region, and the region itself. |
 | `compact()` | Packs all blocks at the lowest addresses. Call it after `out_of_addresses`, and try once more. That always makes room, unless `address_ratio` is 1. |
 

@@ -368,6 +368,19 @@ pub fn Region.trim(edit self, block: Block, front: Int = 0, back: Int = 0) fails
   @shrink(block, front, back)
 }
 
+// Trims `drop` bytes from a block's front, appends `bytes`, and returns the append's report. The
+// new bytes can use the room that the dropped ones give up. If that's too little, none are dropped.
+pub fn Region.roll(edit self, block: Block, drop: Int, bytes: [u8]) -> ignorable Report
+    fails Refusal {
+  span = @span_of(block)
+  if drop < 0 or drop > span.size() { fail :out_of_bounds }
+
+  // The trim can't be undone, so the append has to be sure to work.
+  @check_room(span.size() - drop + bytes.size, span.pages(@page_size()))
+  @shrink(block, drop, 0)
+  @append(block, bytes)
+}
+
 // Leaves the first `at` bytes in the block, and returns a new one with the rest. The two line up
 // for a later join. If they'd share a page, one of them has to move, and it takes a free page.
 pub fn Region.split(edit self, block: Block, at: Int) -> (Block, Report) fails Refusal {
@@ -765,6 +778,13 @@ fn Region.plan_slide(self, left: Span, right: Span, front: Size, back: Size) -> 
   proof spans.fewest_pages(start, size, @page_size())
   proof room_is_near(self, start, size, own, other)
   plans.for_slide(left, right, front, Span { start, end: start + size })
+}
+
+// Fails if `size` bytes fit at no address at all, even in place of the pages `own`.
+fn Region.check_room(self, size: Int, own: Pages) fails Refusal {
+  added = page_count(0, size, @page_size()) - own.count()
+  if added > @free_pages() { fail :out_of_pages }
+  if added > 0 and @find_room(0, size, own, no_pages) is none { fail :out_of_addresses }
 }
 
 // Adds `start` if there's room there, and another address with its offset if there's room anywhere.
