@@ -10,7 +10,13 @@ const total_pages = 10
 // An array as the model knows it. `places` is where in the region each of its bytes is.
 data Array { block: Block, bytes: List<u8>, address: Int, places: List<Int> = [] }
 
-type World { region: Region, options: Options, arrays: List<Array>, rng: Rng }
+type World {
+  region: Region,
+  options: Options,
+  arrays: List<Array>,
+  rng: Rng,
+  rolls_by_two_calls: Bool = false,
+}
 
 fn World.new(seed: u32) -> World {
   var rng = random.new(seed)
@@ -376,12 +382,17 @@ fn World.grow(edit self) {
   }
 
   report = grow_by(edit @region, array.block, growth, front, back)
+  @arrays.push(@check_growth(report, array, front, back))
+}
+
+// Returns the array as it is now.
+fn World.check_growth(self, report: Report, array: Array, front: [u8], back: [u8]) -> Array {
   expect @cheapest_growth(array, front.size, back.size) == @rank(report.work)
   after = @observe(array.block, front + array.bytes + back, array.address)
   allowed = @allowed_addresses(after.bytes.size, at => @lines_up(array.address, at + front.size))
   expect allowed.has(after.address)
   @check_report(report, [array], front.size, after)
-  @arrays.push(after)
+  after
 }
 
 fn World.join(edit self) {
@@ -423,6 +434,27 @@ fn World.trim(edit self) {
   back = @some_amount((array.bytes.size - front) / (1 + @rng.below(3)))
   @region.trim(array.block, front, back)
   @arrays.push(array.part(front, array.bytes.size - back))
+}
+
+fn World.roll(edit self) {
+  array = @take_array()
+  drop = @some_amount(array.bytes.size)
+  bytes = @some_bytes()
+  kept = array.part(drop, array.bytes.size)
+  if @growth_refusal(kept, 0, bytes.size) is some(reason) {
+    @check_refused(reason, (edit region) => _ = region.roll(array.block, drop, bytes))
+    @arrays.push(array)
+    return
+  }
+
+  report = if @rolls_by_two_calls {
+    @region.trim(array.block, front: drop)
+    @region.append(array.block, bytes)
+  } else {
+    @region.roll(array.block, drop, bytes)
+  }
+
+  @arrays.push(@check_growth(report, kept, [], bytes))
 }
 
 fn World.split(edit self) {
@@ -522,22 +554,26 @@ fn World.compact(edit self) {
   }
 }
 
+fn World.step(edit self) {
+  match @rng.below(20) {
+    0..=2 if @arrays.size >= 1 => @grow()
+    3..=5 if @arrays.size >= 2 => @join()
+    6..=7 if @arrays.size >= 1 => @region.free(@take_array().block)
+    8 if @arrays.size >= 1 => @overwrite()
+    9 if @rng.chance(0.3) => @compact()
+    10 if @arrays.size >= 1 => @trim()
+    11..=12 if @arrays.size >= 1 => @split()
+    13..=14 if @arrays.size >= 1 => @cut()
+    15..=16 if @arrays.size >= 1 => @roll()
+    else => @allocate()
+  }
+}
+
 test "a region agrees with plain lists, and always takes the cheapest way" (seed: u32) {
   set_time_limit(120s)
   var world = World.new(seed)
-  for _ in 0..210 {
-    match world.rng.below(18) {
-      0..=2 if world.arrays.size >= 1 => world.grow()
-      3..=5 if world.arrays.size >= 2 => world.join()
-      6..=7 if world.arrays.size >= 1 => world.region.free(world.take_array().block)
-      8 if world.arrays.size >= 1 => world.overwrite()
-      9 if world.rng.chance(0.3) => world.compact()
-      10 if world.arrays.size >= 1 => world.trim()
-      11..=12 if world.arrays.size >= 1 => world.split()
-      13..=14 if world.arrays.size >= 1 => world.cut()
-      else => world.allocate()
-    }
-
+  for _ in 0..235 {
+    world.step()
     world.check_arrays()
   }
 }
@@ -561,5 +597,17 @@ test "a long array is split and cut by the cheapest way" (seed: u32) {
 
       world.check_arrays()
     }
+  }
+}
+
+test "a roll leaves a region just as a trim and an append do" (seed: u32) {
+  set_time_limit(120s)
+  var world = World.new(seed), twin = World.new(seed)
+  twin.rolls_by_two_calls = true
+  for _ in 0..100 {
+    world.step()
+    twin.step()
+    expect world.arrays == twin.arrays and world.region.bytes() == twin.region.bytes()
+    expect world.region.free_pages() == twin.region.free_pages()
   }
 }
