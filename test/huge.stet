@@ -1,5 +1,5 @@
-// Fills a large region with exposures, grows, joins and shortens them, and checks every byte. It
-// prints how long each part took. The region's size in MiB may be given as an argument.
+// Fills a large region with exposures, grows, joins, shortens and rolls them, and checks every
+// byte. It prints how long each part took. The region's size in MiB may be given as an argument.
 
 import remap { Block, Region, Report }
 
@@ -122,6 +122,32 @@ fn fill_and_shorten(edit region: Region, count: Int) {
   timed("trim it to nothing", () => region.trim(block, front: region.size(block)))
 }
 
+// Fills the region with one array, and rolls it on by as much again.
+fn fill_and_roll(edit region: Region, count: Int) {
+  block = region.allocate(0)
+  observe(edit region, block, 0, 0, count)
+  var exposure = List.filled(exposure_size, u8(0))
+  timed("{count} rolls of an exposure", () => {
+    for number in count..2 * count {
+      fill_exposure(edit exposure, number)
+      region.roll(block, exposure_size, exposure)
+    }
+  })
+
+  // These too would take minutes if a roll visited the pages that stay.
+  fill_exposure(edit exposure, 2 * count)
+  timed("{exposure_size / 8} rolls of 8 bytes", () => {
+    for word in exposure.chunks(8) { region.roll(block, 8, word) }
+  })
+
+  check_exposures(region, block, List.filled_by(count, i => count + 1 + i))
+
+  fill_exposure(edit exposure, 0)
+  timed("drop all but one", () => _ = region.roll(block, (count - 1) * exposure_size, exposure))
+  check_exposures(region, block, [2 * count, 0])
+  region.free(block)
+}
+
 // Times the calls whose cost is mostly bookkeeping, with many blocks in the region.
 fn many_small_calls(edit region: Region) {
   count = min(100_000, region.free_pages() / 4)
@@ -157,6 +183,7 @@ fn main() {
   if copied.work.bytes_copied != count / 2 * exposure_size { panic("it should copy the smaller") }
 
   fill_and_shorten(edit region, count)
+  fill_and_roll(edit region, count)
   many_small_calls(edit region)
   if region.free_pages() != pages { panic("pages were lost") }
 }

@@ -1,7 +1,7 @@
-// Keeps the last seven exposures in a region that couldn't hold an eighth, by trimming the oldest
-// before each new one is appended.
+// Keeps the last seven exposures in a region that couldn't hold an eighth. It's done once by
+// trimming the oldest before each new one is appended, and once by rolling.
 
-import remap { Region }
+import remap { Block, Refusal, Region, Report }
 
 const exposure_size = 8_392_320
 const kept = 7
@@ -14,16 +14,15 @@ fn exposure(number: Int) -> List<u8> {
   bytes
 }
 
-fn main() {
-  var region = Region.new(16_384)
+fn keep_window(pages: Size, advance: fn(edit Region, Block, [u8]) -> Report fails Refusal) {
+  var region = Region.new(pages)
   block = region.allocate(kept * exposure_size)
   for number in 0..kept {
     region.write(block, number * exposure_size, exposure(number))
   }
 
   for number in kept..kept + nights {
-    region.trim(block, front: exposure_size)
-    report = region.append(block, exposure(number))
+    report = advance(edit region, block, exposure(number))
     if report.work.bytes_copied != 0 { panic("appending exposure {number} copied bytes") }
   }
 
@@ -33,4 +32,13 @@ fn main() {
       panic("exposure {nights + i} was damaged")
     }
   }
+}
+
+fn main() {
+  keep_window(16_384, (edit region, block, bytes) => {
+    region.trim(block, front: exposure_size)
+    region.append(block, bytes)
+  })
+
+  keep_window(14_344, (edit region, block, bytes) => region.roll(block, exposure_size, bytes))
 }
