@@ -76,6 +76,9 @@ join keeps those of at least one block. That can take one more page than the byt
 there's no room for that page do the bytes *slide*: all of them are copied into as few pages as will
 hold them. **A block that has slid may no longer line up with its partner.**
 
+A roll is priced as a growth of the bytes that it keeps, so it too may move or slide them. A window
+of a fixed size never slides for lack of pages if the region has one more than its bytes need.
+
 A split or a cut has the same prices. Its method is `copy` if a whole part or side is copied, else
 `remap` if a page is remapped, else `extend`. A tie goes to the way that copies fewer bytes, then to
 the one that remaps fewer pages, and then to the one that keeps the earlier bytes' addresses.
@@ -111,6 +114,10 @@ and set of prices:
   none, even if it copies. The region's two spare pages are enough for that.
 - **Shortening always works.** A trim or a cut is refused only for a bad handle or range. A split
   takes exactly one free page in mid-page, and none elsewhere, and its two parts line up.
+- **A roll needs room only for its result,** which may use all of the block's old pages and
+  addresses. So one that adds no more than it drops is never refused for room. The block then has
+  the bytes that weren't dropped and the new ones, in order. What's said below of a growth's copying
+  and cost holds for a roll, starting from the trimmed block.
 - **A remap copies less than a page.** A report's `bytes_copied` is exactly the number of old bytes
   that end up somewhere else in the region. Unless the method is `copy`, that's none for a growth,
   and less than a page for a join, a split or a cut.
@@ -143,10 +150,11 @@ address:
 - That a block is given room to grow, so that it's seldom moved and seldom slides, and that a slide
   keeps words aligned.
 - That a freed handle is never given to a later block. Stet's IdMap promises that.
-- That the built code works past 4 GiB. test/huge.stet fills, joins, splits, cuts and trims 4.1 GiB,
-  and needs that much memory. test/past_4_gib.stet touches a few bytes of an 8 GiB region.
-- That a window of exposures can be trimmed and appended to a hundred times with no byte copied, in
-  test/window.stet.
+- That a roll ends at the very address that a trim and an append would, with as many pages free.
+- That the built code works past 4 GiB. test/huge.stet fills, joins, splits, cuts, trims and rolls
+  4.1 GiB, and needs that much memory. test/past_4_gib.stet touches a few bytes of an 8 GiB region.
+- That a window of exposures can be rolled on, or trimmed and appended to, a hundred times with no
+  byte copied, in test/window.stet.
 
 Speed is only measured. Some indexes and arithmetic are still checked at run time, and so is a
 caller's size, which panics if it's negative.

@@ -372,10 +372,32 @@ pub fn Region.trim(edit self, block: Block, front: Int = 0, back: Int = 0) fails
 // new bytes can use the room that the dropped ones give up. If that's too little, none are dropped.
 pub fn Region.roll(edit self, block: Block, drop: Int, bytes: [u8]) -> ignorable Report
     fails Refusal {
+  spec refusal = (old self).roll_refusal(block, drop, bytes.size)
+
+  claim never panics except [sorted.SortedMap.count_one_more]
+  claim terminates
+  claim if fails reason { refusal == reason } else { refusal is none }
+  claim if fails { identical(self, old self) }
+  claim if succeeds {
+    @contents(block) == (old self).contents(block)[drop..] + bytes
+  }
+
+  claim if succeeds { @has(block) and @spares_others(old self, block, block) }
+  claim if succeeds {
+    result.work.bytes_copied == bytes_moved((old self).places(block)[drop..], @places(block), 0)
+  }
+
+  claim if succeeds { @rolled_cheapest(old self, block, drop, bytes.size, result) }
+  claim if succeeds and result.method != :copy { result.work.bytes_copied == 0 }
+
+  // A window that gets no longer can always be rolled on, however full the region is.
+  claim if (old self).has_part(block, 0, drop) and bytes.size <= drop { succeeds }
+
   span = @span_of(block)
   if drop < 0 or drop > span.size() { fail :out_of_bounds }
 
   // The trim can't be undone, so the append has to be sure to work.
+  proof block_is_mapped(self, block)
   @check_room(span.size() - drop + bytes.size, span.pages(@page_size()))
   @shrink(block, drop, 0)
   @append(block, bytes)
@@ -782,6 +804,28 @@ fn Region.plan_slide(self, left: Span, right: Span, front: Size, back: Size) -> 
 
 // Fails if `size` bytes fit at no address at all, even in place of the pages `own`.
 fn Region.check_room(self, size: Int, own: Pages) fails Refusal {
+  spec refusal = @refusal_to_hold(size, own, no_pages)
+
+  proved require @can_lend(own, no_pages) and 0 <= size <= far
+  claim never panics
+  claim if fails reason { refusal == reason } else { refusal is none }
+
+  proof spans.address_splits(own.first, 0, @page_size())
+  proof pages_needed_at(own.first * @page_size(), size, @page_size())
+  prove if pages_needed(0, size, @page_size()) <= own.count() {
+    @has_room(own.first * @page_size(), size, own, no_pages)
+  }
+
+  prove every start: Int {
+    if @has_room(start, size, own, no_pages) {
+      any slid: Int {
+        offset_at(slid, @page_size()) == 0 and @has_room(slid, size, own, no_pages)
+      }
+    }
+  } by {
+    room_allows_a_slide(self, start, 0, size, own, no_pages)
+  }
+
   added = page_count(0, size, @page_size()) - own.count()
   if added > @free_pages() { fail :out_of_pages }
   if added > 0 and @find_room(0, size, own, no_pages) is none { fail :out_of_addresses }

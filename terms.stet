@@ -95,6 +95,13 @@ pub spec fn Region.growth_refusal(self, block: Block, front: Int, back: Int) -> 
   @refusal_to_hold(front + span.size() + back, span.pages(@page_size()), no_pages)
 }
 
+// Only what the block ends up with has to fit, and that can use all the pages that it has now.
+pub spec fn Region.roll_refusal(self, block: Block, drop: Int, added: Int) -> Refusal? {
+  if not @has_part(block, 0, drop) { return @why_no_part(block) }
+  span = @span(block)
+  @refusal_to_hold(span.size() - drop + added, span.pages(@page_size()), no_pages)
+}
+
 // Why `size` bytes fit at no address at all, even in place of the pages `own` and `other`.
 spec fn Region.refusal_to_hold(self, size: Int, own: Pages, other: Pages) -> Refusal? {
   added = pages_needed(0, size, @page_size()) - own.count() - other.count()
@@ -168,6 +175,26 @@ pub spec fn Region.grew_cheapest(
     } else {
       effort == slide_effort(was.size(), @span(block).size(), @page_size())
     }
+}
+
+// The block grew by the cheapest way, from a region that differs from `before` only by the trim.
+pub spec fn Region.rolled_cheapest(
+  self,
+  before: Region,
+  block: Block,
+  drop: Int,
+  added: Int,
+  report: Report,
+) -> Bool {
+  any trimmed: Region {
+    trimmed.has_in_place(block, before, block, drop, before.span(block).size())
+      and trimmed.spares_others(before, block, block)
+      and trimmed.costs == before.costs
+      and trimmed.page_size() == before.page_size()
+      and trimmed.capacity() == before.capacity()
+      and trimmed.memory.address_pages == before.memory.address_pages
+      and @grew_cheapest(trimmed, block, 0, added, report)
+  }
 }
 
 // `effort` is that of this method at `target`, and no method at any address would be better.
