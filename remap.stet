@@ -810,12 +810,14 @@ fn Region.check_room(self, size: Int, own: Pages) fails Refusal {
   claim never panics
   claim if fails reason { refusal == reason } else { refusal is none }
 
-  proof spans.address_splits(own.first, 0, @page_size())
   proof pages_needed_at(own.first * @page_size(), size, @page_size())
+
+  // Bytes that need no more pages fit where those are, so there's no need to search.
   prove if pages_needed(0, size, @page_size()) <= own.count() {
     @has_room(own.first * @page_size(), size, own, no_pages)
   }
 
+  // If they fit anywhere, they fit at the top of a page.
   prove every start: Int {
     if @has_room(start, size, own, no_pages) {
       any slid: Int {
