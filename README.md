@@ -76,8 +76,8 @@ join keeps those of at least one block. That can take one more page than the byt
 there's no room for that page do the bytes *slide*: all of them are copied into as few pages as will
 hold them. **A block that has slid may no longer line up with its partner.**
 
-A roll is priced as a growth of the bytes that it keeps, so it too may move or slide them. A window
-of a fixed size never slides for lack of pages if the region has one more than its bytes need.
+A roll is priced as a growth of the bytes that it keeps, so it too may move or slide them. **Leave a
+window one page more than its bytes need,** or any roll may have to copy all that it keeps.
 
 A split or a cut has the same prices. Its method is `copy` if a whole part or side is copied, else
 `remap` if a page is remapped, else `extend`. A tie goes to the way that copies fewer bytes, then to
@@ -92,8 +92,8 @@ the one that remaps fewer pages, and then to the one that keeps the earlier byte
 
 On one test machine, joining two 8 GiB arrays in a full 16 GiB region took 5 ms by remapping and 1 s
 by copying. Splitting a 16 GiB array in half took 14 ms, and a cut in its middle took 3 ms by
-remapping and 0.75 s by copying. The process peaked at 16.05 GiB. test/huge.stet prints such
-timings.
+remapping and 0.75 s by copying. Rolling it on by 4 MiB took 0.6 ms. The process peaked at
+16.06 GiB. test/huge.stet prints such timings.
 
 ## What's proved, and what's tested
 
