@@ -77,7 +77,9 @@ there's no room for that page do the bytes *slide*: all of them are copied into 
 hold them. **A block that has slid may no longer line up with its partner.**
 
 A roll is priced as a growth of the bytes that it keeps, so it too may move or slide them. **Leave a
-window one page more than its bytes need,** or any roll may have to copy all that it keeps.
+window one page more than its bytes need,** or any roll may have to copy all that it keeps. That can
+also happen with pages to spare, once other blocks have broken up the free addresses (see
+REVIEWS.md). The roll isn't refused, so call `compact()` if a large window reports `copy`.
 
 A split or a cut has the same prices. Its method is `copy` if a whole part or side is copied, else
 `remap` if a page is remapped, else `extend`. A tie goes to the way that copies fewer bytes, then to
@@ -110,31 +112,37 @@ and set of prices:
   bytes and leaves no holes between them.
 - **No page is shared or lost.** Each physical page for data is either free or in exactly one block.
   No block is on the page table, and `free_pages()` is the region's pages less those of its blocks.
-- **There's never a second copy.** A growth needs only the pages that it adds, and a join needs
-  none, even if it copies. The region's two spare pages are enough for that.
-- **Shortening always works.** A trim or a cut is refused only for a bad handle or range. A split
-  takes exactly one free page in mid-page, and none elsewhere, and its two parts line up.
+- **There's never a second copy.** A growth needs only the free pages that it adds, and a join needs
+  none, even if it copies. A copy works through two extra pages that every region holds back.
+- **A trim or a cut always works,** unless the handle or the range is bad.
+- **A split takes one free page at most:** one in mid-page, and none elsewhere. Its two parts line
+  up. In mid-page it also needs a free range of addresses for one part, at the same offset in a
+  page, while the other stays where it is.
 - **A roll needs room only for its result,** which may use all of the block's old pages and
-  addresses. So one that adds no more than it drops is never refused for room. The block then has
-  the bytes that weren't dropped and the new ones, in order. What's said below of a growth's copying
-  and cost holds for a roll, starting from the trimmed block.
+  addresses. So one that adds no more than it drops is never refused for room, though it may copy
+  all that it keeps. The block then has the bytes that weren't dropped and the new ones, in order.
+  From here on, "a growth" includes a roll's growth of the bytes that it keeps.
 - **A remap copies less than a page.** A report's `bytes_copied` is exactly the number of old bytes
   that end up somewhere else in the region. Unless the method is `copy`, that's none for a growth,
   and less than a page for a join, a split or a cut.
-- **The cheapest way is taken.** A report has the work of one way to grow or join at the block's new
-  address, and that work's price. No other way, at any address with room, would cost less or win the
-  tie. A growth keeps or copies the whole block. A join copies nothing, one edge, one block or both.
-  The addresses are those where a block keeps its bytes' offsets in their pages. Bytes slide only if
-  there's no such way, and then into the fewest pages.
-- **So it is in a split or a cut.** At most one part or side changes its address. The report has the
-  method, the work and the price of one way to move it, and no way to move either would cost less or
-  win the tie. Where nothing has to move, it's `extend` and no work.
-- **A refusal changes nothing.** And a call on a region is refused only for a bad handle or range,
-  or if the result has too few pages or addresses wherever it starts, and the refusal says which. A
-  new block has to start at the offset in a page that its call asks for. In a split, one part has to
-  stay where it is, and the other has to keep its offsets.
+- **A growth or a join takes the cheapest way that doesn't slide,** at any address with room. A
+  growth may keep or copy the whole block. A join may copy nothing, one partial page at the seam,
+  one block or both. A tie goes to fewer bytes copied, and then to fewer pages remapped. The report
+  has that way's work and price. Bytes slide only if there's no other way, and then into the fewest
+  pages.
+- **A split or a cut takes the cheapest way to move one part or side.** The other keeps its
+  addresses. The report has that way's method, work and price, and ties go as the cost model says.
+  Where nothing has to move, it's `extend` and no work.
+- **A refusal changes nothing, and gives the true reason:** a bad handle or range, too few pages, or
+  too few addresses. A growth or a join is refused for room only if the result fits nowhere, with
+  the other blocks left where they are. A new block is refused for room only if it fits nowhere at
+  the offset in a page that its call asks for.
 - **No call stops halfway.** `Region.new`, `read` and every call that changes a region end, and
-  don't panic, unless memory runs out or there are 2^48 gaps between blocks.
+  don't panic, unless memory runs out or there are 2^48 gaps between blocks. But a size that's
+  negative or over 2^56, for a new region, a new block or `grow`, panics before the call begins.
+
+"Cheapest" is proved of each call alone. Nothing is proved about the cost of a series of calls,
+which depends on where the earlier ones put the blocks.
 
 The proofs rely on Stet's own libraries, including some claims that those assume without proof.
 
@@ -147,8 +155,8 @@ address:
   itself a `copy`.
 - That `compact` keeps the blocks' order, takes the cheapest mix of copies and remaps, returns the
   right total, and makes room for the next call at an `address_ratio` of 2 or more.
-- That a block is given room to grow, so that it's seldom moved and seldom slides, and that a slide
-  keeps words aligned.
+- That a block that keeps growing is given room, so that it's seldom moved and seldom slides, and
+  that a slide keeps words aligned.
 - That a freed handle is never given to a later block. Stet's IdMap promises that.
 - That a roll ends at the very address that a trim and an append would, with as many pages free.
 - That the built code works past 4 GiB. test/huge.stet fills, joins, splits, cuts, trims and rolls
@@ -156,5 +164,5 @@ address:
 - That a window of exposures can be rolled on, or trimmed and appended to, a hundred times with no
   byte copied, in test/window.stet.
 
-Speed is only measured. Some indexes and arithmetic are still checked at run time, and so is a
-caller's size, which panics if it's negative.
+Speed and the process's peak memory are only measured. Some indexes and arithmetic are still checked
+at run time.
