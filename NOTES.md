@@ -17,6 +17,7 @@ None.
 6. A call that fails leaves everything as it was. So a roll that's refused for room drops nothing,
    though a trim and then a refused append would have.
 7. The work that's reported is the work that was done.
+8. A program that imports the package can be released, whichever calls it makes.
 
 ## Other rules that a user would notice
 - Compacting keeps each byte's offset in its page, so it frees no pages.

@@ -163,6 +163,9 @@ address:
   4.1 GiB, and needs that much memory. test/past_4_gib.stet touches a few bytes of an 8 GiB region.
 - That a window of exposures can be rolled on, or trimmed and appended to, a hundred times with no
   byte copied, in test/window.stet.
+- That a program which uses the package can be released. Its release proves some of these claims
+  again, which takes up to a minute the first time. test/release.sh ships the first example and a
+  caller of every call, and slow/release_each_call.sh ships one for each call alone.
 
 Speed and the process's peak memory are only measured. Some indexes and arithmetic are still checked
 at run time.

@@ -984,4 +984,7 @@ fn forget(edit blocks: IdMap<Span>, block: Block) {
   }
 
   _ = blocks.remove(block.id)
+
+  // IdMap doesn't claim this. The package's own proof can do without it, but a caller's can't.
+  prove blocks.values == (old blocks).values.swap_removed((old blocks).position_of(block.id))
 }
