@@ -1,17 +1,12 @@
 // Trims, splits, cuts and rolls, as a caller sees them. Most are of an array of a million bytes,
 // which has 245 pages.
 
-import random
-import remap { Block, Costs, Method, Options, Region, Report, Work }
+import remap { Block, Costs, Options, Region, Report }
+import ./helpers { bytes_of, pattern, report }
 
 const million = 1_000_000
 const full = 245
 const roomy = 1024
-
-fn pattern(size: Size, seed: u32 = 1) -> List<u8> {
-  var rng = random.new(seed)
-  rng.bytes(size)
-}
 
 // A region with one block in it, and that block's bytes and address.
 type Scene { region: Region, block: Block, bytes: List<u8>, address: Int }
@@ -23,18 +18,6 @@ fn Scene.new(pages: Size, options: Options = Options {}) -> Scene {
   region.write(block, 0, bytes)
   address = region.address(block) else panic("it isn't empty")
   Scene { region, block, bytes, address }
-}
-
-fn bytes_of(region: Region, block: Block) -> List<u8> { region.read(block, 0, region.size(block)) }
-
-fn report(
-  method: Method,
-  bytes_copied: Int,
-  pages_mapped: Int,
-  pages_remapped: Int,
-  cost: Int,
-) -> Report {
-  Report { method, work: Work { bytes_copied, pages_mapped, pages_remapped }, cost }
 }
 
 test "a trim frees pages at once, and what it removed doesn't come back" {
