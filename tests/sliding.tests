@@ -1,0 +1,114 @@
+// When bytes slide, and when a call is refused instead.
+
+import remap { Block, Options, Refusal, Region, Report }
+import ./helpers { bytes_of, pattern, report }
+
+const a_size = 20_480
+const added = "12345678"
+
+fn packed_block(edit region: Region, size: Size, seed: u32) -> Block {
+  block = region.allocate(size)
+  region.write(block, 0, pattern(size, seed))
+  region.compact()
+  block
+}
+
+// One page is free, but A can't have a sixth at any address: "AAAAAB____C_____".
+type BrokenUp { region: Region, a: Block, b: Block, c: Block }
+
+fn BrokenUp.new() -> BrokenUp {
+  var region = Region.new(8, Options { address_ratio: 2 })
+  a = packed_block(edit region, a_size, 1)
+  b = packed_block(edit region, 4_096, 2)
+  c = packed_block(edit region, 8_192, 3)
+  for _ in 0..3 { region.roll(c, 4_096, pattern(4_096, seed: 3)) }
+  region.trim(c, front: 4_096)
+  expect region.address(a) == 0 and region.address(b) == 20_480 and region.address(c) == 40_960
+  expect region.free_pages() == 1
+  BrokenUp { region, a, b, c }
+}
+
+// Makes a call that has to be refused and change nothing. Then compacts, and makes it again.
+fn BrokenUp.second_try(edit self, call: fn(edit Region) -> Report fails Refusal) -> Report {
+  before = copy @region.bytes()
+  (bytes, address) = (bytes_of(@region, @a), @region.address(@a))
+  expect call(edit @region) fails Refusal.out_of_addresses
+  expect @region.bytes() == before
+  expect bytes_of(@region, @a) == bytes and @region.address(@a) == address
+
+  @region.compact()
+  done = call(edit @region)
+  expect bytes_of(@region, @b) == pattern(4_096, seed: 2)
+  expect bytes_of(@region, @c) == pattern(4_096, seed: 3)
+  done
+}
+
+test "a roll that lacks only addresses is refused, and remaps after compacting" {
+  var scene = BrokenUp.new()
+  a = scene.a
+  done = scene.second_try((edit region) => region.roll(a, 8, added))
+  expect done == report(:remap, 0, 1, 5, 2_144)
+  expect bytes_of(scene.region, a) == concat([pattern(a_size)[8..], added])
+}
+
+test "an append that lacks only addresses is refused, and remaps after compacting" {
+  var scene = BrokenUp.new()
+  a = scene.a
+  scene.region.trim(a, front: 8)
+  done = scene.second_try((edit region) => region.append(a, added))
+  expect done == report(:remap, 0, 1, 5, 2_144)
+  expect bytes_of(scene.region, a) == concat([pattern(a_size)[8..], added])
+}
+
+test "a prepend that lacks only addresses is refused, and remaps after compacting" {
+  var scene = BrokenUp.new()
+  a = scene.a
+  scene.region.trim(a, back: 8)
+  done = scene.second_try((edit region) => region.prepend(a, added))
+  expect done == report(:remap, 0, 1, 5, 2_144)
+  expect bytes_of(scene.region, a) == concat([added, pattern(a_size)[..a_size - 8]])
+}
+
+test "a join that lacks only addresses is refused, and remaps after compacting" {
+  var scene = BrokenUp.new()
+  a = scene.a
+  scene.region.trim(a, front: 8)
+  d = scene.region.allocate(8)
+  scene.region.write(d, 0, added)
+  address = scene.region.address(d)
+  expect scene.region.join(a, d) fails :out_of_addresses
+  expect bytes_of(scene.region, d) == added.bytes and scene.region.address(d) == address
+
+  expect scene.second_try((edit region) => region.join(a, d)) == report(:remap, 0, 0, 6, 2_144)
+  expect bytes_of(scene.region, a) == concat([pattern(a_size)[8..], added])
+}
+
+test "even an empty block is refused, rather than lose its offset for want of addresses" {
+  var scene = BrokenUp.new()
+  a = scene.a
+  drop = each(0, 8)
+  scene.region.trim(a, front: 8 - drop, back: a_size - 8)
+  fresh = pattern(a_size, seed: 4)
+  done = scene.second_try((edit region) => {
+    if drop == 0 { region.append(a, fresh) } else { region.roll(a, drop, fresh) }
+  })
+
+  expect done == report(:extend, 0, 6, 0, 96)
+  expect bytes_of(scene.region, a) == fresh and (try scene.region.address(a)) % 4_096 == 8
+}
+
+test "a roll that lacks a page slides" {
+  var scene = BrokenUp.new()
+  _ = scene.region.allocate(1)
+  expect scene.region.roll(scene.a, 8, added) == report(:copy, 20_472, 5, 0, 20_552)
+  expect bytes_of(scene.region, scene.a) == concat([pattern(a_size)[8..], added])
+}
+
+test "at an address_ratio of 1, a roll that lacks only addresses slides" {
+  var region = Region.new(4, Options { address_ratio: 1 })
+  a = packed_block(edit region, 8_192, 1)
+  b = packed_block(edit region, 4_096, 2)
+  expect region.roll(a, 8, added) == report(:copy, 8_184, 2, 0, 8_216)
+  expect bytes_of(region, a) == concat([pattern(8_192)[8..], added])
+  expect bytes_of(region, b) == pattern(4_096, seed: 2) and region.free_pages() == 1
+}
