@@ -78,7 +78,13 @@ Refusal is Shown {
 }
 
 // An empty block has no pages and reserves no addresses.
-pub unique type Region { memory: Memory, gaps: Gaps, blocks: IdMap<Span>, costs: Costs }
+pub unique type Region {
+  memory: Memory,
+  gaps: Gaps,
+  blocks: IdMap<Span>,
+  costs: Costs,
+  address_ratio: AddressRatio,
+}
   // No virtual page is in two blocks, and a page is mapped exactly when it's in one. Memory's own
   // claims then say the same of the physical pages.
   claim blocks_are_apart(@blocks, @memory.page_size)
@@ -97,6 +103,7 @@ pub unique type Region { memory: Memory, gaps: Gaps, blocks: IdMap<Span>, costs:
   }
   claim every pub method {
     @costs == old @costs
+      and @address_ratio == old @address_ratio
       and @page_size() == old @page_size()
       and @capacity() == (old self).capacity()
   }
@@ -106,7 +113,9 @@ pub fn Region.new(pages: Size, options: Options = Options {}) -> Region fails Re
   claim never panics
   claim terminates
   claim if succeeds {
-    result.costs == options.costs and result.page_size() == options.page_size
+    result.costs == options.costs
+      and result.page_size() == options.page_size
+      and result.address_ratio == options.address_ratio
   }
 
   claim if succeeds {
@@ -118,7 +127,13 @@ pub fn Region.new(pages: Size, options: Options = Options {}) -> Region fails Re
   address_count = pages.checked_mul(options.address_ratio) else fail :region_too_large
   address_pages = Size.of(address_count) else fail :region_too_large
   made = Memory.new(options.page_size, pages, address_pages) else fail :region_too_large
-  Region { memory: made, gaps: Gaps.new(address_pages), blocks: IdMap.new(), costs: options.costs }
+  Region {
+    memory: made,
+    gaps: Gaps.new(address_pages),
+    blocks: IdMap.new(),
+    costs: options.costs,
+    address_ratio: options.address_ratio,
+  }
 }
 
 pub fn Region.page_size(self) -> PageSize { @memory.page_size }
@@ -270,6 +285,7 @@ pub fn Region.grow(edit self, block: Block, front: Size = 0, back: Size = 0) -> 
   }
 
   claim if succeeds { @grew_cheapest(old self, block, front, back, result) }
+  claim if succeeds { not @slid_with_a_page_to_spare(old self, block, front) }
   claim if succeeds and result.method != :copy { result.work.bytes_copied == 0 }
 
   (span, report) = @enlarge(block, front, back)
@@ -292,6 +308,7 @@ pub fn Region.append(edit self, block: Block, bytes: [u8]) -> ignorable Report f
   }
 
   claim if succeeds { @grew_cheapest(old self, block, 0, bytes.size, result) }
+  claim if succeeds { not @slid_with_a_page_to_spare(old self, block, 0) }
   claim if succeeds and result.method != :copy { result.work.bytes_copied == 0 }
 
   (span, report) = @enlarge(block, 0, bytes.size)
@@ -313,6 +330,7 @@ pub fn Region.prepend(edit self, block: Block, bytes: [u8]) -> ignorable Report 
   }
 
   claim if succeeds { @grew_cheapest(old self, block, bytes.size, 0, result) }
+  claim if succeeds { not @slid_with_a_page_to_spare(old self, block, bytes.size) }
   claim if succeeds and result.method != :copy { result.work.bytes_copied == 0 }
 
   (span, report) = @enlarge(block, bytes.size, 0)
@@ -346,6 +364,7 @@ pub fn Region.join(edit self, left: Block, right: Block) -> ignorable Report fai
   }
 
   claim if succeeds { @joined_cheapest(old self, left, right, result) }
+  claim if succeeds and @address_ratio >= 2 { not @slid_both(old self, left, right) }
   claim if succeeds and result.method != :copy { result.work.bytes_copied < old @page_size() }
 
   @carry_out(@plan_join(left, right), left, right)
@@ -388,6 +407,7 @@ pub fn Region.roll(edit self, block: Block, drop: Int, bytes: [u8]) -> ignorable
   }
 
   claim if succeeds { @rolled_cheapest(old self, block, drop, bytes.size, result) }
+  claim if succeeds { not @slid_with_a_page_to_spare(old self, block, -drop) }
   claim if succeeds and result.method != :copy { result.work.bytes_copied == 0 }
 
   // A window that gets no longer can always be rolled on, however full the region is.

@@ -177,6 +177,27 @@ pub spec fn Region.grew_cheapest(
     }
 }
 
+// At an address_ratio of 2 or more, the block's bytes have lost their offsets, though it could have
+// had one page more than they need. It has gained `front` bytes at its front, or lost `-front`.
+pub spec fn Region.slid_with_a_page_to_spare(
+  self,
+  before: Region,
+  block: Block,
+  front: Int,
+) -> Bool {
+  was = before.span(block)
+  before.address_ratio >= 2
+    and was.page_total(@page_size()) + before.free_pages()
+      > pages_needed(0, @span(block).size(), @page_size())
+    and not lines_up(was.start, @span(block).start + front, @page_size())
+}
+
+// Neither of the two blocks that were joined has kept its offsets.
+pub spec fn Region.slid_both(self, before: Region, left: Block, right: Block) -> Bool {
+  not lines_up(before.span(left).start, @span(left).start, @page_size())
+    and not lines_up(before.span(right).end, @span(left).end, @page_size())
+}
+
 // The block grew by the cheapest way, from a region that differs from `before` only by the trim.
 pub spec fn Region.rolled_cheapest(
   self,
@@ -190,6 +211,7 @@ pub spec fn Region.rolled_cheapest(
     trimmed.has_in_place(block, before, block, drop, before.span(block).size())
       and trimmed.spares_others(before, block, block)
       and trimmed.costs == before.costs
+      and trimmed.address_ratio == before.address_ratio
       and trimmed.page_size() == before.page_size()
       and trimmed.capacity() == before.capacity()
       and trimmed.memory.address_pages == before.memory.address_pages

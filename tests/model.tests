@@ -16,6 +16,7 @@ type World {
   arrays: List<Array>,
   rng: Rng,
   rolls_by_two_calls: Bool = false,
+  last_refusal: Refusal? = none,
 }
 
 fn World.new(seed: u32) -> World {
@@ -77,10 +78,14 @@ fn World.possible_addresses(self, size: Int) -> List<Int> {
   @free_addresses(size).filter(address => @has_pages_for(address, size))
 }
 
-// Bytes keep their offsets in their pages if they can. If not, any address will do.
+// Bytes keep their offsets in their pages if they can. If not, any address will do, but with an
+// address_ratio of 2 or more, that's only if they lack a page.
 fn World.allowed_addresses(self, size: Int, keeps_offsets: fn(Int) -> Bool) -> List<Int> {
   possible = @possible_addresses(size)
-  if possible.any(keeps_offsets) { possible.filter(keeps_offsets) } else { possible }
+  offsets = List.filled_by(@options.page_size, offset => offset).filter(keeps_offsets)
+  has_pages = offsets.any(offset => @has_pages_for(offset, size))
+  must_keep = possible.any(keeps_offsets) or @options.address_ratio >= 2 and has_pages
+  if must_keep { possible.filter(keeps_offsets) } else { possible }
 }
 
 fn World.lines_up(self, from: Int, to: Int) -> Bool { (to - from) % @options.page_size == 0 }
@@ -291,6 +296,7 @@ fn World.check_refused(edit self, reason: Refusal, call: fn(edit Region) fails R
   before = copy @region.bytes()
   call(edit @region) catch refusal {
     expect refusal == reason and @region.bytes() == before
+    @last_refusal = refusal
     if refusal == :out_of_addresses and @is_compact() {
       // Compacting can't help, so the caller has to be told what would.
       expect @options.address_ratio == 1 and "{refusal}".contains("address_ratio")
@@ -305,7 +311,8 @@ fn World.check_refused(edit self, reason: Refusal, call: fn(edit Region) fails R
 // Why an array can't grow like this, if it can't.
 fn World.growth_refusal(self, array: Array, front: Int, back: Int) -> Refusal? {
   size = front + array.bytes.size + back
-  if not @possible_addresses(size).is_empty() { return none }
+  allowed = @allowed_addresses(size, at => @lines_up(array.address, at + front))
+  if not allowed.is_empty() { return none }
   if @has_pages_for(0, size) { :out_of_addresses } else { :out_of_pages }
 }
 
@@ -339,6 +346,13 @@ fn World.allocate(edit self) {
   array = @observe(block, bytes, offset)
   expect array.address % @options.page_size == offset
   @arrays.push(array)
+}
+
+fn World.add_array(edit self, pages: Int) {
+  bytes = @rng.bytes(pages * @options.page_size)
+  block = @region.allocate(bytes.size)
+  @region.write(block, 0, bytes)
+  @arrays.push(@observe(block, bytes, 0))
 }
 
 fn allocate_by(edit region: Region, side: Int, neighbor: Array?, size: Size) -> Block {
@@ -584,10 +598,7 @@ test "a long array is split and cut by the cheapest way" (seed: u32) {
   var seeds = random.new(seed)
   for _ in 0..30 {
     var world = World.new(u32(seeds.below(1 << 32)))
-    bytes = world.rng.bytes((6 + world.rng.below(5)) * world.options.page_size)
-    block = world.region.allocate(bytes.size)
-    world.region.write(block, 0, bytes)
-    world.arrays.push(world.observe(block, bytes, 0))
+    world.add_array(6 + world.rng.below(5))
     for _ in 0..3 {
       match world.rng.below(5) {
         0 => world.trim()
@@ -596,6 +607,60 @@ test "a long array is split and cut by the cheapest way" (seed: u32) {
       }
 
       world.check_arrays()
+    }
+  }
+}
+
+// Packs three arrays, and then rolls the last one up through the free addresses, to divide them.
+fn World.break_up(edit self) {
+  for pages in [6 + @rng.below(2), 1, 2] {
+    @add_array(pages)
+    @compact()
+  }
+
+  page_size = @options.page_size
+  block = @arrays.remove(2).block
+  page = @rng.bytes(page_size)
+  for _ in 0..=3 + @rng.below(2) { @region.roll(block, page_size, page) }
+  @region.trim(block, front: page_size)
+  @arrays.push(@observe(block, page, 0))
+
+  for edit array in @arrays {
+    front = @rng.below(page_size)
+    back = @rng.below(page_size - front)
+    @region.trim(array.block, front, back)
+    array = array.part(front, array.bytes.size - back)
+  }
+}
+
+// Grows, rolls or joins an array, and returns the refusal if there is one.
+fn World.lengthen(edit self) -> Refusal? {
+  match @rng.below(3) {
+    0 => @grow()
+    1 => @roll()
+    else => @join()
+  }
+
+  @check_arrays()
+  @last_refusal.take()
+}
+
+// Random calls seldom run out of addresses if there are two for each byte.
+test "in a broken-up region, a call slides only if it must, and works after compacting" (
+  seed: u32,
+) {
+  set_time_limit(120s)
+  var seeds = random.new(seed)
+  for _ in 0..30 {
+    var world = World.new(u32(seeds.below(1 << 32)))
+    world.break_up()
+    (rng, arrays) = (world.rng, world.arrays)
+    if world.lengthen() == :out_of_addresses and world.options.address_ratio >= 2 {
+      // With these put back, the same call is drawn again.
+      world.rng = rng
+      world.arrays = arrays
+      world.compact()
+      expect world.lengthen() is none
     }
   }
 }
