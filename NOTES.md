@@ -11,13 +11,17 @@ None.
 3. An array never needs room for a second copy of itself, nor a roll for the dropped bytes and the
    new ones at once. A remap copies less than one page.
 4. Of the methods that would work, the cheapest under the stated costs is used, with a slide as the
-   last resort. A growth, a roll or a join is refused for room only if it fits at no address.
+   last resort. A growth, a roll or a join is refused for room only if it fits at no address, or by
+   rule 9.
 5. A trim or a cut inside a block always works, even with no free page or address. A split needs one
    page at most, and its two parts line up for a join.
 6. A call that fails leaves everything as it was. So a roll that's refused for room drops nothing,
    though a trim and then a refused append would have.
 7. The work that's reported is the work that was done.
 8. A program that imports the package can be released, whichever calls it makes.
+9. With an `address_ratio` of 2 or more, bytes slide only for want of a page, so a window with one
+   page more than its bytes need never slides. A call that lacks only the addresses to do without a
+   slide is refused, and after `compact()` it works without one.
 
 ## Other rules that a user would notice
 - Compacting keeps each byte's offset in its page, so it frees no pages.

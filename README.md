@@ -72,14 +72,28 @@ joining them copies one of them,** normally the smaller. `compact` is priced as 
 blocks that it moves share one flush.
 
 So that blocks which line up go on doing so, a growth keeps each byte's offset in its page, and a
-join keeps those of at least one block. That can take one more page than the bytes need. Only if
-there's no room for that page do the bytes *slide*: all of them are copied into as few pages as will
-hold them. **A block that has slid may no longer line up with its partner.**
+join keeps those of at least one block. That can take one more page than the bytes need. If no page
+is free for that, the bytes *slide*: all of them are copied into as few pages as will hold them. **A
+block that has slid may no longer line up with its partner.**
+
+If there are enough pages but no range of addresses, the call is refused with `out_of_addresses`.
+After `compact()` it works, and doesn't slide. Only at an `address_ratio` of 1, where compacting may
+not help, do bytes slide for want of addresses too.
 
 A roll is priced as a growth of the bytes that it keeps, so it too may move or slide them. **Leave a
-window one page more than its bytes need,** or any roll may have to copy all that it keeps. That can
-also happen with pages to spare, once other blocks have broken up the free addresses (see
-REVIEWS.md). The roll isn't refused, so call `compact()` if a large window reports `copy`.
+window one page more than its bytes need,** or any roll may have to copy all that it keeps. With
+that page and an `address_ratio` of 2 or more, it never slides. But once other blocks have broken up
+the free addresses, even a roll that adds no more than it drops may be refused. It has then dropped
+nothing, so compact and try again:
+
+```stet
+fn roll_on(edit region: Region, window: Block, exposure: [u8]) -> Report {
+  region.roll(window, exposure.size, exposure) catch :out_of_addresses {
+    region.compact()
+    region.roll(window, exposure.size, exposure)
+  }
+}
+```
 
 A split or a cut has the same prices. Its method is `copy` if a whole part or side is copied, else
 `remap` if a page is remapped, else `extend`. A tie goes to the way that copies fewer bytes, then to
@@ -119,9 +133,12 @@ and set of prices:
   up. In mid-page it also needs a free range of addresses for one part, at the same offset in a
   page, while the other stays where it is.
 - **A roll needs room only for its result,** which may use all of the block's old pages and
-  addresses. So one that adds no more than it drops is never refused for room, though it may copy
-  all that it keeps. The block then has the bytes that weren't dropped and the new ones, in order.
-  From here on, "a growth" includes a roll's growth of the bytes that it keeps.
+  addresses. So one that adds no more than it drops is never refused for pages, though it may copy
+  all that it keeps. It's refused for addresses only in place of a slide. After a roll, the block
+  has the bytes that weren't dropped and the new ones, in order. From here on, "a growth" includes a
+  roll's growth of the bytes that it keeps.
+- **With an `address_ratio` of 2 or more, bytes slide only for want of a page.** A growth that could
+  have one page more than its bytes need never slides, and nor does any join.
 - **A remap copies less than a page.** A report's `bytes_copied` is exactly the number of old bytes
   that end up somewhere else in the region. Unless the method is `copy`, that's none for a growth,
   and less than a page for a join, a split or a cut.
@@ -135,8 +152,9 @@ and set of prices:
   Where nothing has to move, it's `extend` and no work.
 - **A refusal changes nothing, and gives the true reason:** a bad handle or range, too few pages, or
   too few addresses. A growth or a join is refused for room only if the result fits nowhere, with
-  the other blocks left where they are. A new block is refused for room only if it fits nowhere at
-  the offset in a page that its call asks for.
+  the other blocks left where they are, or if the `address_ratio` is 2 or more and it has the pages
+  to do without a slide, but not the addresses. A new block is refused for room only if it fits
+  nowhere at the offset in a page that its call asks for.
 - **No call stops halfway.** `Region.new`, `read` and every call that changes a region end, and
   don't panic, unless memory runs out or there are 2^48 gaps between blocks. But a size that's
   negative or over 2^56, for a new region, a new block or `grow`, panics before the call begins.
@@ -162,7 +180,8 @@ address:
 - That the built code works past 4 GiB. test/huge.stet fills, joins, splits, cuts, trims and rolls
   4.1 GiB, and needs that much memory. test/past_4_gib.stet touches a few bytes of an 8 GiB region.
 - That a window of exposures can be rolled on, or trimmed and appended to, a hundred times with no
-  byte copied, in test/window.stet.
+  byte copied, in test/window.stet. In test/kept_exposures.stet, one goes on for 200,000 steps while
+  exposures are split off and kept, and no roll or append copies it.
 - That a program which uses the package can be released. Its release proves some of these claims
   again, which takes up to a minute the first time. test/release.sh ships the first example and a
   caller of every call, and slow/release_each_call.sh ships one for each call alone.

@@ -364,7 +364,11 @@ pub fn Region.join(edit self, left: Block, right: Block) -> ignorable Report fai
   }
 
   claim if succeeds { @joined_cheapest(old self, left, right, result) }
-  claim if succeeds and @address_ratio >= 2 { not @slid_both(old self, left, right) }
+  claim if succeeds and @address_ratio >= 2 { not @slid_both(old self, left, right) } by {
+    spec size = @span(left).size()
+    ways.stays_lined_up((old self).span(right).end - size, @span(left).start, size, @page_size())
+  }
+
   claim if succeeds and result.method != :copy { result.work.bytes_copied < old @page_size() }
 
   @carry_out(@plan_join(left, right), left, right)
@@ -389,6 +393,7 @@ pub fn Region.trim(edit self, block: Block, front: Int = 0, back: Int = 0) fails
 
 // Trims `drop` bytes from a block's front, appends `bytes`, and returns the append's report. The
 // new bytes can use the room that the dropped ones give up. If that's too little, none are dropped.
+// Even a window that gets no longer may be `out_of_addresses`, until the region is compacted.
 pub fn Region.roll(edit self, block: Block, drop: Int, bytes: [u8]) -> ignorable Report
     fails Refusal {
   spec refusal = (old self).roll_refusal(block, drop, bytes.size)
@@ -407,18 +412,27 @@ pub fn Region.roll(edit self, block: Block, drop: Int, bytes: [u8]) -> ignorable
   }
 
   claim if succeeds { @rolled_cheapest(old self, block, drop, bytes.size, result) }
-  claim if succeeds { not @slid_with_a_page_to_spare(old self, block, -drop) }
+  claim if succeeds { not @slid_with_a_page_to_spare(old self, block, -drop) } by {
+    ways.stays_lined_up((old self).span(block).start, @span(block).start - drop, drop, @page_size())
+  }
+
   claim if succeeds and result.method != :copy { result.work.bytes_copied == 0 }
 
-  // A window that gets no longer can always be rolled on, however full the region is.
-  claim if (old self).has_part(block, 0, drop) and bytes.size <= drop { succeeds }
+  // However full the region is, a window that gets no longer is only refused to spare it a slide.
+  claim if (old self).has_part(block, 0, drop) and bytes.size <= drop {
+    if (old self).must_compact_to_roll(block, drop, bytes.size) {
+      fails :out_of_addresses
+    } else {
+      succeeds
+    }
+  }
 
   span = @span_of(block)
   if drop < 0 or drop > span.size() { fail :out_of_bounds }
 
   // The trim can't be undone, so the append has to be sure to work.
   proof block_is_mapped(self, block)
-  @check_room(span.size() - drop + bytes.size, span.pages(@page_size()))
+  @check_room(span.start + drop, span.size() - drop + bytes.size, span.pages(@page_size()))
   @shrink(block, drop, 0)
   @append(block, bytes)
 }
@@ -639,13 +653,19 @@ fn Region.enlarge(edit self, block: Block, front: Size, back: Size) -> (Span, Re
   }
 
   claim if succeeds { @grew_cheapest(old self, block, front, back, result.1) }
+  claim if succeeds { not @slid_with_a_page_to_spare(old self, block, front) }
   claim if succeeds and result.1.method != :copy { result.1.work.bytes_copied == 0 }
 
   span = @span_of(block)
   proof block_is_mapped(self, block)
   proof spans.address_splits(0, 0, @page_size())
   proof spans.fewest_pages(span.start - front, front + span.size() + back, @page_size())
-  plan = @plan_growth(span, front, back) catch _ { @plan_slide(span, no_bytes, front, back) }
+  proof spans.offsets_add_a_page_at_most(0, span.start - front, front + size + back, @page_size())
+  plan = @plan_growth(span, front, back) catch lack {
+    if not @may_slide(lack) { fail lack }
+    @plan_slide(span, no_bytes, front, back)
+  }
+
   (plan.target, @carry_out(plan, block, none))
 }
 
@@ -756,6 +776,7 @@ fn Region.plan_join(self, left_block: Block, right_block: Block) -> Plan fails R
   }
 
   plan = plans.for_join(left, right, starts, @page_size(), @costs) else {
+    if not @may_slide(:out_of_addresses) { fail :out_of_addresses }
     proof spans.a_slide_needs_no_pages(left, right, @page_size())
     return @plan_slide(left, right, 0, 0)
   }
@@ -764,6 +785,10 @@ fn Region.plan_join(self, left_block: Block, right_block: Block) -> Plan fails R
   proof cheapest_join_has_pages(self, left, right, plan)
   plan
 }
+
+// Whether bytes may slide, if this is why they can't keep their offsets. Where compacting is sure
+// to make room, it's better to refuse, or a window could be copied whole on every roll.
+fn Region.may_slide(self, lack: Refusal) -> Bool { lack == :out_of_pages or @address_ratio == 1 }
 
 // The last resort, where there's no room to keep any offsets: a copy to as few pages as possible.
 fn Region.plan_slide(self, left: Span, right: Span, front: Size, back: Size) -> Plan fails Refusal {
@@ -822,35 +847,67 @@ fn Region.plan_slide(self, left: Span, right: Span, front: Size, back: Size) -> 
   plans.for_slide(left, right, front, Span { start, end: start + size })
 }
 
-// Fails if `size` bytes fit at no address at all, even in place of the pages `own`.
-fn Region.check_room(self, size: Int, own: Pages) fails Refusal {
-  spec refusal = @refusal_to_hold(size, own, no_pages)
+// Fails if a block with the pages `own` couldn't become `size` bytes, the first of which is now at
+// `start`.
+fn Region.check_room(self, start: Int, size: Int, own: Pages) fails Refusal {
+  spec refusal = if @must_compact(start, size, own) {
+    some(Refusal.out_of_addresses)
+  } else {
+    @refusal_to_hold(size, own, no_pages)
+  }
 
   proved require @can_lend(own, no_pages) and 0 <= size <= far
   claim never panics
   claim if fails reason { refusal == reason } else { refusal is none }
 
-  proof pages_needed_at(own.first * @page_size(), size, @page_size())
-
-  // Bytes that need no more pages fit where those are, so there's no need to search.
-  prove if pages_needed(0, size, @page_size()) <= own.count() {
-    @has_room(own.first * @page_size(), size, own, no_pages)
-  }
+  proof pages_needed_at(start, size, @page_size())
+  proof spans.fewest_pages(start, size, @page_size())
 
   // If they fit anywhere, they fit at the top of a page.
-  prove every start: Int {
-    if @has_room(start, size, own, no_pages) {
+  prove every elsewhere: Int {
+    if @has_room(elsewhere, size, own, no_pages) {
       any slid: Int {
         offset_at(slid, @page_size()) == 0 and @has_room(slid, size, own, no_pages)
       }
     }
   } by {
-    room_allows_a_slide(self, start, 0, size, own, no_pages)
+    room_allows_a_slide(self, elsewhere, 0, size, own, no_pages)
   }
 
-  added = page_count(0, size, @page_size()) - own.count()
+  @check_room_at_offset(offset_of(start, @page_size()), size, own) catch lack {
+    if not @may_slide(lack) { fail lack }
+    @check_room_at_offset(0, size, own)
+  }
+}
+
+fn Region.check_room_at_offset(self, offset: Int, size: Int, own: Pages) fails Refusal {
+  spec refusal = @refusal_at_offset(offset, size, own)
+
+  proved require @can_lend(own, no_pages) and 0 <= size <= far and 0 <= offset < @page_size()
+  claim never panics
+  claim if fails reason { refusal == reason } else { refusal is none }
+
+  proof spans.address_splits(own.first, offset, @page_size())
+  proof pages_needed_at(own.first * @page_size() + offset, size, @page_size())
+
+  added = page_count(offset, size, @page_size()) - own.count()
   if added > @free_pages() { fail :out_of_pages }
-  if added > 0 and @find_room(0, size, own, no_pages) is none { fail :out_of_addresses }
+
+  // Most rolls need no search, since they fit in the pages that they have, or those and the next.
+  if added <= 0 or added == 1 and @is_vacant(own.end) {
+    prove @has_room(own.first * @page_size() + offset, size, own, no_pages)
+    return
+  }
+
+  if @find_room(offset, size, own, no_pages) is none { fail :out_of_addresses }
+}
+
+fn Region.is_vacant(self, page: Size) -> Bool {
+  claim never panics
+  claim result == @gaps.is_free(page)
+
+  proof spans.address_splits(page, 0, @page_size())
+  page < @memory.address_pages and @translate(page * @page_size()) is none
 }
 
 // Adds `start` if there's room there, and another address with its offset if there's room anywhere.

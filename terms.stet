@@ -92,14 +92,39 @@ pub spec fn Region.holds_the_same(self, before: Region) -> Bool {
 pub spec fn Region.growth_refusal(self, block: Block, front: Int, back: Int) -> Refusal? {
   if not @has(block) { return :no_such_block }
   span = @span(block)
-  @refusal_to_hold(front + span.size() + back, span.pages(@page_size()), no_pages)
+  size = front + span.size() + back
+  if @must_compact(span.start - front, size, span.pages(@page_size())) { return :out_of_addresses }
+  @refusal_to_hold(size, span.pages(@page_size()), no_pages)
 }
 
 // Only what the block ends up with has to fit, and that can use all the pages that it has now.
 pub spec fn Region.roll_refusal(self, block: Block, drop: Int, added: Int) -> Refusal? {
   if not @has_part(block, 0, drop) { return @why_no_part(block) }
+  if @must_compact_to_roll(block, drop, added) { return :out_of_addresses }
   span = @span(block)
   @refusal_to_hold(span.size() - drop + added, span.pages(@page_size()), no_pages)
+}
+
+pub spec fn Region.must_compact_to_roll(self, block: Block, drop: Int, added: Int) -> Bool {
+  span = @span(block)
+  @must_compact(span.start + drop, span.size() - drop + added, span.pages(@page_size()))
+}
+
+// The `size` bytes from `start` on have the pages to keep their offsets, but not the addresses, and
+// the region is one where they mayn't slide for that.
+spec fn Region.must_compact(self, start: Int, size: Int, own: Pages) -> Bool {
+  @address_ratio >= 2
+    and @refusal_at_offset(offset_at(start, @page_size()), size, own) == :out_of_addresses
+}
+
+// Why `size` bytes fit nowhere at `offset` bytes into a page, even in place of the pages `own`.
+spec fn Region.refusal_at_offset(self, offset: Int, size: Int, own: Pages) -> Refusal? {
+  if pages_needed(offset, size, @page_size()) - own.count() > @free_pages() { return :out_of_pages }
+  has_range = any start: Int {
+    offset_at(start, @page_size()) == offset and @has_room(start, size, own, no_pages)
+  }
+
+  if has_range { none } else { :out_of_addresses }
 }
 
 // Why `size` bytes fit at no address at all, even in place of the pages `own` and `other`.
@@ -129,13 +154,15 @@ spec fn Region.refusal_to_grow(self, span: Span, front: Int, back: Int) -> Refus
   if any start: Int { @can_grow_at(span, front, size, start) } { none } else { :out_of_addresses }
 }
 
-// A join is never refused for lack of pages.
+// A join never lacks pages, so it may slide only at an address_ratio of 1.
 pub spec fn Region.join_refusal(self, left: Block, right: Block) -> Refusal? {
   if not @has(left) or not @has(right) { return :no_such_block }
   if left == right { return :same_block }
   size = @span(left).size() + @span(right).size()
   own = @span(left).pages(@page_size())
   other = @span(right).pages(@page_size())
+  can_keep_offsets = any start: Int { @can_join_at(@span(left), @span(right), start) }
+  if @address_ratio >= 2 and not can_keep_offsets { return :out_of_addresses }
   if any start: Int { @has_room(start, size, own, other) } { none } else { :out_of_addresses }
 }
 
