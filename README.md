@@ -155,6 +155,8 @@ and set of prices:
   the other blocks left where they are, or if the `address_ratio` is 2 or more and it has the pages
   to do without a slide, but not the addresses. A new block is refused for room only if it fits
   nowhere at the offset in a page that its call asks for.
+- **Compacting makes room.** With an `address_ratio` of 2 or more, a growth or a join that comes
+  right after `compact` isn't refused for addresses.
 - **No call stops halfway.** `Region.new`, `read` and every call that changes a region end, and
   don't panic, unless memory runs out or there are 2^48 gaps between blocks. But a size that's
   negative or over 2^56, for a new region, a new block or `grow`, panics before the call begins.
@@ -172,7 +174,8 @@ address:
 - That a growth's or a join's report names the right method. The claims would let any join call
   itself a `copy`.
 - That `compact` keeps the blocks' order, takes the cheapest mix of copies and remaps, returns the
-  right total, and makes room for the next call at an `address_ratio` of 2 or more.
+  right total, and makes room for a new block or a split at an `address_ratio` of 2 or more. Also
+  that it takes no pages, so a call that was refused in place of a slide then works without one.
 - That a block that keeps growing is given room, so that it's seldom moved and seldom slides, and
   that a slide keeps words aligned.
 - That a freed handle is never given to a later block. Stet's IdMap promises that.

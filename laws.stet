@@ -71,3 +71,32 @@ pub proof fn no_page_is_lost(region: Region, page: u32) {
     }
   }
 }
+
+// `compact` leaves no holes, so the next growth, roll or join isn't refused for addresses.
+pub proof fn compacting_makes_room(
+  region: Region,
+  block: Block,
+  other: Block,
+  front: Size,
+  back: Size,
+) {
+  require region.address_ratio >= 2 and region.memory.has_no_holes()
+  claim region.growth_refusal(block, front, back) != :out_of_addresses
+  claim region.roll_refusal(block, front, back) != :out_of_addresses
+  claim region.join_refusal(block, other) != :out_of_addresses
+
+  spec span = region.span(block)
+  spec own = span.pages(region.page_size())
+  block_is_mapped(region, block)
+  block_is_mapped(region, other)
+  there_is_room_above(region, span.start - front, front + span.size() + back, own, no_pages)
+  there_is_room_above(region, 0, front + span.size() + back, own, no_pages)
+  if front <= span.size() {
+    there_is_room_above(region, span.start + front, span.size() - front + back, own, no_pages)
+    there_is_room_above(region, 0, span.size() - front + back, own, no_pages)
+  }
+
+  if region.has(block) and region.has(other) and block != other {
+    a_packed_join_has_room(region, span, region.span(other))
+  }
+}

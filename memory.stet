@@ -588,6 +588,13 @@ pub spec fn Memory.entry_at(self, page: Int) -> u32 {
 
 pub spec fn Memory.has_page(self, page: Int) -> Bool { @entry_at(page) != unmapped }
 
+// No unmapped page is below a mapped one.
+pub spec fn Memory.has_no_holes(self) -> Bool {
+  every page in 1..@address_pages {
+    if @has_page(page) { @has_page(page - 1) }
+  }
+}
+
 // Where in the region the byte at this offset in this physical page is.
 pub spec fn place_in(entry: u32, offset: Int, page_size: PageSize) -> Int {
   opaque

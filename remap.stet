@@ -101,6 +101,8 @@ pub unique type Region {
   claim every page: Int {
     @gaps.is_free(page) == (0 <= page < @memory.address_pages and not @memory.has_page(page))
   }
+  claim @address_ratio == 1
+    or @memory.address_pages >= 2 * (@memory.data_pages.count() - memory.spare_pages)
   claim every pub method {
     @costs == old @costs
       and @address_ratio == old @address_ratio
@@ -515,11 +517,7 @@ pub fn Region.compact(edit self) -> ignorable Work {
   claim never panics except [sorted.SortedMap.count_one_more]
   claim terminates
   claim @holds_the_same(old self)
-
-  // It leaves no unmapped page below a mapped one.
-  claim every page in 1..@memory.address_pages {
-    if @memory.has_page(page) { @memory.has_page(page - 1) }
-  }
+  claim @memory.has_no_holes()
 
   var total = Work {}, next_page = 0
   ids = @blocks.ids().sorted_by(id => @blocks.at(id).start)

@@ -220,3 +220,14 @@ pub proof fn page_is_somewhere(memory: Memory, page: u32) {
   claim page != unmapped
     and (memory.table.has(page) or memory.free.has(page) or memory.parked.has(page))
 }
+
+// With no holes, each page below a mapped one is mapped too, and counts.
+pub proof fn packed_pages_are_low(memory: Memory, page: Int) {
+  require memory.has_no_holes() and memory.has_page(page)
+  claim memory.table[..page + 1].count_of(unmapped) == 0
+  claim page < memory.mapped_count()
+
+  if page > 0 { packed_pages_are_low(memory, page - 1) }
+  count_of_last(memory.table[..page + 1], unmapped)
+  count_of_concat(memory.table[..page + 1], memory.table[page + 1..], unmapped)
+}

@@ -431,3 +431,52 @@ proof fn work_stays_within(total: Work, work: Work, target: Span, page_size: Pag
   claim total.pages_mapped + work.pages_mapped <= target.end_page(page_size)
   claim total.pages_remapped + work.pages_remapped <= target.end_page(page_size)
 }
+
+// The second half of the addresses is free, and can take anything that the pages could hold.
+proof fn there_is_room_above(region: Region, from: Int, size: Int, own: Pages, other: Pages) {
+  spec page_size = region.page_size()
+  spec offset = offset_at(from, page_size)
+  spec start = region.capacity() * page_size + offset
+
+  require region.address_ratio >= 2 and region.memory.has_no_holes()
+  require size >= 0 and region.can_lend(own, other)
+
+  claim if pages_needed(offset, size, page_size)
+      <= region.free_pages() + own.count() + other.count() {
+    start <= far
+      and offset_at(start, page_size) == offset
+      and region.has_room(start, size, own, other)
+  }
+
+  prove every page: Int {
+    if region.memory.has_page(page) { page < region.pages_in_use() }
+  } by {
+    memory.packed_pages_are_low(region.memory, page)
+  }
+
+  prove own.is_empty() or region.memory.has_page(own.end - 1)
+  prove other.is_empty() or region.memory.has_page(other.end - 1)
+  prove own.count() + other.count() <= region.pages_in_use()
+  spans.address_splits(region.capacity(), offset, page_size)
+  pages_needed_at(start, size, page_size)
+  if region.has_room(start, size, own, other) { room_is_near(region, start, size, own, other) }
+}
+
+proof fn a_packed_join_has_room(region: Region, left: Span, right: Span) {
+  spec page_size = region.page_size()
+  spec size = left.size() + right.size()
+
+  require region.address_ratio >= 2 and region.memory.has_no_holes()
+  require region.can_lend(left.pages(page_size), right.pages(page_size))
+
+  claim any start: Int { region.can_join_at(left, right, start) }
+
+  if left.is_empty() or right.is_empty() {
+    prove region.can_join_at(left, right, if left.is_empty() { right.start } else { left.start })
+    return
+  }
+
+  spans.a_join_needs_no_pages(left, right, left.start, page_size)
+  pages_needed_at(left.start, size, page_size)
+  there_is_room_above(region, left.start, size, left.pages(page_size), right.pages(page_size))
+}
