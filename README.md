@@ -15,7 +15,8 @@ fn main() {
   archive = region.allocate(1_000_000)
   region.prepend(archive, "header")
 
-  // A block that's made to follow another can be joined to it without being copied.
+  // This block lines up with the archive, so their join needn't copy it. Not every call keeps it
+  // that way: see "Lining up", below.
   tonight = region.allocate_after(archive, 0)
   region.append(tonight, List.filled(3_000_000, u8(7)))
   report = region.join(archive, tonight)
@@ -34,7 +35,7 @@ demo/main.stet shows all three methods. Build it with `stet build demo/main.stet
 |-|-|
 | `Region.new(pages, options)` | Makes a region. `Options` has `page_size`, `costs`, and `address_ratio`, the virtual pages for each physical one (8). |
 | `allocate(size)`, `free(block)` | Makes a block of zeros, or gives one back. |
-| `allocate_after(left, size)`, `allocate_before(right, size)` | Makes a block that lines up with another, for a later join. |
+| `allocate_after(left, size)`, `allocate_before(right, size)` | Makes a block that [lines up](#lining-up) with another, for a later join. |
 | `append(block, bytes)`, `prepend(block, bytes)` | Grows a block, and returns a `Report` of the method, the work and its cost. |
 | `grow(block, front, back)` | The same, with zeros at either end. |
 | `join(left, right)` | Puts `right` at the end of `left`, ends `right`, and returns a `Report`. It needs no free pages. |
@@ -111,6 +112,40 @@ by copying. Splitting a 16 GiB array in half took 14 ms, and a cut in its middle
 remapping and 0.75 s by copying. Rolling it on by 4 MiB took 0.6 ms. The process peaked at
 16.06 GiB. test/huge.stet prints such timings.
 
+## Lining up
+
+`left` and `right` *line up* if `right` starts at the offset in a page where `left` ends. Those two
+ends are the *seam*, and the others are the *far ends*. `allocate_after`, `allocate_before` and
+`split` make blocks that line up, but **the region doesn't keep them so.** Each later call takes its
+own cheapest way, even if saving 80 bytes now makes the join copy a megabyte.
+
+| A call on either block | They still line up | They may not |
+|-|-|-|
+| `read`, `scan`, `write`, `compact` | Always. | |
+| `trim` | At the far end, or by a multiple of the page size at the seam. | By any other amount at the seam. |
+| `append`, `prepend`, `grow`, `roll` | The same, for what's added and what's dropped, if the block doesn't slide. | By any other amount at the seam, or if it slides. |
+| `split` | Always, for the part that has the seam. | |
+| `cut` | If its size is a multiple of the page size. | Any other cut, however small or far from the seam. |
+| `join` with a third block | At the far end, if the third lines up there too, and the join doesn't slide. | Any other join, however small the third block is. |
+
+A call that's refused, or is on other blocks, leaves them as they were.
+
+**A report doesn't always show it.** An empty block has no bytes to copy, so it reports `extend`
+even if it slides as it grows, or takes the offset of a block that's joined to it. So does a roll
+that drops every byte. And a `copy` may have kept every offset. To tell, look just before the join:
+
+```stet
+fn line_up(region: Region, left: Block, right: Block) -> Bool? {
+  left_end = (try region.address(left)) + region.size(left)
+  right_start = try region.address(right)
+  (left_end - right_start) % region.page_size() == 0
+}
+```
+
+That's none if a block is empty, since it has no address. Joining it now would copy nothing, but ask
+again once it has bytes. A join of blocks that line up still copies one whole where that's the
+cheapest way, as it is for a tiny block, and at an `address_ratio` of 1 it may have to slide both.
+
 ## What's proved, and what's tested
 
 The claims are on the calls in remap.stet. terms.stet defines their words, ways.stet the costs that
@@ -178,6 +213,7 @@ address:
   that it takes no pages, so a call that was refused in place of a slide then works without one.
 - That a block that keeps growing is given room, so that it's seldom moved and seldom slides, and
   that a slide keeps words aligned.
+- That the calls listed under "Lining up" keep two blocks lined up.
 - That a freed handle is never given to a later block. Stet's IdMap promises that.
 - That a roll ends at the very address that a trim and an append would, with as many pages free.
 - That the built code works past 4 GiB. test/huge.stet fills, joins, splits, cuts, trims and rolls

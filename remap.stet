@@ -168,7 +168,8 @@ pub fn Region.allocate(edit self, size: Size) -> Block fails Refusal {
 
 // Makes a block of zeros that lines up with the end of `left`, so that `join(left, block)` can be a
 // remap. That lasts however the new block grows at its back, and `left` at its front, unless a
-// growth only fits by sliding one of them within its pages.
+// growth only fits by sliding one of them within its pages. A cut or another join may end it too,
+// as README.md says under "Lining up".
 pub fn Region.allocate_after(edit self, left: Block, size: Size) -> Block fails Refusal {
   spec end = (old self).span(left).end
   spec refusal = (old self).refusal_beside(left, end, size)
