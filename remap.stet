@@ -657,7 +657,6 @@ fn Region.enlarge(edit self, block: Block, front: Size, back: Size) -> (Span, Re
 
   span = @span_of(block)
   proof block_is_mapped(self, block)
-  proof spans.address_splits(0, 0, @page_size())
   proof spans.fewest_pages(span.start - front, front + span.size() + back, @page_size())
   proof spans.offsets_add_a_page_at_most(0, span.start - front, front + size + back, @page_size())
   plan = @plan_growth(span, front, back) catch lack {
@@ -905,7 +904,6 @@ fn Region.is_vacant(self, page: Size) -> Bool {
   claim never panics
   claim result == @gaps.is_free(page)
 
-  proof spans.address_splits(page, 0, @page_size())
   page < @memory.address_pages and @translate(page * @page_size()) is none
 }
 

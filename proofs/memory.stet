@@ -228,6 +228,4 @@ pub proof fn packed_pages_are_low(memory: Memory, page: Int) {
   claim page < memory.mapped_count()
 
   if page > 0 { packed_pages_are_low(memory, page - 1) }
-  count_of_last(memory.table[..page + 1], unmapped)
-  count_of_concat(memory.table[..page + 1], memory.table[page + 1..], unmapped)
 }

@@ -456,10 +456,10 @@ proof fn there_is_room_above(region: Region, from: Int, size: Int, own: Pages, o
 
   prove own.is_empty() or region.memory.has_page(own.end - 1)
   prove other.is_empty() or region.memory.has_page(other.end - 1)
+
+  // So the bytes need no more pages than the region has.
   prove own.count() + other.count() <= region.pages_in_use()
   spans.address_splits(region.capacity(), offset, page_size)
-  pages_needed_at(start, size, page_size)
-  if region.has_room(start, size, own, other) { room_is_near(region, start, size, own, other) }
 }
 
 proof fn a_packed_join_has_room(region: Region, left: Span, right: Span) {
@@ -471,10 +471,8 @@ proof fn a_packed_join_has_room(region: Region, left: Span, right: Span) {
 
   claim any start: Int { region.can_join_at(left, right, start) }
 
-  if left.is_empty() or right.is_empty() {
-    prove region.can_join_at(left, right, if left.is_empty() { right.start } else { left.start })
-    return
-  }
+  // If one is empty, the other can stay where it is.
+  if left.is_empty() or right.is_empty() { return }
 
   spans.a_join_needs_no_pages(left, right, left.start, page_size)
   pages_needed_at(left.start, size, page_size)
