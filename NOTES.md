@@ -10,34 +10,29 @@ None.
 2. No physical page belongs to two arrays, and none is lost: each is free or in exactly one array.
 3. An array never needs room for a second copy of itself, nor a roll for the dropped bytes and the
    new ones at once. A remap copies less than one page.
-4. Of the methods that would work, the cheapest under the stated costs is used, with a slide as the
-   last resort. A growth, a roll or a join is refused for room only if it fits at no address, or by
-   rule 9.
+4. Of the methods that would work, the cheapest under the stated costs is used, and a slide is the
+   last resort. With an `address_ratio` of 2 or more, bytes slide only for want of a page, so a
+   window with one page more than its bytes need never slides. There, a growth, a roll or a join
+   that lacks only the addresses to do without a slide is refused, and after `compact()` it works
+   without one. Otherwise those calls are refused for room only if the result fits at no address.
 5. A trim or a cut inside a block always works, even with no free page or address. A split needs one
    page at most, and its two parts line up for a join.
-6. A call that fails leaves everything as it was. So a roll that's refused for room drops nothing,
-   though a trim and then a refused append would have.
+6. A call that fails leaves everything as it was, so a roll that's refused drops nothing.
 7. The work that's reported is the work that was done.
 8. A program that imports the package can be released, whichever calls it makes.
-9. With an `address_ratio` of 2 or more, bytes slide only for want of a page, so a window with one
-   page more than its bytes need never slides. A call that lacks only the addresses to do without a
-   slide is refused, and after `compact()` it works without one.
 
 ## Other rules that a user would notice
-- Compacting keeps each byte's offset in its page, so it frees no pages.
 - A block that slides starts at the top of a page, unless it's growing at its front. Then its offset
   is the largest power of two that fits, so an array of 2-, 4- or 8-byte words stays aligned.
-- A tie in cost goes to the plan that copies fewer bytes, and then to the one that remaps fewer pages.
 - Filling in added bytes and freeing pages aren't counted as work.
 - A block that's placed or moved gets half its length in free addresses on each side, if a gap has
   that. The room isn't reserved, and later blocks may take it.
-- An empty block has no pages and no address, but remembers an offset in a page: the one that it was
-  made to fit, or that of the point where it was split or trimmed to nothing. A cut of a whole block
-  counts as a trim at its back, so it's the front's offset that's kept.
-- Removed bytes aren't wiped, so `bytes()` may show them until their place is used again.
+- An empty block has no pages, but remembers an offset in a page: the one that it was made to fit,
+  or that of the point where it was split or trimmed to nothing. A cut of a whole block counts as a
+  trim at its back, so it's the front's offset that's kept.
 - Only the page table and the pool of free pages are in the region. The list of blocks and the index
   of free addresses are on the heap, and take under 100 bytes a block.
-- A region has two more pages than were asked for, which only a copy in progress uses.
+- Compacting keeps each byte's offset in its page, so it frees no pages.
+- Removed bytes aren't wiped, so `bytes()` may show them until their place is used again.
 - A region may have up to 2^32 pages, with its table, and 2^48 bytes of addresses. Asking for more
   memory than the host will give ends the program, like any other allocation.
-- A negative size for a new or growing block is the caller's bug, and panics before any change.
