@@ -1,14 +1,10 @@
+import ./tests/helpers { block_of }
+
 // With these, copying a 4-byte page costs 5 and remapping it 1, plus 6 for the flush.
 const small_costs = Costs { byte_copied: 1, page_mapped: 1, page_remapped: 1, flush: 6 }
 
 fn small_region(pages: Size, address_ratio: AddressRatio = 8) -> Region {
   Region.new(pages, Options { page_size: 4, costs: small_costs, address_ratio })
-}
-
-fn Region.block_of(edit self, text: Str) -> Block {
-  block = @allocate(text.size)
-  @write(block, 0, text)
-  block
 }
 
 fn Region.text_of(self, block: Block) -> Text { @read(block, 0, @size(block)).utf8_lossy() }
@@ -18,7 +14,7 @@ test "a block is contiguous in addresses, though its pages are scattered" {
   singles = List.filled_by(4, _ => region.allocate(4))
   region.free(singles[0])
   region.free(singles[2])
-  block = region.block_of("abcdefgh")
+  block = block_of(edit region, "abcdefgh")
   address = try region.address(block)
   places = List.filled_by(8, i => region.translate(address + i) else panic("it's mapped"))
   expect places.map(place => region.bytes()[place]).utf8_lossy() == "abcdefgh"
@@ -27,7 +23,7 @@ test "a block is contiguous in addresses, though its pages are scattered" {
 
 test "a new block doesn't show what its pages held before" {
   var region = small_region(2)
-  region.free(region.block_of("secrets!"))
+  region.free(block_of(edit region, "secrets!"))
   block = region.allocate(7)
   expect region.read(block, 0, 7) == [0; 7]
 }
@@ -44,7 +40,7 @@ test "a freed block is refused, even once its memory is reused" {
 
 test "reads and writes stay inside the block" {
   var region = small_region(2)
-  block = region.block_of("abcdef")
+  block = block_of(edit region, "abcdef")
   expect region.write(block, each(-1, 5, Int.max_value()), "xy") fails :out_of_bounds
   expect region.read(block, 1, each(Int.min_value(), -1, 6, Int.max_value())) fails :out_of_bounds
   expect region.read(block, 6, 0).is_empty() and region.text_of(block) == "abcdef"
@@ -54,7 +50,7 @@ data Seen {}
 
 test "a scan lends one page's bytes at a time, and stops when it's told to" {
   var region = small_region(3), pieces = List<Text>()
-  block = region.block_of("abcdefghij")
+  block = block_of(edit region, "abcdefghij")
   region.scan(block, 1, 8, piece => pieces.push(piece.utf8_lossy()))
   expect pieces == ["bcd", "efgh", "i"]
   expect region.scan(block, 0, 10, _ => fail Seen {}) fails Seen {}
@@ -62,8 +58,8 @@ test "a scan lends one page's bytes at a time, and stops when it's told to" {
 
 test "a scan lends any range inside its block, and refuses any other" {
   var region = small_region(3, address_ratio: 1), lent = List<u8>()
-  block = region.block_of("abcdef")
-  _ = region.block_of("next")
+  block = block_of(edit region, "abcdef")
+  _ = block_of(edit region, "next")
   edges = [Int.min_value(), -1, 0, 1, 3, 4, 6, 7, Int.max_value()]
   (at, size) = (each(edges), each(edges))
   if 0 <= at <= 6 and 0 <= size <= 6 - at {
@@ -96,7 +92,7 @@ fn Region.places_of(self, block: Block) -> List<Int?> {
 
 test "a block with room around it is extended at either end" {
   var region = small_region(8)
-  block = region.block_of("efghijkl")
+  block = block_of(edit region, "efghijkl")
   address = try region.address(block)
   extended = Report { method: :extend, work: Work { pages_mapped: 1 }, cost: 1 }
   expect region.append(block, "mn") == extended
@@ -107,7 +103,7 @@ test "a block with room around it is extended at either end" {
 
 test "a large block with no room is remapped, and none of its data moves" {
   var region = small_region(6)
-  block = region.block_of("abcdefghijkl")
+  block = block_of(edit region, "abcdefghijkl")
   places = region.places_of(block)
   work = Work { pages_mapped: 3, pages_remapped: 3 }
   expect region.prepend(block, "0123456789") == Report { method: :remap, work, cost: 12 }
@@ -117,7 +113,7 @@ test "a large block with no room is remapped, and none of its data moves" {
 
 test "a small block is copied if that's cheaper than a flush" {
   var region = small_region(2)
-  block = region.block_of("abc")
+  block = block_of(edit region, "abc")
   work = Work { bytes_copied: 3, pages_mapped: 2 }
   expect region.prepend(block, "01") == Report { method: :copy, work, cost: 5 }
   expect region.text_of(block) == "01abc" and region.free_pages() == 0
@@ -125,13 +121,14 @@ test "a small block is copied if that's cheaper than a flush" {
 
 test "a growth is refused if pages or addresses run out" {
   var region = small_region(3, address_ratio: 1)
-  blocks = ["a", "b", "c"].map(text => region.block_of(text))
+  blocks = ["a", "b", "c"].map(text => block_of(edit region, text))
   region.free(blocks[each(0, 2)])
   expect region.grow(blocks[1], front: 1 << 56, back: 1 << 56) fails :out_of_pages
   expect region.text_of(blocks[1]) == "b"
 
   var split = small_region(3, address_ratio: 1)
-  three = ["a", "b", "c"].map(text => split.block_of(text)).sorted_by(b => split.address(b) else 0)
+  three =
+    ["a", "b", "c"].map(text => block_of(edit split, text)).sorted_by(b => split.address(b) else 0)
   split.free(three[2])
   expect split.append(three[0], "more") fails :out_of_addresses
   expect split.size(three[0]) == 1 and split.free_pages() == 1
@@ -139,7 +136,7 @@ test "a growth is refused if pages or addresses run out" {
 
 test "a block slides within its pages if that's the only way to grow" {
   var region = small_region(2)
-  block = region.block_of("cdefgh")
+  block = block_of(edit region, "cdefgh")
   work = Work { bytes_copied: 6, pages_mapped: 2 }
   expect region.prepend(block, "ab") == Report { method: :copy, work, cost: 8 }
   expect region.text_of(block) == "abcdefgh"
@@ -195,7 +192,7 @@ const second_half = "ABCDEFGHIJKLMNOPQRSTUVWXYZ"
 test "blocks that line up are joined by copying only the smaller edge" {
   var region = small_region(14)
   size = each(24, 25, 26, 23)
-  left = region.block_of(first_half[..size])
+  left = block_of(edit region, first_half[..size])
   right = region.allocate_after(left, 0)
   region.append(right, second_half)
   places = region.places_of(left) + region.places_of(right)
@@ -212,7 +209,7 @@ test "blocks that line up are joined by copying only the smaller edge" {
 
 test "a block can be made to fit in front of another, and grow there" {
   var region = small_region(15)
-  right = region.block_of(second_half[1..])
+  right = block_of(edit region, second_half[1..])
   region.prepend(right, "A")
   left = region.allocate_before(right, 5)
   region.write(left, 0, first_half[21..])
@@ -226,8 +223,8 @@ test "if blocks don't line up, the smaller is copied, even in a full region" {
   // The larger block keeps its offsets, so the second result starts in mid-page and needs one more.
   (left_size, right_size, pages_left) = each((26, 10, 1), (10, 26, 0))
   var region = small_region(10)
-  left = region.block_of(first_half[..left_size])
-  right = region.block_of(second_half[..right_size])
+  left = block_of(edit region, first_half[..left_size])
+  right = block_of(edit region, second_half[..right_size])
   expect region.free_pages() == 0
 
   report = region.join(left, right)
@@ -238,8 +235,8 @@ test "if blocks don't line up, the smaller is copied, even in a full region" {
 
 test "neighbors are joined for nothing, or swap places in a full address space" {
   var region = small_region(2, address_ratio: 1)
-  low = region.block_of("abcd")
-  high = region.block_of("efgh")
+  low = block_of(edit region, "abcd")
+  high = block_of(edit region, "efgh")
   if each(true, false) {
     expect region.join(low, high) == Report { method: :extend, work: Work {}, cost: 0 }
     expect region.text_of(low) == "abcdefgh"
@@ -251,7 +248,7 @@ test "neighbors are joined for nothing, or swap places in a full address space" 
 
 test "a join with an empty block moves nothing" {
   var region = small_region(2)
-  full = region.block_of(each("", "abcde"))
+  full = block_of(edit region, each("", "abcde"))
   (text, address) = (region.text_of(full), region.address(full))
   empty = region.allocate_after(full, 0)
   (left, right) = each((full, empty), (empty, full))
@@ -262,7 +259,7 @@ test "a join with an empty block moves nothing" {
 test "both blocks slide if a join has too few addresses to keep either's offsets" {
   var region = small_region(3, address_ratio: 1)
   placeholder = region.allocate(1)
-  wall = region.block_of("..")
+  wall = block_of(edit region, "..")
   right = region.allocate_after(wall, 1)
   region.write(right, 0, "d")
   region.free(placeholder)
@@ -278,7 +275,7 @@ test "both blocks slide if a join has too few addresses to keep either's offsets
 
 test "a join that's refused leaves both blocks" {
   var region = small_region(3, address_ratio: 1)
-  blocks = ["aaaa", "bbbb", "cccc"].map(text => region.block_of(text))
+  blocks = ["aaaa", "bbbb", "cccc"].map(text => block_of(edit region, text))
   expect region.join(blocks[0], blocks[2]) fails :out_of_addresses
   expect region.join(blocks[1], blocks[1]) fails :same_block
   expect blocks.map(block => region.text_of(block)) == ["aaaa", "bbbb", "cccc"]
@@ -294,13 +291,13 @@ test "a tie in cost goes to the growth that copies fewer bytes" {
   // A copy costs 3 bytes and 2 pages, and a remap costs 2 pages and the flush.
   (flush, method) = each((u32(3), Method.remap), (u32(4), Method.copy))
   var region = Region.new(2, Options { page_size: 4, costs: Costs { ..small_costs, flush } })
-  report = region.prepend(region.block_of("abc"), "01")
+  report = region.prepend(block_of(edit region, "abc"), "01")
   expect report.method == method and report.cost == 5
 }
 
 test "a tie in cost goes to the join that copies fewer bytes, though it remaps more" {
   var region = region_without_costs(8)
-  left = region.block_of(first_half[..each(9, 11)])
+  left = block_of(edit region, first_half[..each(9, 11)])
   right = region.allocate_after(left, 8)
   report = region.join(left, right)
   expect report.method == :remap and report.work.bytes_copied == 1
@@ -316,7 +313,7 @@ test "a tie in cost and in bytes goes to the join that remaps fewer pages" {
 
 test "compacting makes room when small blocks have split up the addresses" {
   var region = small_region(8, address_ratio: 1)
-  blocks = List.filled_by(8, i => region.block_of("{i}"))
+  blocks = List.filled_by(8, i => block_of(edit region, "{i}"))
   for i, block in blocks {
     if i != 2 and i != 5 { region.free(block) }
   }
@@ -331,7 +328,7 @@ test "compacting makes room when small blocks have split up the addresses" {
 test "compacting remaps blocks that pay for its one flush only together" {
   // Copying a block costs 5, and remapping it 1.
   var region = small_region(4, address_ratio: 1)
-  blocks = ["aaaa", "bbbb", "cccc", "dddd"].map(text => region.block_of(text))
+  blocks = ["aaaa", "bbbb", "cccc", "dddd"].map(text => block_of(edit region, text))
   region.free(blocks[0])
   expect region.compact() == Work { pages_remapped: 3 }
   expect blocks[1..].map(block => region.text_of(block)) == ["bbbb", "cccc", "dddd"]
@@ -339,7 +336,7 @@ test "compacting remaps blocks that pay for its one flush only together" {
 
 test "a refusal that compacting can't cure names the option that can" {
   var region = small_region(3, address_ratio: 1)
-  blocks = ["aaaa", "bbbb"].map(text => region.block_of(text))
+  blocks = ["aaaa", "bbbb"].map(text => block_of(edit region, text))
   region.compact()
   expect region.append(blocks[0], "a") fails :out_of_addresses
   expect "{Refusal.out_of_addresses}".contains("address_ratio")

@@ -6,6 +6,12 @@ pub fn pattern(size: Size, seed: u32 = 1) -> List<u8> {
   rng.bytes(size)
 }
 
+pub fn block_of(edit region: Region, bytes: [u8]) -> Block {
+  block = region.allocate(bytes.size)
+  region.write(block, 0, bytes)
+  block
+}
+
 pub fn bytes_of(region: Region, block: Block) -> List<u8> {
   region.read(block, 0, region.size(block))
 }

@@ -2,7 +2,7 @@
 
 import random { Rng }
 import remap { Block, Costs, Options, Region }
-import ./helpers { bytes_of, pattern, report }
+import ./helpers { block_of, bytes_of, pattern, report }
 
 const million = 1_000_000
 
@@ -14,10 +14,9 @@ fn line_up(region: Region, left: Block, right: Block) -> Bool? {
 
 test "a small cut can stop two blocks from lining up, and their addresses show it" {
   var region = Region.new(1_024)
-  a = region.allocate(million)
-  b = region.allocate_after(a, million)
   (a_bytes, b_bytes) = (pattern(million), pattern(million, seed: 2))
-  region.write(a, 0, a_bytes)
+  a = block_of(edit region, a_bytes)
+  b = region.allocate_after(a, million)
   region.write(b, 0, b_bytes)
   expect line_up(region, a, b) == true
 

@@ -4,6 +4,7 @@
 
 import random { Rng }
 import remap { Block, Costs, Method, Options, Refusal, Region, Report, Work }
+import ./helpers { block_of }
 
 const total_pages = 10
 
@@ -350,8 +351,7 @@ fn World.allocate(edit self) {
 
 fn World.add_array(edit self, pages: Int) {
   bytes = @rng.bytes(pages * @options.page_size)
-  block = @region.allocate(bytes.size)
-  @region.write(block, 0, bytes)
+  block = block_of(edit @region, bytes)
   @arrays.push(@observe(block, bytes, 0))
 }
 

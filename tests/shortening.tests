@@ -2,7 +2,7 @@
 // which has 245 pages.
 
 import remap { Block, Costs, Options, Region, Report }
-import ./helpers { bytes_of, pattern, report }
+import ./helpers { block_of, bytes_of, pattern, report }
 
 const million = 1_000_000
 const full = 245
@@ -13,9 +13,8 @@ type Scene { region: Region, block: Block, bytes: List<u8>, address: Int }
 
 fn Scene.new(pages: Size, options: Options = Options {}) -> Scene {
   var region = Region.new(pages, options)
-  block = region.allocate(million)
   bytes = pattern(million)
-  region.write(block, 0, bytes)
+  block = block_of(edit region, bytes)
   address = region.address(block) else panic("it isn't empty")
   Scene { region, block, bytes, address }
 }
@@ -92,8 +91,7 @@ test "a full region can only be split at a page boundary or an end" {
 test "a split is refused if neither part has a range to go to" {
   var region = Region.new(8, Options { address_ratio: 1 })
   bytes = pattern(24_576)
-  block = region.allocate(bytes.size)
-  region.write(block, 0, bytes)
+  block = block_of(edit region, bytes)
   region.compact()
   _ = region.allocate(4_096)
   region.compact()
@@ -109,8 +107,7 @@ test "a split is refused if neither part has a range to go to" {
 test "compacting makes room for a split, at an address_ratio of 2" {
   var region = Region.new(32, Options { address_ratio: 2 })
   bytes = pattern(24_576)
-  block = region.allocate(bytes.size)
-  region.write(block, 0, bytes)
+  block = block_of(edit region, bytes)
   region.compact()
   _ = region.allocate(4_096)
 
@@ -228,8 +225,7 @@ test "a roll may drop the whole block" {
 test "a roll that meets another block remaps only the pages that it keeps" {
   var a = Scene.new(roomy)
   a.region.compact()
-  b = a.region.allocate(4_096)
-  a.region.write(b, 0, pattern(4_096, seed: 3))
+  b = block_of(edit a.region, pattern(4_096, seed: 3))
   a.region.compact()
   expect a.roll(409_600, 409_600) == report(:remap, 0, 100, 145, 5_968)
   expect a.region.address(b) == 1_003_520 and a.region.free_pages() == 778

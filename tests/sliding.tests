@@ -1,26 +1,22 @@
 // When bytes slide, and when a call is refused instead.
 
 import remap { Block, Options, Refusal, Region, Report }
-import ./helpers { bytes_of, pattern, report }
+import ./helpers { block_of, bytes_of, pattern, report }
 
 const a_size = 20_480
 const added = "12345678"
-
-fn packed_block(edit region: Region, size: Size, seed: u32) -> Block {
-  block = region.allocate(size)
-  region.write(block, 0, pattern(size, seed))
-  region.compact()
-  block
-}
 
 // One page is free, but A can't have a sixth at any address: "AAAAAB____C_____".
 type BrokenUp { region: Region, a: Block, b: Block, c: Block }
 
 fn BrokenUp.new() -> BrokenUp {
   var region = Region.new(8, Options { address_ratio: 2 })
-  a = packed_block(edit region, a_size, 1)
-  b = packed_block(edit region, 4_096, 2)
-  c = packed_block(edit region, 8_192, 3)
+  a = block_of(edit region, pattern(a_size))
+  region.compact()
+  b = block_of(edit region, pattern(4_096, seed: 2))
+  region.compact()
+  c = block_of(edit region, pattern(8_192, seed: 3))
+  region.compact()
   for _ in 0..3 { region.roll(c, 4_096, pattern(4_096, seed: 3)) }
   region.trim(c, front: 4_096)
   expect region.address(a) == 0 and region.address(b) == 20_480 and region.address(c) == 40_960
@@ -73,8 +69,7 @@ test "a join that lacks only addresses is refused, and remaps after compacting" 
   var scene = BrokenUp.new()
   a = scene.a
   scene.region.trim(a, front: 8)
-  d = scene.region.allocate(8)
-  scene.region.write(d, 0, added)
+  d = block_of(edit scene.region, added)
   address = scene.region.address(d)
   expect scene.region.join(a, d) fails :out_of_addresses
   expect bytes_of(scene.region, d) == added.bytes and scene.region.address(d) == address
@@ -106,8 +101,10 @@ test "a roll that lacks a page slides" {
 
 test "at an address_ratio of 1, a roll that lacks only addresses slides" {
   var region = Region.new(4, Options { address_ratio: 1 })
-  a = packed_block(edit region, 8_192, 1)
-  b = packed_block(edit region, 4_096, 2)
+  a = block_of(edit region, pattern(8_192))
+  region.compact()
+  b = block_of(edit region, pattern(4_096, seed: 2))
+  region.compact()
   expect region.roll(a, 8, added) == report(:copy, 8_184, 2, 0, 8_216)
   expect bytes_of(region, a) == concat([pattern(8_192)[8..], added])
   expect bytes_of(region, b) == pattern(4_096, seed: 2) and region.free_pages() == 1
