@@ -334,14 +334,11 @@ test "compacting remaps blocks that pay for its one flush only together" {
   expect blocks[1..].map(block => region.text_of(block)) == ["bbbb", "cccc", "dddd"]
 }
 
-test "a refusal that compacting can't cure names the option that can" {
+test "a refusal for addresses says to compact, and names the option that lets that work" {
   var region = small_region(3, address_ratio: 1)
   blocks = ["aaaa", "bbbb"].map(text => block_of(edit region, text))
   region.compact()
   expect region.append(blocks[0], "a") fails :out_of_addresses
-  expect "{Refusal.out_of_addresses}".contains("address_ratio")
-}
-
-test "a refusal says what to do" {
-  expect "{Refusal.out_of_addresses}".ends_with("until the region is compacted")
+  message = "{Refusal.out_of_addresses}"
+  expect message.contains("address_ratio") and message.ends_with("until the region is compacted")
 }

@@ -1,8 +1,8 @@
 // Trims, splits, cuts and rolls, as a caller sees them. Most are of an array of a million bytes,
 // which has 245 pages.
 
-import remap { Block, Costs, Options, Region, Report }
-import ./helpers { block_of, bytes_of, pattern, report }
+import remap { Block, Costs, Options, Refusal, Region, Report }
+import ./helpers { block_of, bytes_of, expect_refused, pattern, report }
 
 const million = 1_000_000
 const full = 245
@@ -17,6 +17,20 @@ fn Scene.new(pages: Size, options: Options = Options {}) -> Scene {
   block = block_of(edit region, bytes)
   address = region.address(block) else panic("it isn't empty")
   Scene { region, block, bytes, address }
+}
+
+fn Scene.refuses<T>(edit self, reason: Refusal, call: fn(edit Region, Block) -> T fails Refusal) {
+  block = @block
+  expect_refused(edit @region, [block], reason, (edit region) => call(edit region, block))
+  expect bytes_of(@region, block) == @bytes and @region.address(block) == @address
+}
+
+// The call's range is outside the block. Once that's freed, it's the handle that's refused.
+fn Scene.refuses_range<T>(edit self, call: fn(edit Region, Block) -> T fails Refusal) {
+  @refuses(:out_of_bounds, call)
+  block = @block
+  @region.free(block)
+  expect_refused(edit @region, [], :no_such_block, (edit region) => call(edit region, block))
 }
 
 test "a trim frees pages at once, and what it removed doesn't come back" {
@@ -47,14 +61,9 @@ test "an end that isn't trimmed keeps its offset, even if the block is emptied" 
 
 test "a trim outside its block is refused, but a dead handle is refused first" {
   var a = Scene.new(roomy)
-  before = copy a.region.bytes()
   most = Int.max_value()
   (front, back) = each((600_000, 400_001), (-1, 0), (0, -1), (most, most), (1, Int.min_value()))
-  expect a.region.trim(a.block, front, back) fails :out_of_bounds
-  expect a.region.bytes() == before and bytes_of(a.region, a.block) == a.bytes
-
-  a.region.free(a.block)
-  expect a.region.trim(a.block, front, back) fails :no_such_block
+  a.refuses_range((edit region, block) => region.trim(block, front, back))
 }
 
 test "a split in mid-page takes one page, and its parts join again by remapping" {
@@ -76,9 +85,7 @@ test "a split in mid-page takes one page, and its parts join again by remapping"
 
 test "a full region can only be split at a page boundary or an end" {
   var a = Scene.new(full)
-  before = copy a.region.bytes()
-  expect a.region.split(a.block, 303_000) fails :out_of_pages
-  expect a.region.bytes() == before
+  a.refuses(:out_of_pages, (edit region, block) => region.split(block, 303_000))
 
   (rest, done) = a.region.split(a.block, 409_600)
   expect done == report(:extend, 0, 0, 0, 0) and bytes_of(a.region, rest) == a.bytes[409_600..]
@@ -95,9 +102,7 @@ test "a split is refused if neither part has a range to go to" {
   region.compact()
   _ = region.allocate(4_096)
   region.compact()
-  before = copy region.bytes()
-  expect region.split(block, 10_000) fails :out_of_addresses
-  expect region.bytes() == before
+  expect_refused(edit region, [block], :out_of_addresses, (edit it) => it.split(block, 10_000))
 
   (rest, done) = region.split(block, 100)
   expect done == report(:copy, 100, 1, 0, 116) and region.address(block) == 28_672
@@ -129,13 +134,8 @@ test "a split that's a tie leaves the earlier bytes at their addresses" {
 
 test "a split outside its block is refused, but a dead handle is refused first" {
   var a = Scene.new(roomy)
-  before = copy a.region.bytes()
   at = each(1_000_001, -1, Int.max_value(), Int.min_value())
-  expect a.region.split(a.block, at) fails :out_of_bounds
-  expect a.region.bytes() == before and bytes_of(a.region, a.block) == a.bytes
-
-  a.region.free(a.block)
-  expect a.region.split(a.block, at) fails :no_such_block
+  a.refuses_range((edit region, block) => region.split(block, at))
 }
 
 test "a cut of whole pages remaps a side, with no free page or address" {
@@ -177,15 +177,10 @@ test "a cut of a whole block keeps its handle, and the offset of its front" {
 
 test "a cut outside its block is refused, but a dead handle is refused first" {
   var a = Scene.new(roomy)
-  before = copy a.region.bytes()
   most = Int.max_value()
   (at, size) =
     each((999_999, 2), (5, -1), (-1, 1), (1_000_001, 0), (most, most), (1, Int.min_value()))
-  expect a.region.cut(a.block, at, size) fails :out_of_bounds
-  expect a.region.bytes() == before and bytes_of(a.region, a.block) == a.bytes
-
-  a.region.free(a.block)
-  expect a.region.cut(a.block, at, size) fails :no_such_block
+  a.refuses_range((edit region, block) => region.cut(block, at, size))
 }
 
 // Rolls the block on by `added` new bytes, and checks all that it then has.
@@ -244,13 +239,11 @@ test "a roll slides the block if keeping its offsets would take a page too many"
 
 test "a roll that's out of pages drops nothing" {
   var a = Scene.new(full)
-  before = copy a.region.bytes()
   drop = each(0, 4_000, 40_960, million)
 
   // The last page has room for 3,520 more bytes.
-  expect a.region.roll(a.block, drop, pattern(drop + 3_521)) fails :out_of_pages
-  expect a.region.bytes() == before and bytes_of(a.region, a.block) == a.bytes
-  expect a.region.address(a.block) == a.address and a.region.free_pages() == 0
+  a.refuses(:out_of_pages, (edit region, block) => region.roll(block, drop, pattern(drop + 3_521)))
+  expect a.region.free_pages() == 0
 }
 
 test "a roll that's out of addresses drops nothing, and compacting makes room for it" {
@@ -261,10 +254,11 @@ test "a roll that's out of addresses drops nothing, and compacting makes room fo
     a.region.trim(a.region.allocate(400 * 4096), front: 399 * 4096)
   }
 
-  before = copy a.region.bytes()
-  expect a.region.roll(a.block, 40_960, pattern(3_136_960)) fails :out_of_addresses
-  expect a.region.bytes() == before and bytes_of(a.region, a.block) == a.bytes
-  expect a.region.address(a.block) == a.address and a.region.free_pages() == 777
+  a.refuses(
+    :out_of_addresses,
+    (edit region, block) => region.roll(block, 40_960, pattern(3_136_960)),
+  )
+  expect a.region.free_pages() == 777
 
   a.region.compact()
   expect a.roll(40_960, 3_136_960) == report(:remap, 0, 765, 235, 18_048)
@@ -272,12 +266,7 @@ test "a roll that's out of addresses drops nothing, and compacting makes room fo
 
 test "a roll can't drop bytes that the block didn't have, but a dead handle is refused first" {
   var a = Scene.new(roomy)
-  before = copy a.region.bytes()
   drop = each(-1, 1_000_001, Int.max_value(), Int.min_value())
   fresh = pattern(each(10, 5 * million))
-  expect a.region.roll(a.block, drop, fresh) fails :out_of_bounds
-  expect a.region.bytes() == before and bytes_of(a.region, a.block) == a.bytes
-
-  a.region.free(a.block)
-  expect a.region.roll(a.block, drop, fresh) fails :no_such_block
+  a.refuses_range((edit region, block) => region.roll(block, drop, fresh))
 }

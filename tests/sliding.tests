@@ -1,7 +1,7 @@
 // When bytes slide, and when a call is refused instead.
 
 import remap { Block, Options, Refusal, Region, Report }
-import ./helpers { block_of, bytes_of, pattern, report }
+import ./helpers { block_of, bytes_of, expect_refused, pattern, report }
 
 const a_size = 20_480
 const added = "12345678"
@@ -26,12 +26,7 @@ fn BrokenUp.new() -> BrokenUp {
 
 // Makes a call that has to be refused and change nothing. Then compacts, and makes it again.
 fn BrokenUp.second_try(edit self, call: fn(edit Region) -> Report fails Refusal) -> Report {
-  before = copy @region.bytes()
-  (bytes, address) = (bytes_of(@region, @a), @region.address(@a))
-  expect call(edit @region) fails Refusal.out_of_addresses
-  expect @region.bytes() == before
-  expect bytes_of(@region, @a) == bytes and @region.address(@a) == address
-
+  expect_refused(edit @region, [@a, @b, @c], :out_of_addresses, call)
   @region.compact()
   done = call(edit @region)
   expect bytes_of(@region, @b) == pattern(4_096, seed: 2)
@@ -70,10 +65,7 @@ test "a join that lacks only addresses is refused, and remaps after compacting" 
   a = scene.a
   scene.region.trim(a, front: 8)
   d = block_of(edit scene.region, added)
-  address = scene.region.address(d)
-  expect scene.region.join(a, d) fails :out_of_addresses
-  expect bytes_of(scene.region, d) == added.bytes and scene.region.address(d) == address
-
+  expect_refused(edit scene.region, [d], :out_of_addresses, (edit region) => region.join(a, d))
   expect scene.second_try((edit region) => region.join(a, d)) == report(:remap, 0, 0, 6, 2_144)
   expect bytes_of(scene.region, a) == concat([pattern(a_size)[8..], added])
 }
