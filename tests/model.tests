@@ -4,7 +4,7 @@
 
 import random { Rng }
 import remap { Block, Costs, Method, Options, Refusal, Region, Report, Work }
-import ./helpers { block_of }
+import ./helpers { block_of, expect_refused }
 
 const total_pages = 10
 
@@ -17,7 +17,6 @@ type World {
   arrays: List<Array>,
   rng: Rng,
   rolls_by_two_calls: Bool = false,
-  last_refusal: Refusal? = none,
 }
 
 fn World.new(seed: u32) -> World {
@@ -292,21 +291,12 @@ fn World.some_bytes(edit self) -> List<u8> {
 
 fn World.take_array(edit self) -> Array { @arrays.remove(@rng.below(@arrays.size)) }
 
-// Makes a call that has to fail for this reason, and change no byte of the region.
 fn World.check_refused(edit self, reason: Refusal, call: fn(edit Region) fails Refusal) {
-  before = copy @region.bytes()
-  call(edit @region) catch refusal {
-    expect refusal == reason and @region.bytes() == before
-    @last_refusal = refusal
-    if refusal == :out_of_addresses and @is_compact() {
-      // Compacting can't help, so the caller has to be told what would.
-      expect @options.address_ratio == 1 and "{refusal}".contains("address_ratio")
-    }
-
-    return
+  expect_refused(edit @region, [], reason, call)
+  if reason == :out_of_addresses and @is_compact() {
+    // Compacting can't help, so the caller has to be told what would.
+    expect @options.address_ratio == 1 and "{reason}".contains("address_ratio")
   }
-
-  panic("the call should have failed with {reason}")
 }
 
 // Why an array can't grow like this, if it can't.
@@ -323,25 +313,37 @@ fn World.allocation_refusal(self, offset: Int, size: Int) -> Refusal? {
   if @has_pages_for(offset, size) { :out_of_addresses } else { :out_of_pages }
 }
 
+// What a new array is made to line up with.
+type Placement = alone | after(Array) | before(Array)
+
+fn World.some_placement(edit self) -> Placement {
+  neighbor = @rng.choice(@arrays) else return :alone
+  [Placement.alone, :after(neighbor), :before(neighbor)][@rng.below(3)]
+}
+
+fn allocate_by(edit region: Region, placement: Placement, size: Size) -> Block {
+  match placement {
+    :alone => region.allocate(size)
+    :after(left) => region.allocate_after(left.block, size)
+    :before(right) => region.allocate_before(right.block, size)
+  }
+}
+
 fn World.allocate(edit self) {
   bytes = @some_bytes()
-  neighbor = @rng.choice(@arrays)
-  side = if neighbor is none { 0 } else { @rng.below(3) }
-  offset = match (side, neighbor) {
-    (1, some(left)) => (left.address + left.bytes.size) % @options.page_size
-    (2, some(right)) => (right.address - bytes.size).floor_mod(@options.page_size)
-    else => 0
+  placement = @some_placement()
+  offset = match placement {
+    :alone => 0
+    :after(left) => (left.address + left.bytes.size) % @options.page_size
+    :before(right) => (right.address - bytes.size).floor_mod(@options.page_size)
   }
 
   if @allocation_refusal(offset, bytes.size) is some(reason) {
-    @check_refused(
-      reason,
-      (edit region) => _ = allocate_by(edit region, side, neighbor, bytes.size),
-    )
+    @check_refused(reason, (edit region) => _ = allocate_by(edit region, placement, bytes.size))
     return
   }
 
-  block = allocate_by(edit @region, side, neighbor, bytes.size)
+  block = allocate_by(edit @region, placement, bytes.size)
   expect @region.read(block, 0, bytes.size).all(byte => byte == 0)
   @region.write(block, 0, bytes)
   array = @observe(block, bytes, offset)
@@ -355,14 +357,6 @@ fn World.add_array(edit self, pages: Int) {
   @arrays.push(@observe(block, bytes, 0))
 }
 
-fn allocate_by(edit region: Region, side: Int, neighbor: Array?, size: Size) -> Block {
-  match (side, neighbor) {
-    (1, some(left)) => region.allocate_after(left.block, size)
-    (2, some(right)) => region.allocate_before(right.block, size)
-    else => region.allocate(size)
-  }
-}
-
 type Growth = append | prepend | zeros
 
 fn grow_by(edit region: Region, block: Block, growth: Growth, front: [u8], back: [u8]) -> Report {
@@ -373,7 +367,8 @@ fn grow_by(edit region: Region, block: Block, growth: Growth, front: [u8], back:
   }
 }
 
-fn World.grow(edit self) {
+// Returns the refusal, if there is one. So do `join` and `roll`.
+fn World.grow(edit self) -> ignorable Refusal? {
   array = @take_array()
   growth = Growth.all[@rng.below(3)]
   var front = @some_bytes(), back = @some_bytes()
@@ -392,11 +387,12 @@ fn World.grow(edit self) {
       (edit region) => _ = grow_by(edit region, array.block, growth, front, back),
     )
     @arrays.push(array)
-    return
+    return reason
   }
 
   report = grow_by(edit @region, array.block, growth, front, back)
   @arrays.push(@check_growth(report, array, front, back))
+  none
 }
 
 // Returns the array as it is now.
@@ -409,13 +405,13 @@ fn World.check_growth(self, report: Report, array: Array, front: [u8], back: [u8
   after
 }
 
-fn World.join(edit self) {
+fn World.join(edit self) -> ignorable Refusal? {
   left = @take_array()
   right = @take_array()
   least = @cheapest_join(left, right) else {
     @check_refused(:out_of_addresses, (edit region) => _ = region.join(left.block, right.block))
     @arrays.extend([left, right])
-    return
+    return :out_of_addresses
   }
 
   report = @region.join(left.block, right.block)
@@ -424,6 +420,7 @@ fn World.join(edit self) {
   after = @observe(left.block, left.bytes + right.bytes, left.address)
   @check_report(report, [left, right], 0, after)
   @arrays.push(after)
+  none
 }
 
 // A number from 0 to `most`. It's often one of those two, or a whole number of pages.
@@ -450,7 +447,7 @@ fn World.trim(edit self) {
   @arrays.push(array.part(front, array.bytes.size - back))
 }
 
-fn World.roll(edit self) {
+fn World.roll(edit self) -> ignorable Refusal? {
   array = @take_array()
   drop = @some_amount(array.bytes.size)
   bytes = @some_bytes()
@@ -458,7 +455,7 @@ fn World.roll(edit self) {
   if @growth_refusal(kept, 0, bytes.size) is some(reason) {
     @check_refused(reason, (edit region) => _ = region.roll(array.block, drop, bytes))
     @arrays.push(array)
-    return
+    return reason
   }
 
   report = if @rolls_by_two_calls {
@@ -469,6 +466,7 @@ fn World.roll(edit self) {
   }
 
   @arrays.push(@check_growth(report, kept, [], bytes))
+  none
 }
 
 fn World.split(edit self) {
@@ -635,14 +633,14 @@ fn World.break_up(edit self) {
 
 // Grows, rolls or joins an array, and returns the refusal if there is one.
 fn World.lengthen(edit self) -> Refusal? {
-  match @rng.below(3) {
+  refusal = match @rng.below(3) {
     0 => @grow()
     1 => @roll()
     else => @join()
   }
 
   @check_arrays()
-  @last_refusal.take()
+  refusal
 }
 
 // Random calls seldom run out of addresses if there are two for each byte.
