@@ -2,6 +2,7 @@
 // byte. It prints how long each part took. The region's size in MiB may be given as an argument.
 
 import remap { Block, Region, Report }
+import ./exposures { check_exposures, stamp }
 
 const mib = 1 << 20
 
@@ -11,32 +12,16 @@ const default_size = 4200
 // A multiple of 8, so that an exposure is made of whole words, but not of the page size.
 const exposure_size = 4 * mib + 2888
 
-// Each 8-byte word of the finished array holds its own position, so any misplaced byte shows.
-fn fill_exposure(edit exposure: [u8], number: Int) {
-  for at in 0..exposure_size by 8 { exposure.store_le64(at, u64(number * exposure_size + at)) }
-}
-
-fn check_exposures(region: Region, block: Block, numbers: [Int]) {
-  if region.size(block) != numbers.size * exposure_size { panic("the array has the wrong size") }
-  var exposure = List.filled(exposure_size, u8(0))
-  for i, number in numbers {
-    fill_exposure(edit exposure, number)
-    if region.read(block, i * exposure_size, exposure_size) != exposure {
-      panic("exposure {number} was damaged")
-    }
-  }
-}
-
 // Adds the exposures from `first` up to `end`, going both ways from `middle`.
 fn observe(edit region: Region, block: Block, first: Int, middle: Int, end: Int) {
   var exposure = List.filled(exposure_size, u8(0))
   for number in middle..end {
-    fill_exposure(edit exposure, number)
+    stamp(edit exposure, number)
     region.append(block, exposure)
   }
 
   for number in reverse first..middle {
-    fill_exposure(edit exposure, number)
+    stamp(edit exposure, number)
     region.prepend(block, exposure)
   }
 }
@@ -61,7 +46,10 @@ fn fill_and_join(edit region: Region, count: Int, skew: Size) -> Report {
 
   report = timed("join them", () => region.join(left, right))
   Console.print("  {report}")
-  timed("check every byte", () => check_exposures(region, left, List.filled_by(count, i => i)))
+  timed(
+    "check every byte",
+    () => check_exposures(region, left, exposure_size, List.filled_by(count, i => i)),
+  )
   timed("free the array", () => region.free(left))
   report
 }
@@ -77,7 +65,7 @@ fn fill_and_shorten(edit region: Region, count: Int) {
     (rest, report) =
       timed("split at exposure {first}", () => region.split(block, first * exposure_size))
     Console.print("  {report}")
-    check_exposures(region, rest, numbers[first..])
+    check_exposures(region, rest, exposure_size, numbers[first..])
     if region.join(block, rest).work.bytes_copied >= 4096 { panic("the parts should line up") }
   }
 
@@ -103,7 +91,7 @@ fn fill_and_shorten(edit region: Region, count: Int) {
 
   region.trim(block, exposure_size - 16 * 100_000, exposure_size - 16 * 100_000)
   numbers = copy numbers[1..numbers.size - 1]
-  check_exposures(region, block, numbers)
+  check_exposures(region, block, exposure_size, numbers)
 
   // This many exposures are a whole number of pages.
   run = 512
@@ -116,7 +104,7 @@ fn fill_and_shorten(edit region: Region, count: Int) {
     Console.print("  {report}")
     if report.work.bytes_copied >= 4096 { panic("it should remap") }
     numbers.remove_range(at, at + run)
-    check_exposures(region, block, numbers)
+    check_exposures(region, block, exposure_size, numbers)
   }
 
   timed("trim it to nothing", () => region.trim(block, front: region.size(block)))
@@ -129,22 +117,22 @@ fn fill_and_roll(edit region: Region, count: Int) {
   var exposure = List.filled(exposure_size, u8(0))
   timed("{count} rolls of an exposure", () => {
     for number in count..2 * count {
-      fill_exposure(edit exposure, number)
+      stamp(edit exposure, number)
       region.roll(block, exposure_size, exposure)
     }
   })
 
   // These too would take minutes if a roll visited the pages that stay.
-  fill_exposure(edit exposure, 2 * count)
+  stamp(edit exposure, 2 * count)
   timed("{exposure_size / 8} rolls of 8 bytes", () => {
     for word in exposure.chunks(8) { region.roll(block, 8, word) }
   })
 
-  check_exposures(region, block, List.filled_by(count, i => count + 1 + i))
+  check_exposures(region, block, exposure_size, List.filled_by(count, i => count + 1 + i))
 
-  fill_exposure(edit exposure, 0)
+  stamp(edit exposure, 0)
   timed("drop all but one", () => _ = region.roll(block, (count - 1) * exposure_size, exposure))
-  check_exposures(region, block, [2 * count, 0])
+  check_exposures(region, block, exposure_size, [2 * count, 0])
   region.free(block)
 }
 

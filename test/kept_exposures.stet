@@ -2,11 +2,7 @@
 // kept. Those break up the free addresses, so the caller compacts when it's told to.
 
 import remap { Block, Refusal, Region }
-
-// Stamps the exposure's number all along it, more than once in each page.
-fn stamp(edit exposure: [u8], number: Int) {
-  for at in 0..exposure.size by 2_880 { exposure.store_le64(at, u64(number * exposure.size + at)) }
-}
+import ./exposures { check_exposures, stamp }
 
 fn with_room<T>(edit region: Region, call: fn(edit Region) -> T fails Refusal) -> T {
   call(edit region) catch :out_of_addresses {
@@ -37,19 +33,9 @@ fn observe(pages: Size, exposure_size: Size, in_window: Size, steps: Int, keep_e
     if report.method == :copy { panic("step {step} copied the window") }
   }
 
-  if region.size(window) != in_window * exposure_size { panic("the window has the wrong size") }
-  for i in 0..in_window {
-    stamp(edit exposure, steps + i)
-    if region.read(window, i * exposure_size, exposure_size) != exposure {
-      panic("exposure {steps + i} was damaged")
-    }
-  }
-
+  check_exposures(region, window, exposure_size, List.filled_by(in_window, i => steps + i))
   for i, block in kept {
-    stamp(edit exposure, (i + 1) * keep_every - 1)
-    if region.read(block, 0, region.size(block)) != exposure {
-      panic("a kept exposure was damaged")
-    }
+    check_exposures(region, block, exposure_size, [(i + 1) * keep_every - 1])
   }
 }
 
