@@ -1,4 +1,4 @@
-import ./tests/helpers { block_of }
+import ./tests/helpers { block_of, bytes_of, expect_refused, pattern }
 
 // With these, copying a 4-byte page costs 5 and remapping it 1, plus 6 for the flush.
 const small_costs = Costs { byte_copied: 1, page_mapped: 1, page_remapped: 1, flush: 6 }
@@ -36,6 +36,20 @@ test "a freed block is refused, even once its memory is reused" {
   expect region.free(block) fails :no_such_block
   expect region.write(block, 0, "a") fails :no_such_block
   expect region.scan(block, 0, 1, _ => panic("nothing should be lent")) fails Refusal.no_such_block
+}
+
+test "a freed block is refused before a call's other faults" {
+  var region = Region.new(8)
+  a = block_of(edit region, pattern(5_000))
+  b = region.allocate(1)
+  region.free(b)
+  for (left, right) in [(b, b), (a, b), (b, a)] {
+    expect_refused(edit region, [a], :no_such_block, (edit it) => it.join(left, right))
+  }
+
+  expect_refused(edit region, [a], :no_such_block, (edit it) => it.allocate_after(b, 1_000_000))
+  expect_refused(edit region, [a], :no_such_block, (edit it) => it.allocate_before(b, 1_000_000))
+  expect bytes_of(region, a) == pattern(5_000)
 }
 
 test "reads and writes stay inside the block" {
@@ -77,6 +91,16 @@ test "every page can be used, and an empty block needs none" {
   _ = region.allocate(12)
   empty = region.allocate(0)
   expect region.free_pages() == 0 and region.address(empty) is none
+}
+
+test "a region with no pages can still join, roll and compact empty blocks" {
+  var region = Region.new(0)
+  block = region.allocate(0)
+  no_work = Report { method: :extend, work: Work {}, cost: 0 }
+  expect region.join(block, region.allocate(0)) == no_work
+  expect region.roll(block, 0, "") == no_work
+  expect_refused(edit region, [block], :out_of_pages, (edit it) => it.append(block, "x"))
+  expect region.compact() == Work {} and bytes_of(region, block).is_empty()
 }
 
 test "a region that's too large is refused" {

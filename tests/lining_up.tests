@@ -2,7 +2,7 @@
 
 import random { Rng }
 import remap { Block, Costs, Options, Region }
-import ./helpers { block_of, bytes_of, pattern, report }
+import ./helpers { block_of, bytes_of, expect_refused, pattern, report }
 
 const million = 1_000_000
 
@@ -39,6 +39,17 @@ test "an empty block can lose its offset in a join or a growth that reports `ext
   }
 
   expect done.method == :extend and line_up(region, a, b) == false
+}
+
+test "a block that lines up can need one page more than one that doesn't" {
+  var region = Region.new(489)
+  a = block_of(edit region, pattern(million))
+  expect_refused(edit region, [a], :out_of_pages, (edit it) => it.allocate_after(a, 999_424))
+
+  b = block_of(edit region, pattern(999_424, seed: 2))
+  expect region.join(a, b) == report(:copy, 999_424, 244, 0, 1_003_328)
+  expect bytes_of(region, a) == pattern(million) + pattern(999_424, seed: 2)
+  expect region.free_pages() == 0
 }
 
 // Two blocks that line up, in a region with so much room that nothing slides.

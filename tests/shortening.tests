@@ -54,6 +54,18 @@ test "a split in mid-page takes one page, and its parts join again by remapping"
   expect bytes_of(a.region, last) == a.bytes[999_900..]
 }
 
+test "a split at the back makes an empty block that keeps that offset" {
+  var a = Scene.new(roomy)
+  (rest, done) = a.region.split(a.block, million)
+  expect done == report(:extend, 0, 0, 0, 0)
+  expect a.region.size(rest) == 0 and a.region.address(rest) is none
+
+  fresh = pattern(million, seed: 2)
+  expect a.region.append(rest, fresh) == report(:extend, 0, 245, 0, 3_920)
+  expect (try a.region.address(rest)) % 4096 == 576
+  expect bytes_of(a.region, a.block) == a.bytes and bytes_of(a.region, rest) == fresh
+}
+
 test "a full region can only be split at a page boundary or an end" {
   var a = Scene.new(full)
   a.refuses(:out_of_pages, (edit region, block) => region.split(block, 303_000))

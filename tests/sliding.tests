@@ -60,6 +60,15 @@ test "a prepend that lacks only addresses is refused, and remaps after compactin
   expect bytes_of(scene.region, a) == concat([added, pattern(a_size)[..a_size - 8]])
 }
 
+test "a growth by zeros that lacks only addresses is refused, and remaps after compacting" {
+  var scene = BrokenUp.new()
+  a = scene.a
+  scene.region.trim(a, front: 8)
+  done = scene.second_try((edit region) => region.grow(a, back: 8))
+  expect done == report(:remap, 0, 1, 5, 2_144)
+  expect bytes_of(scene.region, a) == pattern(a_size)[8..] + List.filled(8, u8(0))
+}
+
 test "a join that lacks only addresses is refused, and remaps after compacting" {
   var scene = BrokenUp.new()
   a = scene.a
@@ -89,6 +98,17 @@ test "a roll that lacks a page slides" {
   _ = scene.region.allocate(1)
   expect scene.region.roll(scene.a, 8, added) == report(:copy, 20_472, 5, 0, 20_552)
   expect bytes_of(scene.region, scene.a) == concat([pattern(a_size)[8..], added])
+}
+
+test "a prepend that slides leaves room for more at the front" {
+  var region = Region.new(2)
+  a = block_of(edit region, pattern(8_092))
+  expect region.prepend(a, added) == report(:copy, 8_092, 2, 0, 8_124)
+  expect (try region.address(a)) % 4_096 == 64
+  expect bytes_of(region, a) == concat([added, pattern(8_092)])
+
+  expect region.prepend(a, pattern(64, seed: 2)) == report(:extend, 0, 0, 0, 0)
+  expect bytes_of(region, a) == concat([pattern(64, seed: 2), added, pattern(8_092)])
 }
 
 test "at an address_ratio of 1, a roll that lacks only addresses slides" {
