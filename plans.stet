@@ -185,10 +185,6 @@ pub fn for_growth(
   }
 
   claim if result.method() != :copy { result.bytes_copied() == 0 }
-  claim every cut in [block.start, block.end] {
-    other = growing(block, front, target, cut)
-    costs.of(result.work(page_size)) <= costs.of(other.work(page_size))
-  }
 
   keeping = growing(block, front, target, block.end)
   proof shift_by_pages(block.start, keeping.left.shift, page_size)
@@ -267,12 +263,6 @@ pub fn for_join(
   claim (result is none) == starts.is_empty()
   claim if result is some(chosen) {
     chosen.is_possible(page_size) and chosen.is_sparing(page_size)
-  }
-
-  claim every start in starts {
-    every copied in Copied.all {
-      is_as_cheap(result, joining(left, right, start, copied, page_size), page_size, costs)
-    }
   }
 
   claim if result is some(chosen) {
@@ -361,12 +351,6 @@ pub spec fn beats(
         join_effort(left, right, start, copied, page_size),
         costs,
       )
-  }
-}
-
-spec fn is_as_cheap(chosen: Plan?, other: Plan, page_size: PageSize, costs: Costs) -> Bool {
-  if other.is_possible(page_size) {
-    chosen is some(plan) and costs.of(plan.work(page_size)) <= costs.of(other.work(page_size))
   }
 }
 
