@@ -58,8 +58,9 @@ pub data Move { kept: Span, copied: Span, shift: Int }
 // an empty block.
 pub data Plan { target: Span, left: Move, right: Move }
 
-// What a join copies. An edge is the partial page that a block has at the seam. The two edges have
-// to end up in one page, so if both blocks keep their pages, one edge is copied into the other's.
+// What a join, a split or a cut copies of the two runs of bytes that meet at its seam. An edge is
+// the partial page that a run has there. A join has to get both edges into one page, and a split
+// has to get them into two, so one edge is copied even if both runs keep their pages.
 pub type Copied = nothing | left_edge | right_edge | left | right | both
 
 pub fn Move.source(self) -> Span {
@@ -139,9 +140,10 @@ pub spec fn Plan.is_sound(self, page_size: PageSize) -> Bool {
 }
 
 pub spec fn Move.is_sound(self, page_size: PageSize) -> Bool {
-  cut = max(@kept.start, @copied.start)
+  boundary = max(@kept.start, @copied.start)
   @kept.is_empty()
-    or offset_at(@shift, page_size) == 0 and (@copied.is_empty() or offset_at(cut, page_size) == 0)
+    or offset_at(@shift, page_size) == 0
+      and (@copied.is_empty() or offset_at(boundary, page_size) == 0)
 }
 
 // A page table can only move bytes by whole pages, and can't put two pages at one address.
@@ -204,11 +206,11 @@ pub fn for_growth(
   if copying.rank(page_size, costs) < keeping.rank(page_size, costs) { copying } else { keeping }
 }
 
-fn growing(block: Span, front: Size, target: Span, cut: Int) -> Plan {
+fn growing(block: Span, front: Size, target: Span, kept_end: Int) -> Plan {
   shift = target.start + front - block.start
   Plan {
     target,
-    left: keeping_before(block, cut, shift),
+    left: keeping_before(block, kept_end, shift),
     right: keeping_from(Span { ..block, start: block.end }, block.end, shift),
   }
 }
@@ -270,7 +272,9 @@ pub fn for_join(
   }
 
   claim every start in starts {
-    every copied: Copied { beats(result, left, right, start, copied, page_size, costs) }
+    every copied: Copied {
+      is_no_worse_than_join(result, left, right, start, copied, page_size, costs)
+    }
   }
 
   var best: Plan? = none
@@ -280,7 +284,9 @@ pub fn for_join(
     }
 
     invariant every earlier in starts[..at] {
-      every copied: Copied { beats(best, left, right, earlier, copied, page_size, costs) }
+      every copied: Copied {
+        is_no_worse_than_join(best, left, right, earlier, copied, page_size, costs)
+      }
     }
 
     for tried, copied in Copied.all {
@@ -289,11 +295,13 @@ pub fn for_join(
       }
 
       invariant every earlier in starts[..at] {
-        every other: Copied { beats(best, left, right, earlier, other, page_size, costs) }
+        every other: Copied {
+          is_no_worse_than_join(best, left, right, earlier, other, page_size, costs)
+        }
       }
 
       invariant every other in Copied.all[..tried] {
-        beats(best, left, right, start, other, page_size, costs)
+        is_no_worse_than_join(best, left, right, start, other, page_size, costs)
       }
 
       plan = joining(left, right, start, copied, page_size)
@@ -335,7 +343,7 @@ pub spec fn Plan.copies(
 }
 
 // If that way to join would work, there's a plan and it's no worse.
-pub spec fn beats(
+pub spec fn is_no_worse_than_join(
   chosen: Plan?,
   left: Span,
   right: Span,
@@ -362,13 +370,13 @@ fn joining(left: Span, right: Span, start: Int, copied: Copied, page_size: PageS
   claim result.is_possible(page_size) == result.is_sound(page_size)
   claim result.is_possible(page_size) == result.copies(left, right, copied, page_size)
 
-  left_cut = match copied {
+  kept_end = match copied {
     :nothing | :right_edge | :right => left.end
     :left_edge => last_edge(left, page_size).start
     :left | :both => left.start
   }
 
-  right_cut = match copied {
+  kept_start = match copied {
     :nothing | :left_edge | :left => right.start
     :right_edge => first_edge(right, page_size).end
     :right | :both => right.end
@@ -376,19 +384,19 @@ fn joining(left: Span, right: Span, start: Int, copied: Copied, page_size: PageS
 
   seam = start + left.size()
   proof {
-    nearby(left.end, left_cut, page_size)
-    nearby(right.start, right_cut, page_size)
+    nearby(left.end, kept_end, page_size)
+    nearby(right.start, kept_start, page_size)
     spans.offset_of_negation(right.start, page_size)
     shift_by_pages(left.start, start - left.start, page_size)
     shift_by_pages(right.start, seam - right.start, page_size)
   }
 
-  prove left.end - left_cut == left_copied(left, copied, page_size)
-  prove right_cut - right.start == right_copied(right, copied, page_size)
+  prove left.end - kept_end == left_copied(left, copied, page_size)
+  prove kept_start - right.start == right_copied(right, copied, page_size)
   Plan {
     target: Span { start, end: seam + right.size() },
-    left: keeping_before(left, left_cut, start - left.start),
-    right: keeping_from(right, right_cut, seam - right.start),
+    left: keeping_before(left, kept_end, start - left.start),
+    right: keeping_from(right, kept_start, seam - right.start),
   }
 }
 
@@ -457,11 +465,11 @@ pub fn for_split(
   }
 
   claim if result is some(chosen) and left_to is not none {
-    chosen.beats(left, right, true, page_size, costs)
+    chosen.is_no_worse_than_any(left, right, true, page_size, costs)
   }
 
   claim if result is some(chosen) and right_to is not none {
-    chosen.beats(left, right, false, page_size, costs)
+    chosen.is_no_worse_than_any(left, right, false, page_size, costs)
   }
 
   var best: Split? = none
@@ -492,7 +500,7 @@ fn cheapest_split(
   claim never panics
   claim result.splits(left, right, page_size) and result.is_near()
   claim result.left.left.shift == left_shift and result.right.left.shift == right_shift
-  claim result.beats(left, right, left_shift != 0, page_size, costs)
+  claim result.is_no_worse_than_any(left, right, left_shift != 0, page_size, costs)
 
   whole: Copied = if left_shift == 0 { :right } else { :left }
   copying = splitting(left, right, left_shift, right_shift, whole, page_size)
@@ -627,7 +635,7 @@ pub spec fn Plan.grows(self, block: Span, start: Int, end: Int, page_size: PageS
 }
 
 // No way to split with that part moving is better.
-pub spec fn Split.beats(
+pub spec fn Split.is_no_worse_than_any(
   self,
   left: Span,
   right: Span,
@@ -709,7 +717,9 @@ fn cheapest_join_at(
   claim never panics
   claim result.joins(left, right, page_size) and result.target.start == start
   claim result.is_sparing(page_size)
-  claim every copied: Copied { beats(result, left, right, start, copied, page_size, costs) }
+  claim every copied: Copied {
+    is_no_worse_than_join(result, left, right, start, copied, page_size, costs)
+  }
 
   for_join(left, right, [start], page_size, costs) else panic("a copy works at any address")
 }
@@ -810,12 +820,12 @@ fn first_edge(block: Span, page_size: PageSize) -> Span {
   Span { ..block, end: min(block.end, block.start + offset_of(-block.start, page_size)) }
 }
 
-// Keeps the block's bytes below the address `cut`, and copies the rest.
-fn keeping_before(block: Span, cut: Int, shift: Int) -> Move {
-  Move { kept: Span { ..block, end: cut }, copied: Span { ..block, start: cut }, shift }
+// Keeps the block's bytes below this address, and copies the rest.
+fn keeping_before(block: Span, address: Int, shift: Int) -> Move {
+  Move { kept: Span { ..block, end: address }, copied: Span { ..block, start: address }, shift }
 }
 
-// Keeps the block's bytes from the address `cut` on, and copies the rest.
-fn keeping_from(block: Span, cut: Int, shift: Int) -> Move {
-  Move { kept: Span { ..block, start: cut }, copied: Span { ..block, end: cut }, shift }
+// Keeps the block's bytes from this address on, and copies the rest.
+fn keeping_from(block: Span, address: Int, shift: Int) -> Move {
+  Move { kept: Span { ..block, start: address }, copied: Span { ..block, end: address }, shift }
 }

@@ -718,8 +718,8 @@ fn Region.plan_growth(self, span: Span, front: Size, back: Size) -> Plan fails R
   plans.for_growth(span, front, Span { start, end: start + size }, @page_size(), @costs)
 }
 
-// One block or the other keeps its bytes' offsets in their pages. It either stays where it is or
-// moves, and a move costs the same wherever it leads, so there are four addresses to consider.
+// One block or the other keeps its bytes' offsets in their pages, if there's room for that. If not,
+// both slide, or the join is refused.
 fn Region.plan_join(self, left_block: Block, right_block: Block) -> Plan fails Refusal {
   spec refusal = @join_refusal(left_block, right_block)
 
@@ -900,6 +900,7 @@ fn Region.check_room_at_offset(self, offset: Int, size: Int, own: Pages) fails R
   if @find_room(offset, size, own, no_pages) is none { fail :out_of_addresses }
 }
 
+// This asks the page table and not the gaps, since that's one read in place of a tree search.
 fn Region.is_vacant(self, page: Size) -> Bool {
   claim never panics
   claim result == @gaps.is_free(page)
@@ -1021,6 +1022,9 @@ fn Region.carry_out(edit self, plan: Plan, left: Block, right: Block?) -> Report
   claim @spares_others(old self, left, gone)
 
   page_size = @page_size()
+
+  // Most small growths stay within the block's pages. Releasing those and reserving them again
+  // would leave the gaps as they are, and take longer than all the rest of the call.
   if plan.left.source().pages(page_size) != plan.target.pages(page_size)
       or not plan.right.source().is_empty() {
     @gaps.release(plan.left.source().pages(page_size))

@@ -80,8 +80,8 @@ proof fn pages_of_move(move: Move, target: Span, page_size: PageSize) {
     and move.source().end + move.shift <= target.end
   claim splits_by_pages(move, target, page_size)
 
-  spec cut = max(move.kept.start, move.copied.start)
-  nearby(cut - 1, cut, page_size)
+  spec boundary = max(move.kept.start, move.copied.start)
+  nearby(boundary - 1, boundary, page_size)
   shift_by_pages(move.kept.start, move.shift, page_size)
   shift_by_pages(move.kept.end - 1, move.shift, page_size)
 }

@@ -96,7 +96,7 @@ proof fn offered_starts_suffice(
 
   require every start in starts {
     every copied: Copied {
-      plans.beats(plan, left, right, start, copied, page_size, region.costs)
+      plans.is_no_worse_than_join(plan, left, right, start, copied, page_size, region.costs)
     }
   }
 
