@@ -2,12 +2,13 @@
 // simulated page table. Each array, or block, is a contiguous range of virtual addresses on
 // scattered pages of one byte region. A call that fails changes nothing.
 //
-// terms.stet defines the words that the claims use. The one panic that they allow is that of a
-// SortedMap with 2^48 entries.
+// This file has the public calls, and its parts have their steps. terms.stet defines the words that
+// the claims use. The one panic that they allow is that of a SortedMap with 2^48 entries.
 
 pub module
 
-part laws, shortening, terms, proofs/remap, proofs/shortening
+part blocks, laws, lengthening, room, shortening, terms
+part proofs/remap, proofs/shortening
 
 import idmap { Id, IdMap }
 import sorted
@@ -556,513 +557,4 @@ pub fn Region.compact(edit self) -> ignorable Work {
 
   proof nothing_is_left_above(self, ids, next_page)
   total
-}
-
-fn Region.span_of(self, block: Block) -> Span fails Refusal {
-  claim if @has(block) { succeeds and result == @span(block) } else { fails :no_such_block }
-
-  @blocks.get(block.id) else fail :no_such_block
-}
-
-fn Region.part_of(self, block: Block, at: Int, size: Int) -> Span fails Refusal {
-  claim succeeds == @has_part(block, at, size)
-  claim if fails reason { reason == @why_no_part(block) }
-  claim if succeeds {
-    result.start == @span(block).start + at and result.size() == size
-  }
-
-  claim if succeeds {
-    every address in result.start..result.end { @memory.has_address(address) }
-  }
-
-  span = @span_of(block)
-  proof block_is_mapped(self, block)
-  if at < 0 or size < 0 or at > span.size() - size { fail :out_of_bounds }
-  Span { start: span.start + at, end: span.start + at + size }
-}
-
-fn Region.allocate_at_offset(edit self, size: Size, offset: Int) -> Block fails Refusal {
-  spec refusal = (old self).lack_of_room(offset, size)
-
-  proved require 0 <= offset < @page_size()
-  claim never panics except [sorted.SortedMap.count_one_more]
-  claim if fails reason { refusal == reason } else { refusal is none }
-  claim if succeeds { offset_at(@span(result).start, @page_size()) == offset }
-  claim if fails { identical(self, old self) }
-  claim if succeeds { @has_added(old self, result, size) }
-
-  empty = Span { start: offset, end: offset }
-  proof spans.address_splits(0, offset, @page_size())
-  plan = @plan_growth(empty, 0, size)
-  block = @add_empty(empty)
-  _ = @carry_out(plan, block, none)
-  @clear(block, plan.target, 0, size)
-  block
-}
-
-fn Region.add_empty(edit self, span: Span) -> Block {
-  proved require span.is_empty() and span.first_page(@page_size()) == 0
-  claim not (old self).has(result) and @has(result) and @span(result) == span
-  claim @spares_others(old self, result, result)
-
-  Block { id: @blocks.add(span) }
-}
-
-// Both of these are given the block's span, to save looking it up.
-fn Region.fill(edit self, block: Block, span: Span, at: Int, bytes: [u8]) {
-  proved require @has_part(block, at, bytes.size) and span == @span(block)
-  claim never panics
-  claim @has_written(old self, block, at, bytes)
-
-  proof block_is_mapped(self, block)
-  @memory.write(span.start + at, bytes)
-  proof write_stays_inside(old self, self, block, at, bytes)
-}
-
-fn Region.clear(edit self, block: Block, span: Span, at: Int, size: Int) {
-  proved require @has_part(block, at, size) and span == @span(block)
-  claim never panics
-  claim @has_written(old self, block, at, zeros(size))
-
-  proof block_is_mapped(self, block)
-  @memory.clear(Span { start: span.start + at, end: span.start + at + size })
-  proof write_stays_inside(old self, self, block, at, zeros(size))
-}
-
-// Returns the block's new span, in which the added bytes still have to be filled in.
-fn Region.enlarge(edit self, block: Block, front: Size, back: Size) -> (Span, Report)
-    fails Refusal {
-  spec size = (old self).contents(block).size
-  spec refusal = (old self).growth_refusal(block, front, back)
-
-  claim never panics except [sorted.SortedMap.count_one_more]
-  claim if fails reason { refusal == reason } else { refusal is none }
-  claim if fails { identical(self, old self) }
-  claim if succeeds {
-    @has(block) and result.0 == @span(block) and result.0.size() == front + size + back
-  }
-
-  claim if succeeds {
-    @contents(block)[front..front + size] == (old self).contents(block)
-  }
-
-  claim if succeeds { @spares_others(old self, block, block) }
-  claim if succeeds {
-    result.1.work.bytes_copied == bytes_moved((old self).places(block), @places(block), front)
-  }
-
-  claim if succeeds { @grew_cheapest(old self, block, front, back, result.1) }
-  claim if succeeds { not @slid_with_a_page_to_spare(old self, block, front) }
-  claim if succeeds and result.1.method != :copy { result.1.work.bytes_copied == 0 }
-
-  span = @span_of(block)
-  proof block_is_mapped(self, block)
-  proof spans.fewest_pages(span.start - front, front + span.size() + back, @page_size())
-  proof spans.offsets_add_a_page_at_most(0, span.start - front, front + size + back, @page_size())
-  plan = @plan_growth(span, front, back) catch lack {
-    if not @may_slide(lack) { fail lack }
-    @plan_slide(span, no_bytes, front, back)
-  }
-
-  (plan.target, @carry_out(plan, block, none))
-}
-
-// Every byte keeps its offset in its page, even in a copy, so that blocks which line up for a join
-// still do after they've grown. That's also why every method needs the same number of free pages.
-fn Region.plan_growth(self, span: Span, front: Size, back: Size) -> Plan fails Refusal {
-  spec refusal = @refusal_to_grow(span, front, back)
-  spec nothing = Span { ..span, start: span.end }
-
-  proved require @memory.has_span(span) and span.end_page(@page_size()) <= @memory.address_pages
-  claim never panics
-  claim if fails reason { refusal == reason } else { refusal is none }
-  claim if succeeds {
-    @is_cheapest_growth(span, front, result.target, result.method(), result.effort(@page_size()))
-  }
-
-  claim if succeeds {
-    lines_up(span.start, result.target.start + front, @page_size())
-  }
-
-  claim if succeeds {
-    result.takes(span, nothing, front) and result.target.size() == front + span.size() + back
-  }
-
-  claim if succeeds {
-    moves.can_carry_out(@memory, result) and moves.has_pages_for(@memory, result)
-  }
-
-  claim if succeeds and result.method() != :copy { result.bytes_copied() == 0 }
-
-  proof span_is_near(@memory, span)
-  size = front + span.size() + back
-  own = span.pages(@page_size())
-  offset = offset_of(span.start - front, @page_size())
-  prove every other: Int {
-    lines_up(span.start, other + front, @page_size()) == (offset_at(other, @page_size()) == offset)
-  } by {
-    ways.stays_lined_up(span.start - front, other, front, @page_size())
-  }
-
-  if page_count(offset, size, @page_size()) - own.count() > @free_pages() { fail :out_of_pages }
-
-  start = if size == 0 or @fits(span.start - front, size, own, no_pages) {
-    span.start - front
-  } else {
-    @find_room(offset, size, own, no_pages) else fail :out_of_addresses
-  }
-
-  proof pages_needed_at(start, size, @page_size())
-  proof spans.shift_by_pages(span.start, start + front - span.start, @page_size())
-  proof room_is_near(self, start, size, own, no_pages)
-  plans.for_growth(span, front, Span { start, end: start + size }, @page_size(), @costs)
-}
-
-// One block or the other keeps its bytes' offsets in their pages, if there's room for that. If not,
-// both slide, or the join is refused.
-fn Region.plan_join(self, left_block: Block, right_block: Block) -> Plan fails Refusal {
-  spec refusal = @join_refusal(left_block, right_block)
-
-  claim never panics
-  claim if fails reason { refusal == reason } else { refusal is none }
-  claim if succeeds {
-    @is_best_join(
-      @span(left_block),
-      @span(right_block),
-      result.target.start,
-      result.effort(@page_size()),
-    )
-  }
-
-  claim if succeeds {
-    @has(left_block) and @has(right_block) and left_block != right_block
-  }
-
-  claim if succeeds {
-    result.takes(@span(left_block), @span(right_block), 0)
-      and result.target.size() == @span(left_block).size() + @span(right_block).size()
-  }
-
-  claim if succeeds {
-    moves.can_carry_out(@memory, result)
-      and moves.has_pages_for(@memory, result)
-      and result.is_sparing(@memory.page_size)
-  }
-
-  left = @span_of(left_block)
-  right = @span_of(right_block)
-  if left_block == right_block { fail :same_block }
-
-  proof block_is_mapped(self, left_block)
-  proof block_is_mapped(self, right_block)
-  size = left.size() + right.size()
-  left_pages = left.pages(@page_size())
-  right_pages = right.pages(@page_size())
-  prove are_apart(left, right, @memory.page_size)
-  var starts = List<Int>()
-  @add_starts(edit starts, left.start, size, left_pages, right_pages)
-  @add_starts(edit starts, right.start - left.size(), size, right_pages, left_pages)
-  prove every start in starts { @can_join_at(left, right, start) }
-  prove every start: Int {
-    if @can_join_at(left, right, start) {
-      any offered in starts { stands_for(offered, start, left, right, @page_size()) }
-    }
-  }
-
-  prove every start in starts { start <= far } by {
-    room_is_near(self, start, size, left_pages, right_pages)
-  }
-
-  plan = plans.for_join(left, right, starts, @page_size(), @costs) else {
-    if not @may_slide(:out_of_addresses) { fail :out_of_addresses }
-    proof spans.a_slide_needs_no_pages(left, right, @page_size())
-    return @plan_slide(left, right, 0, 0)
-  }
-
-  proof offered_starts_suffice(self, left, right, starts, plan)
-  proof cheapest_join_has_pages(self, left, right, plan)
-  plan
-}
-
-// Whether bytes may slide, if this is why they can't keep their offsets. Where compacting is sure
-// to make room, it's better to refuse, or a window could be copied whole on every roll.
-fn Region.may_slide(self, lack: Refusal) -> Bool { lack == :out_of_pages or @address_ratio == 1 }
-
-// The last resort, where there's no room to keep any offsets: a copy to as few pages as possible.
-fn Region.plan_slide(self, left: Span, right: Span, front: Size, back: Size) -> Plan fails Refusal {
-  spec old_size = left.size() + right.size()
-  spec new_size = front + old_size + back
-
-  proved require @memory.has_span(left) and @memory.has_span(right)
-  proved require max(left.end_page(@page_size()), right.end_page(@page_size()))
-    <= @memory.address_pages
-  proved require are_apart(left, right, @page_size()) and (right.is_empty() or front + back == 0)
-
-  spec refusal = @refusal_to_hold(new_size, left.pages(@page_size()), right.pages(@page_size()))
-
-  claim never panics
-  claim if fails reason { refusal == reason } else { refusal is none }
-  claim if succeeds {
-    result.takes(left, right, front) and result.target.size() == new_size
-  }
-
-  claim if succeeds {
-    result.effort(@page_size()) == slide_effort(old_size, new_size, @page_size())
-  }
-
-  claim if succeeds {
-    moves.can_carry_out(@memory, result) and moves.has_pages_for(@memory, result)
-  }
-
-  claim if succeeds and result.method() != :copy { result.bytes_copied() == 0 }
-
-  proof span_is_near(@memory, left)
-  proof span_is_near(@memory, right)
-  size = front + left.size() + right.size() + back
-  own = left.pages(@page_size())
-  other = right.pages(@page_size())
-  if page_count(0, size, @page_size()) - own.count() - other.count() > @free_pages() {
-    fail :out_of_pages
-  }
-
-  // A block that grows at its front keeps most of its pages' slack there, or else every byte that's
-  // put in front would slide it again. It's a power of two, so that no word is split between pages.
-  slack = offset_of(-size, @page_size())
-  offset = if front == 0 or slack == 0 { 0 } else { 1 << (63 - slack.leading_zeros()) }
-  prove every elsewhere: Int {
-    if @has_room(elsewhere, size, own, other) {
-      any slid: Int {
-        offset_at(slid, @page_size()) == offset and @has_room(slid, size, own, other)
-      }
-    }
-  } by {
-    room_allows_a_slide(self, elsewhere, offset, size, own, other)
-  }
-
-  start = @find_room(offset, size, own, other) else fail :out_of_addresses
-  proof spans.fewest_pages(start, size, @page_size())
-  proof room_is_near(self, start, size, own, other)
-  plans.for_slide(left, right, front, Span { start, end: start + size })
-}
-
-// Fails if a block with the pages `own` couldn't become `size` bytes, the first of which is now at
-// `start`.
-fn Region.check_room(self, start: Int, size: Int, own: Pages) fails Refusal {
-  spec refusal = if @must_compact(start, size, own) {
-    some(Refusal.out_of_addresses)
-  } else {
-    @refusal_to_hold(size, own, no_pages)
-  }
-
-  proved require @can_lend(own, no_pages) and 0 <= size <= far
-  claim never panics
-  claim if fails reason { refusal == reason } else { refusal is none }
-
-  proof pages_needed_at(start, size, @page_size())
-  proof spans.fewest_pages(start, size, @page_size())
-
-  // If they fit anywhere, they fit at the top of a page.
-  prove every elsewhere: Int {
-    if @has_room(elsewhere, size, own, no_pages) {
-      any slid: Int {
-        offset_at(slid, @page_size()) == 0 and @has_room(slid, size, own, no_pages)
-      }
-    }
-  } by {
-    room_allows_a_slide(self, elsewhere, 0, size, own, no_pages)
-  }
-
-  @check_room_at_offset(offset_of(start, @page_size()), size, own) catch lack {
-    if not @may_slide(lack) { fail lack }
-    @check_room_at_offset(0, size, own)
-  }
-}
-
-fn Region.check_room_at_offset(self, offset: Int, size: Int, own: Pages) fails Refusal {
-  spec refusal = @refusal_at_offset(offset, size, own)
-
-  proved require @can_lend(own, no_pages) and 0 <= size <= far and 0 <= offset < @page_size()
-  claim never panics
-  claim if fails reason { refusal == reason } else { refusal is none }
-
-  proof spans.address_splits(own.first, offset, @page_size())
-  proof pages_needed_at(own.first * @page_size() + offset, size, @page_size())
-
-  added = page_count(offset, size, @page_size()) - own.count()
-  if added > @free_pages() { fail :out_of_pages }
-
-  // Most rolls need no search, since they fit in the pages that they have, or those and the next.
-  if added <= 0 or added == 1 and @is_vacant(own.end) {
-    prove @has_room(own.first * @page_size() + offset, size, own, no_pages)
-    return
-  }
-
-  if @find_room(offset, size, own, no_pages) is none { fail :out_of_addresses }
-}
-
-// This asks the page table and not the gaps, since that's one read in place of a tree search.
-fn Region.is_vacant(self, page: Size) -> Bool {
-  claim never panics
-  claim result == @gaps.is_free(page)
-
-  page < @memory.address_pages and @translate(page * @page_size()) is none
-}
-
-// Adds `start` if there's room there, and another address with its offset if there's room anywhere.
-fn Region.add_starts(
-  self,
-  edit starts: List<Int>,
-  start: Int,
-  size: Int,
-  own: Pages,
-  other: Pages,
-) {
-  proved require @can_lend(own, other) and 0 <= size <= far
-  proved require -far <= start <= far
-  claim never panics
-  claim every earlier in old starts { starts.has(earlier) }
-  claim if @has_room(start, size, own, other) and reaches_over(start, size, own, @page_size()) {
-    starts.has(start)
-  }
-
-  claim every elsewhere: Int {
-    if lines_up(elsewhere, start, @page_size()) and @has_room(elsewhere, size, own, other) {
-      any added in starts { lines_up(added, start, @page_size()) }
-    }
-  }
-
-  claim every added in starts {
-    (old starts).has(added)
-      or lines_up(added, start, @page_size()) and @has_room(added, size, own, other)
-  }
-
-  if @fits(start, size, own, other) { starts.push(start) }
-  if @find_room(offset_of(start, @page_size()), size, own, other) is some(elsewhere) {
-    starts.push(elsewhere)
-  }
-}
-
-// Whether a block with the pages `own` could stretch over the `size` bytes at `start`.
-fn Region.fits(self, start: Int, size: Int, own: Pages, other: Pages) -> Bool {
-  proved require @can_lend(own, other) and 0 <= size <= far
-  proved require start <= far
-  claim never panics
-  claim if @has_room(start, size, own, other) and reaches_over(start, size, own, @page_size()) {
-    result
-  }
-
-  claim if result { @has_room(start, size, own, other) }
-
-  if start < 0 { return false }
-  wanted = Span { start, end: start + size }.pages(@page_size())
-  own.covers(wanted) or @gaps.around(own, other).covers(wanted)
-}
-
-// Returns an address for `size` bytes that's `offset` bytes into a page.
-fn Region.find_room(self, offset: Int, size: Int, own: Pages, other: Pages) -> Int? {
-  proved require @can_lend(own, other) and 0 <= size <= far and 0 <= offset < @memory.page_size
-  claim never panics
-  claim every start: Int {
-    if offset_at(start, @page_size()) == offset and @has_room(start, size, own, other) {
-      result is not none
-    }
-  }
-
-  claim if result is some(start) {
-    offset_at(start, @memory.page_size) == offset and @has_room(start, size, own, other)
-  }
-
-  prove every start: Int {
-    if offset_at(start, @page_size()) == offset and @has_room(start, size, own, other) {
-      any room: Pages {
-        room.count() == pages_needed(offset, size, @page_size()) and @gaps.is_room(room, own, other)
-      }
-    }
-  } by {
-    room_is_open(self, start, size, own, other)
-  }
-
-  first = try @gaps.find(page_count(offset, size, @page_size()), own, other)
-  proof spans.address_splits(first, offset, @memory.page_size)
-  proof pages_needed_at(first * @memory.page_size + offset, size, @memory.page_size)
-  first * @page_size() + offset
-}
-
-// Moves `left` to the plan's target, and ends `right` if this is a join. It can't fail, so a call
-// that has a plan has passed all of its checks.
-fn Region.carry_out(edit self, plan: Plan, left: Block, right: Block?) -> Report {
-  spec gone = right else left
-  spec front = front_size(plan)
-  spec left_span = plan.left.source()
-  spec right_span = plan.right.source()
-
-  proved require moves.can_carry_out(@memory, plan) and moves.has_pages_for(@memory, plan)
-  proved require is_plan_for(plan, @blocks, left, right)
-  claim never panics except [sorted.SortedMap.count_one_more]
-  claim result.method == plan.method() and result.work.bytes_copied == plan.bytes_copied()
-  claim effort_of(result.work) == plan.effort(@memory.page_size)
-    and result.cost == price(effort_of(result.work), @costs)
-  claim @has(left) and @span(left) == plan.target and (right is none or not @has(gone))
-  claim @contents(left)[front..front + left_span.size() + right_span.size()]
-    == (old self).contents(left) + (old @memory).bytes_in(right_span)
-  claim result.work.bytes_copied == bytes_moved(
-    (old self).places(left) + (old @memory).places_in(right_span),
-    @places(left),
-    front,
-  )
-  claim moves.is_moved_run(
-    (old self).places(left) + (old @memory).places_in(right_span),
-    @places(left),
-    front,
-    plan.left.kept.size(),
-    plan.left.kept.size() + plan.bytes_copied(),
-  )
-  claim moves.has_only_moved(old @memory, @memory, plan)
-  claim @memory.free.size == old @memory.free.size - moves.added_pages(plan, @memory.page_size)
-  claim @spares_others(old self, left, gone)
-
-  page_size = @page_size()
-
-  // Most small growths stay within the block's pages. Releasing those and reserving them again
-  // would leave the gaps as they are, and take longer than all the rest of the call.
-  if plan.left.source().pages(page_size) != plan.target.pages(page_size)
-      or not plan.right.source().is_empty() {
-    @gaps.release(plan.left.source().pages(page_size))
-    @gaps.release(plan.right.source().pages(page_size))
-    @gaps.reserve(plan.target.pages(page_size))
-  }
-
-  prove every page: Int {
-    @gaps.is_free(page)
-      == (((old @gaps).is_free(page) or moves.leaves(plan, page, page_size))
-        and not plan.target.touches(page, page_size))
-  }
-
-  work = moves.carry_out(edit @memory, plan)
-  @blocks.at(left.id) = plan.target
-  if right is some(joined) { forget(edit @blocks, joined) }
-  prove pages_in(@blocks, page_size)
-    == pages_in(old @blocks, page_size) + moves.added_pages(plan, page_size)
-
-  proof blocks_after_move(old @blocks, @blocks, plan, left, right, page_size)
-  proof others_are_spared(old self, self, left, gone)
-  Report { method: plan.method(), work, cost: @costs.of(work) }
-}
-
-// Removes a block from the list. Its pages have been dealt with already.
-fn forget(edit blocks: IdMap<Span>, block: Block) {
-  proved require blocks.has(block.id)
-  claim every id: Id<Span> {
-    blocks.get(id) == if id == block.id { none } else { (old blocks).get(id) }
-  }
-
-  claim every page_size: PageSize {
-    pages_in(blocks, page_size)
-      == pages_in(old blocks, page_size) - (old blocks).at(block.id).page_total(page_size)
-  }
-
-  _ = blocks.remove(block.id)
-
-  // IdMap doesn't claim this. The package's own proof can do without it, but a caller's can't.
-  prove blocks.values == (old blocks).values.swap_removed((old blocks).position_of(block.id))
 }
