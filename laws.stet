@@ -98,5 +98,6 @@ pub proof fn compacting_makes_room(
 
   if region.has(block) and region.has(other) and block != other {
     a_packed_join_has_room(region, span, region.span(other))
+    a_join_lacks_no_pages(region, span, region.span(other))
   }
 }

@@ -1,4 +1,4 @@
-// The steps that allocations, growths and joins are made of.
+// The steps that allocations, growths, rolls and joins are made of.
 
 part of remap
 
@@ -14,7 +14,13 @@ fn Region.allocate_at_offset(edit self, size: Size, offset: Int) -> Block fails 
 
   empty = Span { start: offset, end: offset }
   proof spans.address_splits(0, offset, @page_size())
-  plan = @plan_growth(empty, 0, size)
+  start = match @find_place(Need { home: offset, size, own: no_pages }) {
+    :at(found) => found
+    :lacks(reason) => fail reason
+  }
+
+  proof spans.shift_by_pages(offset, start - offset, @page_size())
+  plan = plans.for_growth(empty, 0, Span { start, end: start + size }, @page_size(), @costs)
   block = @add_empty(empty)
   _ = @carry_out(plan, block, none)
   @clear(block, plan.target, 0, size)
@@ -57,35 +63,43 @@ fn Region.enlarge(edit self, block: Block, front: Size, back: Size) -> (Span, Re
 
   span = @span_of(block)
   proof block_is_mapped(self, block)
-  proof spans.fewest_pages(span.start - front, front + span.size() + back, @page_size())
-  proof spans.offsets_add_a_page_at_most(0, span.start - front, front + size + back, @page_size())
-  plan = @plan_growth(span, front, back) catch lack {
-    if not @may_slide(lack) { fail lack }
-    @plan_slide(span, no_bytes, front, back)
-  }
-
+  proof spans.offsets_add_a_page_at_most(
+    0,
+    offset_at(span.start - front, @page_size()),
+    front + size + back,
+    @page_size(),
+  )
+  plan = @plan_growth(span, front, back)
   (plan.target, @carry_out(plan, block, none))
 }
 
-// Every byte keeps its offset in its page, even in a copy, so that blocks which line up for a join
-// still do after they've grown. That's also why every method needs the same number of free pages.
+// Unless they slide, the bytes keep their offsets in their pages, even in a copy, so that blocks
+// which line up for a join still do after they've grown.
 fn Region.plan_growth(self, span: Span, front: Size, back: Size) -> Plan fails Refusal {
-  spec refusal = @refusal_to_grow(span, front, back)
+  spec new_size = front + span.size() + back
+  spec refusal = @room_refusal([span.start - front], new_size, span.pages(@page_size()), no_pages)
   spec nothing = Span { ..span, start: span.end }
 
   proved require @memory.has_span(span) and span.end_page(@page_size()) <= @memory.address_pages
   claim never panics
   claim if fails reason { refusal == reason } else { refusal is none }
   claim if succeeds {
-    @is_cheapest_growth(span, front, result.target, result.method(), result.effort(@page_size()))
+    if @lack_to_grow(span, front, back) is none {
+      lines_up(span.start, result.target.start + front, @page_size())
+        and @is_cheapest_growth(
+          span,
+          front,
+          result.target,
+          result.method(),
+          result.effort(@page_size()),
+        )
+    } else {
+      result.effort(@page_size()) == slide_effort(span.size(), new_size, @page_size())
+    }
   }
 
   claim if succeeds {
-    lines_up(span.start, result.target.start + front, @page_size())
-  }
-
-  claim if succeeds {
-    result.takes(span, nothing, front) and result.target.size() == front + span.size() + back
+    result.takes(span, nothing, front) and result.target.size() == new_size
   }
 
   claim if succeeds {
@@ -96,26 +110,45 @@ fn Region.plan_growth(self, span: Span, front: Size, back: Size) -> Plan fails R
 
   proof span_is_near(@memory, span)
   size = front + span.size() + back
+  need = Need { home: span.start - front, size, own: span.pages(@page_size()) }
+  match @find_room(need, grows_at_front: front > 0) {
+    :lined_up(start, _) => {
+      proof ways.stays_lined_up(need.home, start, front, @page_size())
+      proof spans.shift_by_pages(span.start, start + front - span.start, @page_size())
+      plan = plans.for_growth(span, front, Span { start, end: start + size }, @page_size(), @costs)
+      proof one_start_suffices(
+        self,
+        span,
+        front,
+        plan.target,
+        plan.method(),
+        plan.effort(@page_size()),
+      )
+      plan
+    }
+    :slid(start) => plans.for_slide(span, Span { ..span, start: span.end }, front, Span {
+      start,
+      end: start + size,
+    })
+  }
+}
+
+// Fails if the block couldn't be trimmed by `drop` bytes, and then grown by `added`.
+fn Region.check_room_to_roll(self, block: Block, span: Span, drop: Int, added: Size) fails Refusal {
+  spec refusal = @roll_refusal(block, drop, added)
+
+  proved require @has_part(block, 0, drop) and span == @span(block)
+  claim never panics
+  claim if fails reason { refusal == reason } else { refusal is none }
+
+  // Any address with the kept bytes' offset will do. From the one in the block's first page, most
+  // rolls fit with no search.
   own = span.pages(@page_size())
-  offset = offset_of(span.start - front, @page_size())
-  prove every other: Int {
-    lines_up(span.start, other + front, @page_size()) == (offset_at(other, @page_size()) == offset)
-  } by {
-    ways.stays_lined_up(span.start - front, other, front, @page_size())
-  }
-
-  if page_count(offset, size, @page_size()) - own.count() > @free_pages() { fail :out_of_pages }
-
-  start = if size == 0 or @fits(span.start - front, size, own, no_pages) {
-    span.start - front
-  } else {
-    @find_room(offset, size, own, no_pages) else fail :out_of_addresses
-  }
-
-  proof pages_needed_at(start, size, @page_size())
-  proof spans.shift_by_pages(span.start, start + front - span.start, @page_size())
-  proof room_is_near(self, start, size, own, no_pages)
-  plans.for_growth(span, front, Span { start, end: start + size }, @page_size(), @costs)
+  offset = offset_of(span.start + drop, @page_size())
+  proof block_is_mapped(self, block)
+  proof spans.address_splits(own.first, offset, @page_size())
+  home = own.first * @page_size() + offset
+  _ = @find_room(Need { home, size: span.size() - drop + added, own })
 }
 
 // One block or the other keeps its bytes' offsets in their pages, if there's room for that. If not,
@@ -124,7 +157,7 @@ fn Region.plan_join(self, left_block: Block, right_block: Block) -> Plan fails R
   spec refusal = @join_refusal(left_block, right_block)
 
   claim never panics
-  claim if fails reason { refusal == reason } else { refusal is none }
+  claim if fails reason { refusal == reason and reason != :out_of_pages } else { refusal is none }
   claim if succeeds {
     @is_best_join(
       @span(left_block),
@@ -132,6 +165,10 @@ fn Region.plan_join(self, left_block: Block, right_block: Block) -> Plan fails R
       result.target.start,
       result.effort(@page_size()),
     )
+  }
+
+  claim if succeeds and @address_ratio >= 2 {
+    @can_join_at(@span(left_block), @span(right_block), result.target.start)
   }
 
   claim if succeeds {
@@ -156,87 +193,24 @@ fn Region.plan_join(self, left_block: Block, right_block: Block) -> Plan fails R
   proof block_is_mapped(self, left_block)
   proof block_is_mapped(self, right_block)
   size = left.size() + right.size()
-  left_pages = left.pages(@page_size())
-  right_pages = right.pages(@page_size())
+  need = Need {
+    home: left.start,
+    size,
+    own: left.pages(@page_size()),
+    other: right.pages(@page_size()),
+  }
+
   prove are_apart(left, right, @memory.page_size)
-  var starts = List<Int>()
-  @add_starts(edit starts, left.start, size, left_pages, right_pages)
-  @add_starts(edit starts, right.start - left.size(), size, right_pages, left_pages)
-  prove every start in starts { @can_join_at(left, right, start) }
-  prove every start: Int {
-    if @can_join_at(left, right, start) {
-      any offered in starts { stands_for(offered, start, left, right, @page_size()) }
+  proof a_join_lacks_no_pages(self, left, right)
+  match @find_room(need, other_home: right.start - left.size()) {
+    :lined_up(start, other_start) => {
+      // A move costs the same wherever it leads, so no other start could be cheaper than these.
+      plan = plans.for_join(left, right, [start, other_start], @page_size(), @costs)
+        else panic("a copy works at any address")
+      proof two_starts_suffice(self, left, right, start, other_start, plan)
+      proof a_block_shifts_by_pages(plan, left, right, @page_size())
+      plan
     }
+    :slid(start) => plans.for_slide(left, right, 0, Span { start, end: start + size })
   }
-
-  prove every start in starts { start <= far } by {
-    room_is_near(self, start, size, left_pages, right_pages)
-  }
-
-  plan = plans.for_join(left, right, starts, @page_size(), @costs) else {
-    if not @may_slide(:out_of_addresses) { fail :out_of_addresses }
-    proof spans.a_slide_needs_no_pages(left, right, @page_size())
-    return @plan_slide(left, right, 0, 0)
-  }
-
-  proof offered_starts_suffice(self, left, right, starts, plan)
-  proof cheapest_join_has_pages(self, left, right, plan)
-  plan
-}
-
-// The last resort, where there's no room to keep any offsets: a copy to as few pages as possible.
-fn Region.plan_slide(self, left: Span, right: Span, front: Size, back: Size) -> Plan fails Refusal {
-  spec old_size = left.size() + right.size()
-  spec new_size = front + old_size + back
-
-  proved require @memory.has_span(left) and @memory.has_span(right)
-  proved require max(left.end_page(@page_size()), right.end_page(@page_size()))
-    <= @memory.address_pages
-  proved require are_apart(left, right, @page_size()) and (right.is_empty() or front + back == 0)
-
-  spec refusal = @refusal_to_hold(new_size, left.pages(@page_size()), right.pages(@page_size()))
-
-  claim never panics
-  claim if fails reason { refusal == reason } else { refusal is none }
-  claim if succeeds {
-    result.takes(left, right, front) and result.target.size() == new_size
-  }
-
-  claim if succeeds {
-    result.effort(@page_size()) == slide_effort(old_size, new_size, @page_size())
-  }
-
-  claim if succeeds {
-    moves.can_carry_out(@memory, result) and moves.has_pages_for(@memory, result)
-  }
-
-  claim if succeeds and result.method() != :copy { result.bytes_copied() == 0 }
-
-  proof span_is_near(@memory, left)
-  proof span_is_near(@memory, right)
-  size = front + left.size() + right.size() + back
-  own = left.pages(@page_size())
-  other = right.pages(@page_size())
-  if page_count(0, size, @page_size()) - own.count() - other.count() > @free_pages() {
-    fail :out_of_pages
-  }
-
-  // A block that grows at its front keeps most of its pages' slack there, or else every byte that's
-  // put in front would slide it again. It's a power of two, so that no word is split between pages.
-  slack = offset_of(-size, @page_size())
-  offset = if front == 0 or slack == 0 { 0 } else { 1 << (63 - slack.leading_zeros()) }
-  prove every elsewhere: Int {
-    if @has_room(elsewhere, size, own, other) {
-      any slid: Int {
-        offset_at(slid, @page_size()) == offset and @has_room(slid, size, own, other)
-      }
-    }
-  } by {
-    room_allows_a_slide(self, elsewhere, offset, size, own, other)
-  }
-
-  start = @find_room(offset, size, own, other) else fail :out_of_addresses
-  proof spans.fewest_pages(start, size, @page_size())
-  proof room_is_near(self, start, size, own, other)
-  plans.for_slide(left, right, front, Span { start, end: start + size })
 }

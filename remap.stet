@@ -353,6 +353,7 @@ pub fn Region.join(edit self, left: Block, right: Block) -> ignorable Report fai
   claim never panics except [sorted.SortedMap.count_one_more]
   claim terminates
   claim if fails reason { refusal == reason } else { refusal is none }
+  claim if fails reason { reason != :out_of_pages }
   claim if fails { identical(self, old self) }
   claim if succeeds {
     @contents(left) == (old self).contents(left) + (old self).contents(right)
@@ -433,10 +434,10 @@ pub fn Region.roll(edit self, block: Block, drop: Int, bytes: [u8]) -> ignorable
 
   span = @span_of(block)
   if drop < 0 or drop > span.size() { fail :out_of_bounds }
+  if drop == 0 { return @append(block, bytes) }
 
   // The trim can't be undone, so the append has to be sure to work.
-  proof block_is_mapped(self, block)
-  @check_room(span.start + drop, span.size() - drop + bytes.size, span.pages(@page_size()))
+  @check_room_to_roll(block, span, drop, bytes.size)
   @shrink(block, drop, 0)
   @append(block, bytes)
 }

@@ -100,15 +100,19 @@ fn Region.plan_split(self, left: Span, right: Span) -> Split fails Refusal {
   // Whichever part stays has the seam page's address, so the other can only reuse its other pages.
   seam_page = spans.page_of(right.start, @page_size())
   proof spans.nearby(right.start, right.start - 1, page_size)
-  left_to = @room_for(left, proof_only(right), Pages { ..left.pages(@page_size()), end: seam_page })
-  right_to =
-    @room_for(right, proof_only(left), Pages { ..right.pages(@page_size()), first: seam_page + 1 })
+  left_to =
+    @address_for(left, proof_only(right), Pages { ..left.pages(@page_size()), end: seam_page })
+  right_to = @address_for(right, proof_only(left), Pages {
+    ..right.pages(@page_size()),
+    first: seam_page + 1,
+  })
+
   plans.for_split(left, right, left_to, right_to, @page_size(), @costs) else fail :out_of_addresses
 }
 
 // Returns an address that `part` could go to. `own` is the pages that it doesn't share with
 // `other`.
-fn Region.room_for(self, part: Span, other: ProofOnly<Span>, own: Pages) -> Int? {
+fn Region.address_for(self, part: Span, other: ProofOnly<Span>, own: Pages) -> Int? {
   spec page_size = @memory.page_size
 
   proved require @can_lend(own, no_pages) and @memory.has_span(part) and 0 < part.size() <= far
@@ -129,7 +133,7 @@ fn Region.room_for(self, part: Span, other: ProofOnly<Span>, own: Pages) -> Int?
         and @has_room(start, part.size(), own, no_pages))
   }
 
-  to = try @find_room(offset_of(part.start, @page_size()), part.size(), own, no_pages)
+  to = try @find_address(offset_of(part.start, @page_size()), part.size(), own, no_pages)
   proof spans.shift_by_pages(part.start, to - part.start, page_size)
   prove @memory.has_page(max(part.first_page(page_size), other.first_page(page_size)))
   to

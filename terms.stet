@@ -88,57 +88,64 @@ pub spec fn Region.holds_the_same(self, before: Region) -> Bool {
   }
 }
 
-// Why a growth has to be refused, if it does.
-pub spec fn Region.growth_refusal(self, block: Block, front: Int, back: Int) -> Refusal? {
-  if not @has(block) { return :no_such_block }
-  span = @span(block)
-  size = front + span.size() + back
-  if @must_compact(span.start - front, size, span.pages(@page_size())) { return :out_of_addresses }
-  @refusal_to_hold(size, span.pages(@page_size()), no_pages)
+// Why a growth, a roll or a join whose result has `size` bytes has to be refused for room, if it
+// does. One of its blocks keeps its offsets if the result lines up with any of the `homes`.
+spec fn Region.room_refusal(self, homes: [Int], size: Int, own: Pages, other: Pages) -> Refusal? {
+  if any home in homes {
+    @lack_at(offset_at(home, @page_size()), size, own, other) is none
+  } {
+    return none
+  }
+
+  lacks_only_addresses = any home in homes {
+    @lack_at(offset_at(home, @page_size()), size, own, other) == :out_of_addresses
+  }
+
+  may_slide = @address_ratio == 1 or not lacks_only_addresses
+  if may_slide { @lack_at(none, size, own, other) } else { :out_of_addresses }
 }
 
-// Only what the block ends up with has to fit, and that can use all the pages that it has now.
-pub spec fn Region.roll_refusal(self, block: Block, drop: Int, added: Int) -> Refusal? {
-  if not @has_part(block, 0, drop) { return @why_no_part(block) }
-  if @must_compact_to_roll(block, drop, added) { return :out_of_addresses }
-  span = @span(block)
-  @refusal_to_hold(span.size() - drop + added, span.pages(@page_size()), no_pages)
-}
-
-pub spec fn Region.must_compact_to_roll(self, block: Block, drop: Int, added: Int) -> Bool {
-  span = @span(block)
-  @must_compact(span.start + drop, span.size() - drop + added, span.pages(@page_size()))
-}
-
-// The `size` bytes from `start` on have the pages to keep their offsets, but not the addresses, and
-// the region is one where they mayn't slide for that.
-spec fn Region.must_compact(self, start: Int, size: Int, own: Pages) -> Bool {
-  @address_ratio >= 2
-    and @refusal_at_offset(offset_at(start, @page_size()), size, own) == :out_of_addresses
-}
-
-// Why `size` bytes fit nowhere at `offset` bytes into a page, even in place of the pages `own`.
-spec fn Region.refusal_at_offset(self, offset: Int, size: Int, own: Pages) -> Refusal? {
-  if pages_needed(offset, size, @page_size()) - own.count() > @free_pages() { return :out_of_pages }
+// Why `size` bytes fit nowhere at `offset` bytes into a page, even in place of the pages `own` and
+// `other`. With no offset, it's why they fit at no address at all.
+spec fn Region.lack_at(self, offset: Int?, size: Int, own: Pages, other: Pages) -> Refusal? {
+  added = pages_needed(offset else 0, size, @page_size()) - own.count() - other.count()
+  if added > @free_pages() { return :out_of_pages }
   has_range = any start: Int {
-    offset_at(start, @page_size()) == offset and @has_room(start, size, own, no_pages)
+    (offset is none or offset == offset_at(start, @page_size()))
+      and @has_room(start, size, own, other)
   }
 
   if has_range { none } else { :out_of_addresses }
 }
 
-// Why `size` bytes fit at no address at all, even in place of the pages `own` and `other`.
-spec fn Region.refusal_to_hold(self, size: Int, own: Pages, other: Pages) -> Refusal? {
-  added = pages_needed(0, size, @page_size()) - own.count() - other.count()
-  if added > @free_pages() { return :out_of_pages }
-  if any start: Int { @has_room(start, size, own, other) } { none } else { :out_of_addresses }
+// Why a growth has to be refused, if it does.
+pub spec fn Region.growth_refusal(self, block: Block, front: Int, back: Int) -> Refusal? {
+  if not @has(block) { return :no_such_block }
+  span = @span(block)
+  size = front + span.size() + back
+  @room_refusal([span.start - front], size, span.pages(@page_size()), no_pages)
 }
 
-// Why a new block that starts `offset` bytes into a page has to be refused, if it does.
+// Only what the block ends up with has to fit, and that can use all the pages that it has now.
+pub spec fn Region.roll_refusal(self, block: Block, drop: Int, added: Int) -> Refusal? {
+  if not @has_part(block, 0, drop) { return @why_no_part(block) }
+  @growth_refusal(block, -drop, added)
+}
+
+pub spec fn Region.join_refusal(self, left: Block, right: Block) -> Refusal? {
+  if not @has(left) or not @has(right) { return :no_such_block }
+  if left == right { return :same_block }
+  (a, b) = (@span(left), @span(right))
+  homes = [a.start, b.start - a.size()]
+  @room_refusal(homes, a.size() + b.size(), a.pages(@page_size()), b.pages(@page_size()))
+}
+
+// Why a new block that starts `offset` bytes into a page has to be refused, if it does. It never
+// slides.
 pub spec fn Region.lack_of_room(self, offset: Int, size: Int) -> Refusal? {
   require 0 <= offset < @page_size()
 
-  @refusal_to_grow(Span { start: offset, end: offset }, 0, size)
+  @lack_at(offset, size, no_pages, no_pages)
 }
 
 // The same, for one that lines up with the address `start` so as to fit `partner`.
@@ -146,24 +153,15 @@ pub spec fn Region.refusal_beside(self, partner: Block, start: Int, size: Int) -
   if @has(partner) { @lack_of_room(offset_at(start, @page_size()), size) } else { :no_such_block }
 }
 
-// The same, for a growth in which each byte keeps its offset in its page.
-spec fn Region.refusal_to_grow(self, span: Span, front: Int, back: Int) -> Refusal? {
-  size = front + span.size() + back
-  added = pages_needed(span.start - front, size, @page_size()) - span.page_total(@page_size())
-  if added > @free_pages() { return :out_of_pages }
-  if any start: Int { @can_grow_at(span, front, size, start) } { none } else { :out_of_addresses }
+// The roll has the pages to keep its offsets, but not the addresses, and compacting would help.
+pub spec fn Region.must_compact_to_roll(self, block: Block, drop: Int, added: Int) -> Bool {
+  @address_ratio >= 2 and @lack_to_grow(@span(block), -drop, added) == :out_of_addresses
 }
 
-// A join never lacks pages, so it may slide only at an address_ratio of 1.
-pub spec fn Region.join_refusal(self, left: Block, right: Block) -> Refusal? {
-  if not @has(left) or not @has(right) { return :no_such_block }
-  if left == right { return :same_block }
-  size = @span(left).size() + @span(right).size()
-  own = @span(left).pages(@page_size())
-  other = @span(right).pages(@page_size())
-  can_keep_offsets = any start: Int { @can_join_at(@span(left), @span(right), start) }
-  if @address_ratio >= 2 and not can_keep_offsets { return :out_of_addresses }
-  if any start: Int { @has_room(start, size, own, other) } { none } else { :out_of_addresses }
+// What a growth lacks, if each byte is to keep its offset in its page.
+spec fn Region.lack_to_grow(self, span: Span, front: Int, back: Int) -> Refusal? {
+  offset = offset_at(span.start - front, @page_size())
+  @lack_at(offset, front + span.size() + back, span.pages(@page_size()), no_pages)
 }
 
 // There's room at `start`, and each byte would keep its offset in its page.
@@ -196,7 +194,7 @@ pub spec fn Region.grew_cheapest(
   was = before.span(block)
   report.cost == price(effort, before.costs)
     and @span(block).size() == front + was.size() + back
-    and if before.refusal_to_grow(was, front, back) is none {
+    and if before.lack_to_grow(was, front, back) is none {
       lines_up(was.start, @span(block).start + front, @page_size())
         and before.is_cheapest_growth(was, front, @span(block), report.method, effort)
     } else {

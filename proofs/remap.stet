@@ -69,32 +69,112 @@ proof fn room_allows_a_slide(
   spans.fewest_pages(start, size, page_size)
 }
 
-// A join at `offered` is as good as one at `start`.
-spec fn stands_for(offered: Int, start: Int, left: Span, right: Span, page_size: PageSize) -> Bool {
-  offered == start
-    or lines_up(offered, start, page_size)
-      and (start != left.start or left.is_empty())
-      and (start + left.size() != right.start or right.is_empty())
+proof fn one_start_suffices(
+  region: Region,
+  span: Span,
+  front: Size,
+  target: Span,
+  method: Method,
+  effort: Effort,
+) {
+  spec page_size = region.page_size()
+  spec size = target.size()
+  spec home = span.start - front
+
+  require front + span.size() <= size
+
+  spec need = Need { home, size, own: span.pages(page_size) }
+
+  require region.lack_at_home(need) is none and region.is_best_start(target.start, need)
+  require effort == growth_effort(span, front, target.start, size, method == :copy, page_size)
+  require every is_copied: Bool {
+    other = growth_effort(span, front, target.start, size, is_copied, page_size)
+    is_no_worse(effort, other, region.costs)
+  }
+
+  claim region.is_cheapest_growth(span, front, target, method, effort)
+
+  prove every start: Int {
+    every is_copied: Bool {
+      if region.can_grow_at(span, front, size, start) {
+        is_no_worse(
+          effort,
+          growth_effort(span, front, start, size, is_copied, page_size),
+          region.costs,
+        )
+      }
+    }
+  } by {
+    ways.stays_lined_up(home, start, front, page_size)
+    ways.stays_lined_up(start, target.start, size - 1, page_size)
+    ways.less_is_no_worse(
+      growth_effort(span, front, target.start, size, is_copied, page_size),
+      growth_effort(span, front, start, size, is_copied, page_size),
+      region.costs,
+    )
+  }
 }
 
-proof fn offered_starts_suffice(
+// What a join lacks, if the block `own` is to keep its offsets. It stays put in a join at `home`.
+spec fn Region.lack_to_join(self, home: Int, own: Span, other: Span) -> Refusal? {
+  page_size = @page_size()
+  size = own.size() + other.size()
+  @lack_at(offset_at(home, page_size), size, own.pages(page_size), other.pages(page_size))
+}
+
+// Only keeping an empty block's offset can take another page, and then the other can stay put.
+proof fn a_join_lacks_no_pages(region: Region, left: Span, right: Span) {
+  spec page_size = region.page_size()
+  spec size = left.size() + right.size()
+  spec right_home = right.start - left.size()
+  spec for_left = region.lack_to_join(left.start, left, right)
+  spec for_right = region.lack_to_join(right_home, right, left)
+
+  require region.can_lend(left.pages(page_size), right.pages(page_size))
+
+  claim if for_left == :out_of_pages {
+    left.is_empty() and not right.is_empty() and for_right is none
+  }
+
+  claim if for_right == :out_of_pages {
+    right.is_empty() and not left.is_empty() and for_left is none
+  }
+
+  claim pages_needed(0, size, page_size) <= left.page_total(page_size) + right.page_total(page_size)
+
+  spans.a_slide_needs_no_pages(left, right, page_size)
+  pages_needed_at(left.start, size, page_size)
+  pages_needed_at(right_home, size, page_size)
+  if left.is_empty() {
+    prove region.has_room(right_home, size, right.pages(page_size), left.pages(page_size))
+  } else if right.is_empty() {
+    prove region.has_room(left.start, size, left.pages(page_size), right.pages(page_size))
+  } else {
+    spans.a_join_needs_no_pages(left, right, left.start, page_size)
+    spans.a_join_needs_no_pages(left, right, right_home, page_size)
+  }
+}
+
+proof fn two_starts_suffice(
   region: Region,
   left: Span,
   right: Span,
-  starts: [Int],
+  for_left: Int,
+  for_right: Int,
   plan: Plan,
 ) {
   spec page_size = region.page_size()
+  spec size = left.size() + right.size()
+  spec own = left.pages(page_size)
+  spec other = right.pages(page_size)
+  spec right_home = right.start - left.size()
   spec effort = plan.effort(page_size)
 
+  require region.can_lend(own, other) and left.end <= far and right.end <= far
   require plan.joins(left, right, page_size)
-  require every start: Int {
-    if region.can_join_at(left, right, start) {
-      any offered in starts { stands_for(offered, start, left, right, page_size) }
-    }
-  }
-
-  require every start in starts {
+  require region.is_best_start(for_left, Need { home: left.start, size, own, other })
+  require region.is_best_start(for_right, Need { home: right_home, size, own: other, other: own })
+  require every start in [for_left, for_right] {
     every copied: Copied {
       plans.is_no_worse_than_join(plan, left, right, start, copied, page_size, region.costs)
     }
@@ -102,6 +182,7 @@ proof fn offered_starts_suffice(
 
   claim region.is_cheapest_join(left, right, plan.target.start, effort)
 
+  a_join_lacks_no_pages(region, left, right)
   prove every start: Int {
     every copied: Copied {
       if region.can_join_at(left, right, start)
@@ -110,43 +191,36 @@ proof fn offered_starts_suffice(
       }
     }
   } by {
-    if starts.first_where(offered => stands_for(offered, start, left, right, page_size))
-        is some(offered) {
-      if offered != start {
-        ways.join_is_alike_anywhere(left, right, offered, start, copied, page_size, region.costs)
-      }
+    spec is_left =
+      lines_up(start, left.start, page_size) and (start != right_home or right.is_empty())
+    spec offered = if is_left { for_left } else { for_right }
+    if not lines_up(offered, start, page_size) {
+      // It lacks a page, so one block is empty, and the other can be left alone for nothing.
+      spec stays = if left.is_empty() { right.start } else { left.start }
+      prove plans.is_no_worse_than_join(plan, left, right, stays, :nothing, page_size, region.costs)
+      prove join_effort(left, right, stays, :nothing, page_size) == no_effort()
+      ways.less_is_no_worse(
+        no_effort(),
+        join_effort(left, right, start, copied, page_size),
+        region.costs,
+      )
+    } else if offered != start {
+      ways.join_is_alike_anywhere(left, right, offered, start, copied, page_size, region.costs)
     }
   }
 }
 
-// Copying a block to an empty one's offset could take another page. That's never the best plan,
-// even where it's free of cost, since leaving the block where it is copies fewer bytes.
-proof fn cheapest_join_has_pages(region: Region, left: Span, right: Span, plan: Plan) {
-  spec page_size = region.page_size()
+proof fn a_block_shifts_by_pages(plan: Plan, left: Span, right: Span, page_size: PageSize) {
   spec start = plan.target.start
-  spec effort = plan.effort(page_size)
 
-  require region.memory.has_span(left) and region.memory.has_span(right)
-  require max(left.end_page(page_size), right.end_page(page_size)) <= region.memory.address_pages
-  require plan.joins(left, right, page_size) and region.can_join_at(left, right, start)
-  require region.is_cheapest_join(left, right, start, effort)
+  require plan.takes(left, right, 0)
+  require lines_up(start, left.start, page_size)
+    or lines_up(start, right.start - left.size(), page_size)
 
-  claim moves.has_pages_for(region.memory, plan)
+  claim offset_at(plan.left.shift, page_size) == 0 or offset_at(plan.right.shift, page_size) == 0
 
-  ways.stays_lined_up(start, right.start - left.size(), left.size(), page_size)
   spans.shift_by_pages(left.start, plan.left.shift, page_size)
-  spans.shift_by_pages(right.start, plan.right.shift, page_size)
-  if not left.is_empty() and not right.is_empty() {
-    spans.a_join_needs_no_pages(left, right, start, page_size)
-  } else if moves.added_pages(plan, page_size) > 0 {
-    spec block = if left.is_empty() { right } else { left }
-    spec idle = Effort { bytes_copied: 0, pages_mapped: 0, pages_remapped: 0 }
-    prove region.can_join_at(left, right, block.start)
-      and can_join(left, right, block.start, :nothing, page_size)
-    prove join_effort(left, right, block.start, :nothing, page_size) == idle
-    prove is_no_worse(effort, idle, region.costs)
-    ways.less_is_no_worse(idle, effort, region.costs)
-  }
+  spans.shift_by_pages(right.start - left.size(), plan.right.shift, page_size)
 }
 
 spec fn is_plan_for(plan: Plan, blocks: IdMap<Span>, left: Block, right: Block?) -> Bool {
