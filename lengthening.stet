@@ -206,7 +206,6 @@ fn Region.plan_join(self, left_block: Block, right_block: Block) -> Plan fails R
     :lined_up(start, other_start) => {
       // A move costs the same wherever it leads, so no other start could be cheaper than these.
       plan = plans.for_join(left, right, [start, other_start], @page_size(), @costs)
-        else panic("a copy works at any address")
       proof two_starts_suffice(self, left, right, start, other_start, plan)
       proof a_block_shifts_by_pages(plan, left, right, @page_size())
       plan

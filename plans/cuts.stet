@@ -27,8 +27,8 @@ pub fn for_cut(left: Span, right: Span, page_size: PageSize, costs: Costs) -> Cu
     costs,
   )
 
-  down = cheapest_join_at(left, right, left.start, page_size, costs)
-  up = cheapest_join_at(left, right, right.start - left.size(), page_size, costs)
+  down = for_join(left, right, [left.start], page_size, costs)
+  up = for_join(left, right, [right.start - left.size()], page_size, costs)
   moves_left = up.rank(page_size, costs) < down.rank(page_size, costs)
   join = if moves_left { up } else { down }
   prove moves_left == not is_no_worse(down.effort(page_size), up.effort(page_size), costs)
@@ -55,24 +55,6 @@ pub fn for_cut(left: Span, right: Span, page_size: PageSize, costs: Costs) -> Cu
     costs,
   )
   cutting_in_a_page(left, right, moves_left, page_size)
-}
-
-fn cheapest_join_at(
-  left: Span,
-  right: Span,
-  start: Int,
-  page_size: PageSize,
-  costs: Costs,
-) -> Plan {
-  proved require are_sides(left, right) and 0 <= start <= far
-  claim never panics
-  claim result.joins(left, right, page_size) and result.target.start == start
-  claim result.is_sparing(page_size)
-  claim every copied: Copied {
-    is_no_worse_than_join(result, left, right, start, copied, page_size, costs)
-  }
-
-  for_join(left, right, [start], page_size, costs) else panic("a copy works at any address")
 }
 
 // The gap is less than a page, so the side that moves is copied whole.

@@ -3,26 +3,14 @@
 part of plans
 
 // Returns the cheapest way to have `left` and then `right` at one of the addresses in `starts`.
-pub fn for_join(
-  left: Span,
-  right: Span,
-  starts: [Int],
-  page_size: PageSize,
-  costs: Costs,
-) -> Plan? {
+pub fn for_join(left: Span, right: Span, starts: [Int], page_size: PageSize, costs: Costs) -> Plan {
+  proved require not starts.is_empty()
   proved require left.end <= far
     and right.end <= far
     and every start in starts { 0 <= start <= far }
   claim never panics
-  claim (result is none) == starts.is_empty()
-  claim if result is some(chosen) {
-    chosen.is_possible(page_size) and chosen.is_sparing(page_size)
-  }
-
-  claim if result is some(chosen) {
-    chosen.joins(left, right, page_size) and starts.has(chosen.target.start)
-  }
-
+  claim result.is_possible(page_size) and result.is_sparing(page_size)
+  claim result.joins(left, right, page_size) and starts.has(result.target.start)
   claim every start in starts {
     every copied: Copied {
       is_no_worse_than_join(result, left, right, start, copied, page_size, costs)
@@ -66,7 +54,7 @@ pub fn for_join(
     }
   }
 
-  best
+  best else panic("a copy works at any address")
 }
 
 fn joining(left: Span, right: Span, start: Int, copied: Copied, page_size: PageSize) -> Plan {
