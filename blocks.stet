@@ -48,7 +48,7 @@ fn Region.clear(edit self, block: Block, span: Span, at: Int, size: Int) {
 
 // Moves `left` to the plan's target, and ends `right` if this is a join. It can't fail, so a call
 // that has a plan has passed all of its checks.
-fn Region.carry_out(edit self, plan: Plan, left: Block, right: Block?) -> Report {
+fn Region.carry_out(edit self, plan: Plan, left: Block, right: Block? = none) -> Report {
   spec gone = right else left
   spec front = front_size(plan)
   spec left_span = plan.left.source()

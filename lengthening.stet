@@ -20,10 +20,10 @@ fn Region.allocate_at_offset(edit self, size: Size, offset: Int) -> Block fails 
   }
 
   proof spans.shift_by_pages(offset, start - offset, @page_size())
-  plan = plans.for_growth(empty, 0, Span { start, end: start + size }, @page_size(), @costs)
+  growth = plans.for_growth(empty, 0, Span { start, end: start + size }, @page_size(), @costs)
   block = @add_empty(empty)
-  _ = @carry_out(plan, block, none)
-  @clear(block, plan.target, 0, size)
+  _ = @carry_out(growth.plan(), block)
+  @clear(block, growth.target, 0, size)
   block
 }
 
@@ -69,67 +69,51 @@ fn Region.enlarge(edit self, block: Block, front: Size, back: Size) -> (Span, Re
     front + size + back,
     @page_size(),
   )
-  plan = @plan_growth(span, front, back)
-  (plan.target, @carry_out(plan, block, none))
+  growth = @plan_growth(span, front, back)
+  (growth.target, @carry_out(growth.plan(), block))
 }
 
 // Unless they slide, the bytes keep their offsets in their pages, even in a copy, so that blocks
 // which line up for a join still do after they've grown.
-fn Region.plan_growth(self, span: Span, front: Size, back: Size) -> Plan fails Refusal {
+fn Region.plan_growth(self, span: Span, front: Size, back: Size) -> Growth fails Refusal {
+  spec page_size = @memory.page_size
   spec new_size = front + span.size() + back
-  spec refusal = @room_refusal([span.start - front], new_size, span.pages(@page_size()), no_pages)
-  spec nothing = Span { ..span, start: span.end }
+  spec refusal = @room_refusal([span.start - front], new_size, span.pages(page_size), no_pages)
 
-  proved require @memory.has_span(span) and span.end_page(@page_size()) <= @memory.address_pages
+  proved require @memory.has_span(span) and span.end_page(page_size) <= @memory.address_pages
   claim never panics
   claim if fails reason { refusal == reason } else { refusal is none }
   claim if succeeds {
+    effort = result.effort(page_size)
     if @lack_to_grow(span, front, back) is none {
-      lines_up(span.start, result.target.start + front, @page_size())
-        and @is_cheapest_growth(
-          span,
-          front,
-          result.target,
-          result.method(),
-          result.effort(@page_size()),
-        )
+      lines_up(span.start, result.target.start + front, page_size)
+        and @is_cheapest_growth(span, front, result.target, result.plan().method(), effort)
     } else {
-      result.effort(@page_size()) == slide_effort(span.size(), new_size, @page_size())
+      effort == slide_effort(span.size(), new_size, page_size)
     }
   }
 
   claim if succeeds {
-    result.takes(span, nothing, front) and result.target.size() == new_size
+    result.takes(span, front) and result.target.size() == new_size
   }
 
   claim if succeeds {
-    moves.can_carry_out(@memory, result) and moves.has_pages_for(@memory, result)
+    moves.can_carry_out(@memory, result.plan()) and moves.has_pages_for(@memory, result.plan())
   }
-
-  claim if succeeds and result.method() != :copy { result.bytes_copied() == 0 }
 
   proof span_is_near(@memory, span)
   size = front + span.size() + back
   need = Need { home: span.start - front, size, own: span.pages(@page_size()) }
   match @find_room(need, grows_at_front: front > 0) {
     :lined_up(start, _) => {
-      proof ways.stays_lined_up(need.home, start, front, @page_size())
-      proof spans.shift_by_pages(span.start, start + front - span.start, @page_size())
-      plan = plans.for_growth(span, front, Span { start, end: start + size }, @page_size(), @costs)
-      proof one_start_suffices(
-        self,
-        span,
-        front,
-        plan.target,
-        plan.method(),
-        plan.effort(@page_size()),
-      )
-      plan
+      proof ways.stays_lined_up(need.home, start, front, page_size)
+      proof spans.shift_by_pages(span.start, start + front - span.start, page_size)
+      target = Span { start, end: start + size }
+      growth = plans.for_growth(span, front, target, @page_size(), @costs)
+      proof one_start_suffices(self, span, front, growth)
+      growth
     }
-    :slid(start) => plans.for_slide(span, Span { ..span, start: span.end }, front, Span {
-      start,
-      end: start + size,
-    })
+    :slid(start) => plans.for_sliding_growth(span, front, Span { start, end: start + size })
   }
 }
 
@@ -210,6 +194,6 @@ fn Region.plan_join(self, left_block: Block, right_block: Block) -> Plan fails R
       proof a_block_shifts_by_pages(plan, left, right, @page_size())
       plan
     }
-    :slid(start) => plans.for_slide(left, right, 0, Span { start, end: start + size })
+    :slid(start) => plans.for_sliding_join(left, right, Span { start, end: start + size })
   }
 }

@@ -20,8 +20,7 @@ pub type Method = extend | remap | copy
 // and its `copied` bytes are copied. The two parts are adjacent, and have no page in common.
 pub data Move { kept: Span, copied: Span, shift: Int }
 
-// `target` is the block that results, including any bytes that are added. In a growth, `right` is
-// an empty block.
+// Two blocks become `target`, which also has any bytes that are added.
 pub data Plan { target: Span, left: Move, right: Move }
 
 // What a join, a split or a cut copies of the two runs of bytes that meet at its seam. An edge is

@@ -15,10 +15,9 @@ import sorted
 import ./gaps { Gaps }
 import ./memory { Memory }
 import ./moves { are_apart, bytes_moved, front_size }
-import ./plans { Copied, Cut, Plan, Split }
+import ./plans { Copied, Cut, Growth, Plan, Split }
 import ./spans {
-  Pages, Span, far, lines_up, no_bytes, no_pages, offset_at, offset_of, page_at, page_count,
-  pages_needed,
+  Pages, Span, far, lines_up, no_pages, offset_at, offset_of, page_at, page_count, pages_needed,
 }
 import ./ways {
   Effort, can_join, can_split, effort_of, growth_effort, is_no_worse, is_preferred, join_effort,
@@ -545,10 +544,10 @@ pub fn Region.compact(edit self) -> ignorable Work {
     proof next_block_has_room(self, ids, done, next_page, target)
     proof spans.shift_by_pages(span.start, start - span.start, @page_size())
     proof spans.offsets_add_a_page_at_most(span.start, start, span.size(), @page_size())
-    plan = plans.for_growth(span, 0, target, @page_size(), costs)
+    growth = plans.for_growth(span, 0, target, @page_size(), costs)
     proof spans.offsets_add_a_page_at_most(start, span.start, span.size(), @page_size())
     spec before = self
-    work = @carry_out(plan, Block { id }, none).work
+    work = @carry_out(growth.plan(), Block { id }).work
     proof work_stays_within(total, work, target, @page_size())
     proof block_is_mapped(self, Block { id })
     total.add(work)

@@ -151,8 +151,8 @@ fn Region.carry_out_split(edit self, split: Split, block: Block) -> (Block, Repo
   proved require split.is_sound(left, right, page_size) and @has_room_for(split, left, right)
   claim never panics except [sorted.SortedMap.count_one_more]
   claim @has_split(old self, block, at, result.0)
-  claim @span(block).start == left.start + split.left.left.shift
-    and @span(result.0).start == right.start + split.right.left.shift
+  claim @span(block).start == left.start + split.left.shift
+    and @span(result.0).start == right.start + split.right.shift
   claim lines_up(@span(block).end, @span(result.0).start, page_size)
   claim @memory.free.size == old @memory.free.size - 1
   claim result.1.method == split.method() and effort_of(result.1.work) == split.effort(page_size)
@@ -162,7 +162,7 @@ fn Region.carry_out_split(edit self, split: Split, block: Block) -> (Block, Repo
 
   proof block_is_mapped(self, block)
   proof pages_of_split(split, left, right, page_size)
-  rest = @divide(block, split.left.left.source().size())
+  rest = @divide(block, split.left.block.size())
   spec divided = self
   proof split_has_room(old self, split, left, right)
 
@@ -183,20 +183,18 @@ fn Region.carry_out_split(edit self, split: Split, block: Block) -> (Block, Repo
 }
 
 // Carries out two blocks' growths, one after the other, and returns the total work.
-fn Region.carry_out_both(edit self, first: Plan, a: Block, second: Plan, b: Block) -> Work {
+fn Region.carry_out_both(edit self, first: Growth, a: Block, second: Growth, b: Block) -> Work {
   spec page_size = old @memory.page_size
 
-  proved require a != b
-    and is_plan_for(first, @blocks, a, none)
-    and is_plan_for(second, @blocks, b, none)
+  proved require a != b and @blocks.get(a.id) == first.block and @blocks.get(b.id) == second.block
   proved require can_follow(@memory, first, second)
   claim never panics except [sorted.SortedMap.count_one_more]
   claim @has_followed(old self, first, a) and @has_followed(old self, second, b)
   claim @spares_others(old self, a, b)
   claim @memory.free.size
     == old @memory.free.size
-      - moves.added_pages(first, page_size)
-      - moves.added_pages(second, page_size)
+      - moves.added_pages(first.plan(), page_size)
+      - moves.added_pages(second.plan(), page_size)
   claim result.bytes_copied
     == first.effort(page_size).bytes_copied + second.effort(page_size).bytes_copied
   claim result.pages_mapped
@@ -206,10 +204,10 @@ fn Region.carry_out_both(edit self, first: Plan, a: Block, second: Plan, b: Bloc
 
   proof block_is_mapped(self, a)
   proof block_is_mapped(self, b)
-  var work = @carry_out(first, a, none).work
+  var work = @carry_out(first.plan(), a).work
   prove @has_followed(old self, first, a)
   proof block_is_mapped(self, b)
-  more = @carry_out(second, b, none).work
+  more = @carry_out(second.plan(), b).work
   work.add(more)
   work
 }

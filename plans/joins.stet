@@ -95,9 +95,9 @@ fn joining(left: Span, right: Span, start: Int, copied: Copied, page_size: PageS
   }
 }
 
-// Plans to copy `left` and then `right` to `front` bytes into `target`, at any offset in a page.
-pub fn for_slide(left: Span, right: Span, front: Size, target: Span) -> Plan {
-  seam = target.start + front + left.size()
+// Plans to copy `left` and then `right` to `target`, at any offset in a page.
+pub fn for_sliding_join(left: Span, right: Span, target: Span) -> Plan {
+  seam = target.start + left.size()
   Plan {
     target,
     left: keeping_before(left, left.start, seam - left.end),

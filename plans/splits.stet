@@ -5,10 +5,10 @@ part of plans
 // A split in mid-page. The block is first divided at one end of the seam page, so that one part has
 // all of that page, along with the other's edge. Each part then has a growth: one of them moves,
 // and the one that lacks its edge gets a new page for it. Last, the edge is copied there.
-pub data Split { seam: Int, left: Plan, right: Plan }
+pub data Split { seam: Int, left: Growth, right: Growth }
 
 // The address where the block is first divided.
-pub fn Split.boundary(self) -> Int { @left.left.source().end }
+pub fn Split.boundary(self) -> Int { @left.block.end }
 
 pub fn Split.edge(self) -> Span {
   Span { start: min(@seam, @boundary()), end: max(@seam, @boundary()) }
@@ -17,11 +17,11 @@ pub fn Split.edge(self) -> Span {
 pub fn Split.copies_left_edge(self) -> Bool { @boundary() < @seam }
 
 pub fn Split.method(self) -> Method {
-  lacks_edge = if @copies_left_edge() { @left.left } else { @right.left }
-  if lacks_edge.kept.is_empty() { :copy } else { :remap }
+  lacks_edge = if @copies_left_edge() { @left } else { @right }
+  if lacks_edge.is_copied or lacks_edge.block.is_empty() { :copy } else { :remap }
 }
 
-pub fn Split.moves_left(self) -> Bool { @left.left.shift != 0 }
+pub fn Split.moves_left(self) -> Bool { @left.shift != 0 }
 
 fn Split.work(self, page_size: PageSize) -> Work {
   proved require @is_near()
@@ -29,8 +29,8 @@ fn Split.work(self, page_size: PageSize) -> Work {
   claim effort_of(result) == @effort(page_size)
 
   var work = Work { bytes_copied: @edge().size() }
-  work.add(@left.work(page_size))
-  work.add(@right.work(page_size))
+  work.add(@left.plan().work(page_size))
+  work.add(@right.plan().work(page_size))
   work
 }
 
@@ -60,9 +60,9 @@ pub fn for_split(
   claim if result is some(chosen) { chosen.splits(left, right, page_size) }
   claim if result is some(chosen) {
     if chosen.moves_left() {
-      left_to is some(to) and to == left.start + chosen.left.left.shift
+      left_to is some(to) and to == left.start + chosen.left.shift
     } else {
-      right_to is some(to) and to == right.start + chosen.right.left.shift
+      right_to is some(to) and to == right.start + chosen.right.shift
     }
   }
 
@@ -101,7 +101,7 @@ fn cheapest_split(
   proved require shifts_one(left, right, left_shift, right_shift, page_size)
   claim never panics
   claim result.splits(left, right, page_size) and result.is_near()
-  claim result.left.left.shift == left_shift and result.right.left.shift == right_shift
+  claim result.left.shift == left_shift and result.right.shift == right_shift
   claim result.is_no_worse_than_any(left, right, left_shift != 0, page_size, costs)
 
   whole: Copied = if left_shift == 0 { :right } else { :left }
@@ -124,7 +124,7 @@ fn splitting(
   proved require shifts_one(left, right, left_shift, right_shift, page_size)
   claim never panics
   claim result.is_near() and result.is_sound(left, right, page_size)
-  claim result.left.left.shift == left_shift and result.right.left.shift == right_shift
+  claim result.left.shift == left_shift and result.right.shift == right_shift
   claim result.effort(page_size) == split_effort(left, right, left_shift != 0, copied, page_size)
   claim result.method() == method_of(left, right, copied, page_size)
   claim result.method() == :copy or result.effort(page_size).bytes_copied < page_size
@@ -151,13 +151,13 @@ fn splitting(
       Span { ..left, end: boundary },
       0,
       Span { ..left, end: edge.end }.shifted(left_shift),
-      if copied == :left { left.start } else { boundary },
+      is_copied: copied == :left,
     ),
     right: growing(
       Span { ..right, start: boundary },
       boundary - edge.start,
       Span { ..right, start: edge.start }.shifted(right_shift),
-      if copied == :right { boundary } else { right.end },
+      is_copied: copied == :right,
     ),
   }
 }
@@ -200,9 +200,7 @@ pub spec fn Split.effort(self, page_size: PageSize) -> Effort {
 // Its numbers are small enough to add up.
 spec fn Split.is_near(self) -> Bool { 0 <= @seam <= far and @left.is_near() and @right.is_near() }
 
-spec fn Plan.is_near(self) -> Bool {
-  @target.end <= 2 * far and @left.source().end <= far and @right.source().end <= far
-}
+spec fn Growth.is_near(self) -> Bool { @target.end <= 2 * far and @block.end <= far }
 
 // It's one of the ways to split, and can be carried out if the part that moves has room.
 pub spec fn Split.splits(self, left: Span, right: Span, page_size: PageSize) -> Bool {
@@ -225,9 +223,9 @@ pub spec fn Split.is_sound(self, left: Span, right: Span, page_size: PageSize) -
     and page_at(edge.end - 1, page_size) == page_at(@seam, page_size)
     and @left.grows(Span { ..left, end: boundary }, left.start, edge.end, page_size)
     and @right.grows(Span { ..right, start: boundary }, edge.start, right.end, page_size)
-    and (@left.left.shift == 0) != (@right.left.shift == 0)
-    and (@left.left.copied.is_empty() or @left.left.kept.is_empty() and boundary < @seam)
-    and (@right.left.copied.is_empty() or @right.left.kept.is_empty() and boundary > @seam)
+    and (@left.shift == 0) != (@right.shift == 0)
+    and (not @left.is_copied or boundary < @seam)
+    and (not @right.is_copied or boundary > @seam)
 }
 
 // No way to split with that part moving is better.

@@ -69,15 +69,11 @@ proof fn room_allows_a_slide(
   spans.fewest_pages(start, size, page_size)
 }
 
-proof fn one_start_suffices(
-  region: Region,
-  span: Span,
-  front: Size,
-  target: Span,
-  method: Method,
-  effort: Effort,
-) {
+proof fn one_start_suffices(region: Region, span: Span, front: Size, growth: Growth) {
   spec page_size = region.page_size()
+  spec target = growth.target
+  spec method = growth.plan().method()
+  spec effort = growth.effort(page_size)
   spec size = target.size()
   spec home = span.start - front
 

@@ -85,37 +85,36 @@ spec fn Region.has_room_for(self, split: Split, left: Span, right: Span) -> Bool
   if split.moves_left() {
     @can_leave_for(left, right, split.left.target.start)
   } else {
-    @can_leave_for(right, left, right.start + split.right.left.shift)
+    @can_leave_for(right, left, right.start + split.right.shift)
   }
 }
 
 // One growth can be carried out, and then the other.
-spec fn can_follow(space: Memory, first: Plan, second: Plan) -> Bool {
+spec fn can_follow(space: Memory, first: Growth, second: Growth) -> Bool {
   page_size = space.page_size
-  moves.can_carry_out(space, first)
-    and moves.is_well_formed(second, page_size)
-    and first.right.source().is_empty()
-    and second.right.source().is_empty()
+  moves.can_carry_out(space, first.plan())
+    and moves.is_well_formed(second.plan(), page_size)
     and space.free.size
       >= memory.spare_pages
-        + max(0, moves.added_pages(first, page_size))
-        + max(0, moves.added_pages(second, page_size))
+        + max(0, moves.added_pages(first.plan(), page_size))
+        + max(0, moves.added_pages(second.plan(), page_size))
     and second.target.end_page(page_size) <= space.address_pages
     and every page in second.target.first_page(page_size)..second.target.end_page(page_size) {
       not first.target.touches(page, page_size)
-        and (moves.leaves(first, page, page_size) or moves.leaves(second, page, page_size))
+        and (first.block.touches(page, page_size) or second.block.touches(page, page_size))
     }
 }
 
-// The block has grown as the plan says.
-spec fn Region.has_followed(self, before: Region, plan: Plan, block: Block) -> Bool {
-  front = front_size(plan)
+// The block has had this growth.
+spec fn Region.has_followed(self, before: Region, growth: Growth, block: Block) -> Bool {
+  front = front_size(growth.plan())
   size = before.span(block).size()
+  kept = if growth.is_copied { 0 } else { size }
   @has(block)
-    and @span(block) == plan.target
-    and 0 <= front <= plan.target.size() - size
+    and @span(block) == growth.target
+    and 0 <= front <= growth.target.size() - size
     and @contents(block)[front..front + size] == before.contents(block)
-    and moves.is_moved_run(before.places(block), @places(block), front, plan.left.kept.size(), size)
+    and moves.is_moved_run(before.places(block), @places(block), front, kept, size)
 }
 
 spec fn Region.has_handed_over(
@@ -144,13 +143,13 @@ spec fn Region.has_handed_over(
   }
 }
 
-// The pages of a plan's target are those of `part`, shifted.
-spec fn is_shifted(plan: Plan, part: Span, page_size: PageSize) -> Bool {
-  shift = plan.left.shift
-  plan.target.first_page(page_size) == part.first_page(page_size) + page_at(shift, page_size)
-    and plan.target.end_page(page_size) == part.end_page(page_size) + page_at(shift, page_size)
-    and plan.target.first_page(page_size) == page_at(part.start + shift, page_size)
-    and plan.target.end_page(page_size) == page_at(part.end + shift - 1, page_size) + 1
+// The pages of a growth's target are those of `part`, shifted.
+spec fn is_shifted(growth: Growth, part: Span, page_size: PageSize) -> Bool {
+  shift = growth.shift
+  growth.target.first_page(page_size) == part.first_page(page_size) + page_at(shift, page_size)
+    and growth.target.end_page(page_size) == part.end_page(page_size) + page_at(shift, page_size)
+    and growth.target.first_page(page_size) == page_at(part.start + shift, page_size)
+    and growth.target.end_page(page_size) == page_at(part.end + shift - 1, page_size) + 1
     and (shift != 0 or page_at(shift, page_size) == 0)
 }
 
@@ -164,18 +163,18 @@ proof fn pages_of_split(split: Split, left: Span, right: Span, page_size: PageSi
   claim left.end_page(page_size) == seam_page + 1
   claim is_shifted(split.left, left, page_size) and is_shifted(split.right, right, page_size)
   claim every page: Int {
-    split.left.left.source().touches(page, page_size)
+    split.left.block.touches(page, page_size)
       == (left.first_page(page_size) <= page < boundary_page)
   }
 
   claim every page: Int {
-    split.right.left.source().touches(page, page_size)
+    split.right.block.touches(page, page_size)
       == (boundary_page <= page < right.end_page(page_size))
   }
 
-  claim moves.added_pages(split.left, page_size) == Int(split.copies_left_edge())
-  claim moves.added_pages(split.right, page_size) == Int(not split.copies_left_edge())
-  claim every shift in [split.left.left.shift, split.right.left.shift] {
+  claim moves.added_pages(split.left.plan(), page_size) == Int(split.copies_left_edge())
+  claim moves.added_pages(split.right.plan(), page_size) == Int(not split.copies_left_edge())
+  claim every shift in [split.left.shift, split.right.shift] {
     offset_at(edge.start + shift, page_size) + edge.size() <= page_size
       and lines_up(split.seam, split.seam + shift, page_size)
   }
@@ -183,14 +182,14 @@ proof fn pages_of_split(split: Split, left: Span, right: Span, page_size: PageSi
   spans.nearby(split.seam, split.seam - 1, page_size)
   spans.nearby(split.boundary() - 1, split.boundary(), page_size)
   spans.nearby(edge.start, edge.end - 1, page_size)
-  spans.shift_by_pages(left.start, split.left.left.shift, page_size)
-  spans.shift_by_pages(left.end - 1, split.left.left.shift, page_size)
-  spans.shift_by_pages(split.seam, split.left.left.shift, page_size)
-  spans.shift_by_pages(edge.start, split.left.left.shift, page_size)
-  spans.shift_by_pages(edge.end - 1, split.left.left.shift, page_size)
-  spans.shift_by_pages(split.seam, split.right.left.shift, page_size)
-  spans.shift_by_pages(edge.start, split.right.left.shift, page_size)
-  spans.shift_by_pages(right.end - 1, split.right.left.shift, page_size)
+  spans.shift_by_pages(left.start, split.left.shift, page_size)
+  spans.shift_by_pages(left.end - 1, split.left.shift, page_size)
+  spans.shift_by_pages(split.seam, split.left.shift, page_size)
+  spans.shift_by_pages(edge.start, split.left.shift, page_size)
+  spans.shift_by_pages(edge.end - 1, split.left.shift, page_size)
+  spans.shift_by_pages(split.seam, split.right.shift, page_size)
+  spans.shift_by_pages(edge.start, split.right.shift, page_size)
+  spans.shift_by_pages(right.end - 1, split.right.shift, page_size)
 }
 
 proof fn split_has_room(region: Region, split: Split, left: Span, right: Span) {
@@ -275,8 +274,8 @@ proof fn split_moves_a_run(
   spec start = first.span(block).start
   spec edge_at = split.edge().start - start
   spec size = split.edge().size()
-  spec low = edge_at - split.left.left.copied.size()
-  spec high = edge_at + size + split.right.left.copied.size()
+  spec low = edge_at - split.left.plan().bytes_copied()
+  spec high = edge_at + size + split.right.plan().bytes_copied()
   prove now.size == was.size
   prove every i in 0..edge_at { (now[i] != was[i]) == (low <= i) } by {
     prove now[i] == grown.places(block)[i] and was[i] == divided.places(block)[i]
