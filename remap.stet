@@ -8,7 +8,7 @@
 pub module
 
 part blocks, laws, lengthening, room, shortening, terms
-part proofs/remap, proofs/shortening
+part proofs/compacting, proofs/remap, proofs/room, proofs/shortening
 
 import idmap { Id, IdMap }
 import sorted
