@@ -7,7 +7,7 @@
 
 pub module
 
-part blocks, laws, lengthening, room, shortening, terms
+part blocks, compacting, laws, lengthening, room, shortening, terms
 part proofs/compacting, proofs/remap, proofs/room, proofs/shortening
 
 import idmap { Id, IdMap }
@@ -526,33 +526,15 @@ pub fn Region.compact(edit self) -> ignorable Work {
   costs = plans.costs_for_packing(ids.map(id => @blocks.at(id)), @page_size(), @costs)
   for done, id in ids {
     invariant @holds_the_same(old self) and @memory.page_size == old @memory.page_size
-    invariant next_page >= 0 and is_packed(self, ids, done, next_page)
-    invariant every page in 0..next_page { @memory.has_page(page) }
-    invariant next_page <= @memory.address_pages and is_within(total, next_page, @page_size())
+    invariant is_packed(self, ids, done, next_page) and is_within(total, next_page, @page_size())
 
     span = @blocks.at(id)
     if span.is_empty() { continue }
-    proof block_is_mapped(self, Block { id })
-    proof scaling_keeps_order(next_page, @memory.address_pages, @page_size())
-    start = next_page * @page_size() + offset_of(span.start, @page_size())
-    target = span.shifted(start - span.start)
-    proof spans.address_splits(
-      next_page,
-      offset_at(span.start, @memory.page_size),
-      @memory.page_size,
-    )
-    proof next_block_has_room(self, ids, done, next_page, target)
-    proof spans.shift_by_pages(span.start, start - span.start, @page_size())
-    proof spans.offsets_add_a_page_at_most(span.start, start, span.size(), @page_size())
-    growth = plans.for_growth(span, 0, target, @page_size(), costs)
-    proof spans.offsets_add_a_page_at_most(start, span.start, span.size(), @page_size())
     spec before = self
-    work = @carry_out(growth.plan(), Block { id }).work
-    proof work_stays_within(total, work, target, @page_size())
-    proof block_is_mapped(self, Block { id })
-    total.add(work)
+    proof next_block_has_room(self, ids, done, next_page)
+    end_page = @move_down(Block { id }, span, next_page, costs, edit total)
     proof packing_goes_on(before, self, ids, done, next_page)
-    next_page = target.pages(@page_size()).end
+    next_page = end_page
   }
 
   proof nothing_is_left_above(self, ids, next_page)

@@ -1,9 +1,12 @@
 part of remap
 
-// The first `done` blocks are below `next_page`, and the rest are from there on, in order.
+// The first `done` blocks fill the pages below `next_page`, and the rest are from there on, in
+// order.
 spec fn is_packed(region: Region, ids: [Id<Span>], done: Int, next_page: Int) -> Bool {
   page_size = region.memory.page_size
-  (every id: Id<Span> { region.blocks.has(id) == ids.has(id) })
+  next_page >= 0
+    and (every page in 0..next_page { region.memory.has_page(page) })
+    and (every id: Id<Span> { region.blocks.has(id) == ids.has(id) })
     and (every i, id in ids {
       span = region.span(Block { id })
       span.is_empty()
@@ -37,37 +40,37 @@ proof fn later_blocks_are_higher(region: Region, ids: [Id<Span>], done: Int, nex
   }
 }
 
-proof fn next_block_has_room(
-  region: Region,
-  ids: [Id<Span>],
-  done: Int,
-  next_page: Int,
-  target: Span,
-) {
+proof fn next_block_has_room(region: Region, ids: [Id<Span>], done: Int, next_page: Int) {
   spec page_size = region.memory.page_size
 
   require 0 <= done < ids.size and is_packed(region, ids, done, next_page)
 
-  spec span = region.span(Block { id: ids[done] })
+  spec block = Block { id: ids[done] }
 
-  require not span.is_empty() and target.size() == span.size()
-  require target.first_page(page_size) == next_page
-    and lines_up(span.start, target.start, page_size)
+  require not region.span(block).is_empty()
 
-  claim region.memory.has_span(span) and target.end_page(page_size) <= span.end_page(page_size)
-  claim every page in next_page..target.end_page(page_size) {
-    page < region.memory.address_pages
-      and (not region.memory.has_page(page) or span.touches(page, page_size))
-  }
+  claim region.can_move_down(block, next_page)
 
-  block_is_mapped(region, Block { id: ids[done] })
   later_blocks_are_higher(region, ids, done, next_page)
-  ways.stays_lined_up(span.start, target.start, span.size() - 1, page_size)
-  prove target.end_page(page_size) <= span.end_page(page_size)
-  prove region.memory.has_page(span.end_page(page_size) - 1)
-  prove every page in next_page..span.first_page(page_size) {
+  prove every page in next_page..region.span(block).first_page(page_size) {
     not is_in_a_block(page, region.blocks, page_size)
   }
+}
+
+// Bytes that keep their offsets in a lower page go down by whole pages, and need just as many.
+proof fn lower_start_fits(span: Span, page: Int, page_size: PageSize) {
+  spec start = page * page_size + offset_at(span.start, page_size)
+
+  require 0 <= page <= span.first_page(page_size)
+
+  claim 0 <= start <= span.start and page_at(start, page_size) == page
+  claim lines_up(span.start, start, page_size) and offset_at(start - span.start, page_size) == 0
+  claim pages_needed(start, span.size(), page_size) == span.page_total(page_size)
+
+  scaling_keeps_order(page, span.first_page(page_size), page_size)
+  spans.address_splits(page, offset_at(span.start, page_size), page_size)
+  spans.shift_by_pages(span.start, start - span.start, page_size)
+  ways.stays_lined_up(span.start, start, span.size() - 1, page_size)
 }
 
 proof fn packing_goes_on(
@@ -84,11 +87,7 @@ proof fn packing_goes_on(
   spec block = Block { id: ids[done] }
   spec end = after.span(block).end_page(page_size)
 
-  require after.memory.page_size == page_size
-    and after.has(block)
-    and after.spares_others(before, block, block)
-  require not before.span(block).is_empty()
-    and next_page <= end <= before.span(block).end_page(page_size)
+  require before.can_move_down(block, next_page) and after.has_moved_down(before, block, next_page)
 
   claim is_packed(after, ids, done + 1, end)
 
