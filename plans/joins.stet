@@ -3,7 +3,14 @@
 part of plans
 
 // Returns the cheapest way to have `left` and then `right` at one of the addresses in `starts`.
-pub fn for_join(left: Span, right: Span, starts: [Int], page_size: PageSize, costs: Costs) -> Plan {
+// It's inline, since each caller has a fixed number of those, and that makes small cuts faster.
+pub inline fn for_join(
+  left: Span,
+  right: Span,
+  starts: [Int],
+  page_size: PageSize,
+  costs: Costs,
+) -> Plan {
   proved require not starts.is_empty()
   proved require left.end <= far
     and right.end <= far
