@@ -33,6 +33,5 @@ None.
 - Only the page table and the pool of free pages are in the region. The list of blocks and the index
   of free addresses are on the heap, and take under 100 bytes a block.
 - Compacting keeps each byte's offset in its page, so it frees no pages.
-- Removed bytes aren't wiped, so `bytes()` may show them until their place is used again.
-- A region may have up to 2^32 pages, with its table, and 2^48 bytes of addresses. Asking for more
-  memory than the host will give ends the program, like any other allocation.
+- A split in mid-page never slides. It needs a free range of addresses for one part, at the same
+  offset in a page, and that range may include the part's own pages.

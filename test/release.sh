@@ -20,7 +20,7 @@ ship() (
   [ "$output" = "$2" ] || { echo "It printed '$output', and not '$2'"; exit 1; }
 )
 
-awk '/^```$/ { exit } found; /^```stet$/ { found = 1 }' README.md |
+awk 'found && /^```$/ { exit } found; /^```stet$/ { found = 1 }' README.md |
   ship example "remap: copied 576 of 4000006 bytes"
 
 # Which claims a caller has to prove depends on the calls that it makes. Each line stands alone.
