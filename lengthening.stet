@@ -19,7 +19,6 @@ fn Region.allocate_at_offset(edit self, size: Size, offset: Int) -> Block fails 
     :lacks(reason) => fail reason
   }
 
-  proof spans.shift_by_pages(offset, start - offset, @page_size())
   growth = plans.for_growth(empty, 0, Span { start, end: start + size }, @page_size(), @costs)
   block = @add_empty(empty)
   _ = @carry_out(growth.plan(), block)

@@ -67,9 +67,6 @@ proof fn lower_start_fits(span: Span, page: Int, page_size: PageSize) {
   claim lines_up(span.start, start, page_size) and offset_at(start - span.start, page_size) == 0
   claim pages_needed(start, span.size(), page_size) == span.page_total(page_size)
 
-  scaling_keeps_order(page, span.first_page(page_size), page_size)
-  spans.address_splits(page, offset_at(span.start, page_size), page_size)
-  spans.shift_by_pages(span.start, start - span.start, page_size)
   ways.stays_lined_up(span.start, start, span.size() - 1, page_size)
 }
 

@@ -124,12 +124,7 @@ proof fn a_join_lacks_no_pages(region: Region, left: Span, right: Span) {
 
   spans.a_slide_needs_no_pages(left, right, page_size)
   pages_needed_at(left.start, size, page_size)
-  pages_needed_at(right_home, size, page_size)
-  if left.is_empty() {
-    prove region.has_room(right_home, size, right.pages(page_size), left.pages(page_size))
-  } else if right.is_empty() {
-    prove region.has_room(left.start, size, left.pages(page_size), right.pages(page_size))
-  } else {
+  if not left.is_empty() and not right.is_empty() {
     spans.a_join_needs_no_pages(left, right, left.start, page_size)
     spans.a_join_needs_no_pages(left, right, right_home, page_size)
   }
