@@ -429,6 +429,9 @@ pub fn Region.roll(edit self, block: Block, drop: Int, bytes: [u8]) -> ignorable
     } else {
       succeeds
     }
+  } by {
+    // Without this, a caller's release takes a long search.
+    a_shorter_block_fits(old self, block, (old self).span(block).size() - drop + bytes.size)
   }
 
   span = @span_of(block)
@@ -438,6 +441,9 @@ pub fn Region.roll(edit self, block: Block, drop: Int, bytes: [u8]) -> ignorable
   // The trim can't be undone, so the append has to be sure to work.
   @check_room_to_roll(block, span, drop, bytes.size)
   @shrink(block, drop, 0)
+
+  // Without this, a caller's release takes a long search.
+  proof a_trim_keeps_the_room(old self, self, block, drop, bytes.size)
   @append(block, bytes)
 }
 

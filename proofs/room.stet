@@ -53,6 +53,55 @@ proof fn room_allows_a_slide(
   spans.fewest_pages(start, size, page_size)
 }
 
+proof fn a_shorter_block_fits(region: Region, block: Block, size: Int) {
+  spec span = region.span(block)
+  spec own = span.pages(region.page_size())
+
+  require region.has(block) and 0 <= size <= span.size()
+
+  claim region.lack_at(none, size, own, no_pages) is none
+
+  block_is_mapped(region, block)
+  spans.fewest_pages(span.start, size, region.page_size())
+  prove region.has_room(span.start, size, own, no_pages)
+}
+
+// What a trim takes from a block is free, so the block's next growth can still use it.
+proof fn a_trim_keeps_the_room(
+  before: Region,
+  after: Region,
+  block: Block,
+  drop: Int,
+  added: Size,
+) {
+  spec page_size = before.page_size()
+  spec had = before.span(block).pages(page_size)
+  spec has = after.span(block).pages(page_size)
+  spec size = after.span(block).size() + added
+
+  require before.has(block) and after.has(block) and after.page_size() == page_size
+  require after.address_ratio == before.address_ratio
+    and after.memory.address_pages == before.memory.address_pages
+  require drop >= 0
+    and after.span(block).start == before.span(block).start + drop
+    and after.span(block).end == before.span(block).end
+  require after.free_pages() + has.count() == before.free_pages() + had.count()
+  require every page: Int {
+    after.memory.has_page(page)
+      == (has.has(page) or before.memory.has_page(page) and not had.has(page))
+  }
+
+  claim after.growth_refusal(block, 0, added) == before.growth_refusal(block, -drop, added)
+
+  prove every start: Int {
+    after.has_room(start, size, has, no_pages) == before.has_room(start, size, had, no_pages)
+  }
+
+  spec offset = offset_at(after.span(block).start, page_size)
+  prove after.lack_at(offset, size, has, no_pages) == before.lack_at(offset, size, had, no_pages)
+  prove after.lack_at(none, size, has, no_pages) == before.lack_at(none, size, had, no_pages)
+}
+
 proof fn one_start_suffices(region: Region, span: Span, front: Size, growth: Growth) {
   spec page_size = region.page_size()
   spec target = growth.target
