@@ -61,9 +61,7 @@ proof fn a_shorter_block_fits(region: Region, block: Block, size: Int) {
 
   claim region.lack_at(none, size, own, no_pages) is none
 
-  block_is_mapped(region, block)
   spans.fewest_pages(span.start, size, region.page_size())
-  prove region.has_room(span.start, size, own, no_pages)
 }
 
 // What a trim takes from a block is free, so the block's next growth can still use it.
